@@ -1,0 +1,62 @@
+// A context-free grammar as its author writes it, and the mistakes that it's refused for.
+
+// A token stands for itself, and a rule for any of the alternatives of the rule with that name.
+pub type Symbol = token(Text) | rule(Text)
+
+// Each alternative is a sequence of symbols. An empty one derives the empty input.
+pub data Rule { name: Text, alternatives: List<List<Symbol>> }
+
+// A complete parse is one of the rule that `start` names.
+pub data Grammar { start: Text, rules: List<Rule> }
+
+pub type GrammarError =
+  | undefined_start(Text)
+  | undefined_rule(Reference)
+  | duplicate_rule(Text)
+  | empty_token(Text)
+
+// The rule `used_in` mentions the rule `name`.
+pub data Reference { name: Text, used_in: Text }
+
+GrammarError is Shown {
+  fn text(self) -> Text {
+    match self {
+      :undefined_start(name) => "the start rule, {name}, isn't defined"
+      :undefined_rule(use) => "the rule {use.used_in} uses {use.name}, which isn't defined"
+      :duplicate_rule(name) => "the rule {name} is defined twice"
+      :empty_token(name) => "the rule {name} has an empty token (use [] for an empty alternative)"
+    }
+  }
+}
+
+// Refuses a grammar that may not say what its author meant, since searching it could give a false
+// all-clear.
+pub fn validate(grammar: Grammar) fails GrammarError {
+  var names = Set<Str>()
+  for rule in grammar.rules {
+    // A second definition might be meant to add to the first, or to replace it.
+    if not names.add(rule.name) { fail :duplicate_rule(rule.name) }
+  }
+
+  if not names.has(grammar.start) { fail :undefined_start(grammar.start) }
+  for rule in grammar.rules {
+    for alternative in rule.alternatives {
+      for symbol in alternative { validate_symbol(symbol, rule.name, names) }
+    }
+  }
+}
+
+fn validate_symbol(symbol: Symbol, used_in: Str, names: Set<Str>) fails GrammarError {
+  match symbol {
+    // "" is likely to mean "nothing", but it would be searched as a token like any other.
+    :token(text) => if text.is_empty() { fail :empty_token(used_in) }
+    :rule(name) => if not names.has(name) { fail :undefined_rule(Reference { name, used_in }) }
+  }
+}
+
+// Returns each rule's position in `grammar.rules`, by its name.
+pub fn rule_positions(grammar: Grammar) -> Map<Text, Size> {
+  var positions = Map<Text, Size>()
+  for position, rule in grammar.rules { positions[rule.name] = position }
+  positions
+}

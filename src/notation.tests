@@ -1,0 +1,19 @@
+// A short way for tests to write a grammar.
+import ./grammar { Grammar, Rule, Symbol }
+
+// Reads rules such as "S = a S b | ; T = c". The first rule is the start. A word that begins with a
+// capital is a rule, and any other is a token.
+pub fn grammar_of(text: Str) -> Grammar {
+  rules = text.split(';').map(rule_of)
+  Grammar { start: rules[0].name, rules }
+}
+
+fn rule_of(text: Str) -> Rule {
+  (name, body) = text.cut('=')
+  alternatives = (body else panic("a rule has an =")).split('|')
+  Rule { name: name.trim(), alternatives: alternatives.map(each => each.words().map(symbol_of)) }
+}
+
+fn symbol_of(word: Str) -> Symbol {
+  if word[0] is 'A'..='Z' { :rule(word) } else { :token(word) }
+}
