@@ -1,4 +1,5 @@
-// A short way for tests to write a grammar.
+// Short ways for tests to write grammars and trees.
+import ./example { Node, Span, Tree }
 import ./grammar { Grammar, Rule, Symbol }
 
 // Reads rules such as "S = a S b | ; T = c". The first rule is the start. A word that begins with a
@@ -17,3 +18,30 @@ fn rule_of(text: Str) -> Rule {
 fn symbol_of(word: Str) -> Symbol {
   if word[0] is 'A'..='Z' { :rule(word) } else { :token(word) }
 }
+
+// Reads a tree such as "S:0 ( a S:1 ( ) b )", where each number is an alternative.
+pub fn tree_of(text: Str) -> Tree {
+  var nodes = List<Node>(), open = List<Size>(), reached: Size = 0
+  for word in text.words() {
+    if word == "(" {
+      open.push(nodes.size - 1)
+    } else if word == ")" {
+      nodes[open.pop() else panic("brackets are balanced")].span.end = reached
+    } else {
+      if open.last() is some(parent) { nodes[parent].children.push(nodes.size) }
+      (name, number) = word.cut(':')
+      start = reached
+      if number is none { reached += 1 }
+      nodes.push(Node {
+        symbol: symbol_of(name),
+        alternative: number.map(digits => digits.to_int() else panic("a number follows a colon")),
+        span: Span { start, end: reached },
+        children: [],
+      })
+    }
+  }
+
+  Tree { nodes }
+}
+
+pub fn tokens_of(text: Str) -> List<Text> { text.words().map(word => "{word}") }

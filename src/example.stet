@@ -1,0 +1,43 @@
+// An input with two parse trees, and the place where they part.
+import ./grammar { Symbol }
+
+// The tokens of an input from `start` up to, but not including, `end`.
+pub data Span { start: Size, end: Size }
+
+pub data Node {
+  symbol: Symbol,
+  // Which of its rule's alternatives the node uses, counting from 0. A token has none.
+  alternative: Size?,
+  span: Span,
+  // Positions in the tree's `nodes`, one for each symbol of the alternative.
+  children: List<Size>,
+}
+
+// The nodes are in preorder, so the root is first. They're a list, and not nested values, so that
+// a tree of any depth can be copied, compared and printed without overflowing the stack.
+pub data Tree { nodes: List<Node> }
+
+// A rule that covers the same tokens in both trees, but with different alternatives, or with those
+// tokens divided differently among its symbols. It's at the position `node` in both.
+pub data Fork { rule: Text, span: Span, node: Size }
+
+pub data Example { tokens: List<Text>, first: Tree, second: Tree, fork: Fork }
+
+// Returns the first place where two parses of one input part, or none if they're the same parse.
+pub fn first_fork(first: Tree, second: Tree) -> Fork? {
+  // Until the trees part, each position holds the same symbol and span in both.
+  for at, node in first.nodes {
+    other = second.nodes[at]
+    is_same_choice =
+      node.alternative == other.alternative and first.child_spans(node) == second.child_spans(other)
+    if node.symbol is :rule(rule) and not is_same_choice {
+      return Fork { rule, span: node.span, node: at }
+    }
+  }
+
+  none
+}
+
+fn Tree.child_spans(self, node: Node) -> List<Span> {
+  node.children.map(child => @nodes[child].span)
+}
