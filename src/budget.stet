@@ -1,0 +1,16 @@
+// Counts the work that a search may still do. Each loop whose length isn't bounded by the size of
+// the grammar pays here first, which limits both time and memory.
+
+pub data OutOfBudget {}
+
+pub type Budget { pub readonly steps_left: Size }
+
+pub fn Budget.new(steps: Size) -> Budget { Budget { steps_left: steps } }
+
+pub fn Budget.spend(edit self, steps: Size) fails OutOfBudget {
+  claim fails == (steps > old @steps_left)
+  claim @steps_left == if succeeds { old @steps_left - steps } else { old @steps_left }
+
+  if steps > @steps_left { fail OutOfBudget {} }
+  @steps_left -= steps
+}

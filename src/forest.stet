@@ -1,0 +1,152 @@
+// Stores phrases. A phrase is a string of tokens together with one way that a part derives it.
+//
+// Phrases are made a block at a time, by joining every phrase of one run to every phrase of
+// another. So a phrase's position says what it was made from, and only its fingerprint is stored,
+// however long it is.
+import ./binary { BinaryGrammar, PartId, ProductionId }
+import ./budget { Budget, OutOfBudget }
+import ./example { Node, Span, Tree }
+
+// A phrase's position in its forest.
+pub type Phrase = Size
+
+// A run of consecutive phrases that have the same length.
+pub data Phrases {
+  first: Phrase,
+  count: Size,
+  length: Size,
+  // The forest's multiplier to the power of `length`.
+  scale: u64,
+}
+
+type Block { phrases: Phrases, source: Source }
+type Source = leaf(PartId) | product(Product)
+type Product { production: ProductionId, left: Phrases, right: Phrases }
+
+type Origin = leaf(PartId) | join(Join)
+type Join { production: ProductionId, left: Phrase, right: Phrase }
+
+// A fingerprint is a polynomial in `multiplier`, with a term for each token. Equal strings have
+// equal fingerprints, but different strings can too.
+pub type Forest { multiplier: u64, blocks: List<Block>, pub readonly fingerprints: List<u64> }
+
+pub fn Forest.new(multiplier: u64 = 0x9e37_79b9_7f4a_7c15) -> Forest {
+  Forest { multiplier, blocks: [], fingerprints: [] }
+}
+
+// Adds the one phrase of a token, or of `nothing`.
+pub fn Forest.add_leaf(edit self, grammar: BinaryGrammar, leaf: PartId) -> Phrases {
+  is_token = grammar.parts[leaf] is :token(_)
+  phrases = Phrases {
+    first: @fingerprints.size,
+    count: 1,
+    length: if is_token { 1 } else { 0 },
+    scale: if is_token { @multiplier } else { 1 },
+  }
+
+  @fingerprints.push(if is_token { u64(Int(leaf)) *% @multiplier } else { 0 })
+  @blocks.push(Block { phrases, source: :leaf(leaf) })
+  phrases
+}
+
+// Adds each phrase of `left` followed by each phrase of `right`.
+pub fn Forest.add_product(
+  edit self,
+  production: ProductionId,
+  left: Phrases,
+  right: Phrases,
+) -> Phrases {
+  phrases = Phrases {
+    first: @fingerprints.size,
+    count: left.count * right.count,
+    length: left.length + right.length,
+    scale: left.scale *% right.scale,
+  }
+
+  for start in left.first..left.first + left.count {
+    shifted = @fingerprints[start] *% right.scale
+    for end in right.first..right.first + right.count {
+      @fingerprints.push(shifted +% @fingerprints[end])
+    }
+  }
+
+  @blocks.push(Block { phrases, source: :product(Product { production, left, right }) })
+  phrases
+}
+
+// Returns the phrase's tokens, in order.
+pub fn Forest.spell(self, phrase: Phrase, edit budget: Budget) -> List<PartId> fails OutOfBudget {
+  var tokens = List<PartId>(), pending: List<Phrase> = [phrase]
+  while pending.pop() is some(next) {
+    budget.spend(1)
+    block = @block_of(next)
+    if block.phrases.length == 0 { continue }
+    match block.origin(next) {
+      :leaf(token) => tokens.push(token)
+      :join(join) => pending.extend([join.right, join.left])
+    }
+  }
+
+  tokens
+}
+
+// Returns the parse tree of a rule's phrase, in the terms of the author's grammar.
+pub fn Forest.tree(self, grammar: BinaryGrammar, phrase: Phrase, edit budget: Budget) -> Tree
+    fails OutOfBudget {
+  var nodes = List<Node>(), reached: Size = 0
+  var pending: List<(Phrase, Size?)> = [(phrase, none)]
+  while pending.pop() is some((next, parent)) {
+    budget.spend(1)
+    block = @block_of(next)
+    origin = block.origin(next)
+    span = Span { start: reached, end: reached + block.phrases.length }
+
+    // A prefix has no node, so what it joins belongs to its own parent.
+    var owner = parent
+    if node_for(grammar, origin, span) is some(node) {
+      if parent is some(at) { nodes[at].children.push(nodes.size) }
+      owner = nodes.size
+      nodes.push(node)
+    }
+
+    match origin {
+      :leaf(_) => reached = span.end
+      :join(join) => pending.extend([(join.right, owner), (join.left, owner)])
+    }
+  }
+
+  Tree { nodes }
+}
+
+// Returns none for a part that isn't one of the author's symbols.
+fn node_for(grammar: BinaryGrammar, origin: Origin, span: Span) -> Node? {
+  match origin {
+    :leaf(leaf) => {
+      :token(text) = grammar.parts[leaf] else return none
+      Node { symbol: :token(text), alternative: none, span, children: [] }
+    }
+    :join(join) => {
+      production = grammar.productions[join.production]
+      :rule(name) = grammar.parts[production.head] else return none
+      Node { symbol: :rule(name), alternative: production.alternative, span, children: [] }
+    }
+  }
+}
+
+fn Forest.block_of(self, phrase: Phrase) -> Block {
+  @blocks[@blocks.partition_point(block => block.phrases.first <= phrase) - 1]
+}
+
+fn Block.origin(self, phrase: Phrase) -> Origin {
+  match @source {
+    :leaf(leaf) => :leaf(leaf)
+    :product(product) => {
+      offset = phrase - @phrases.first
+      :join(Join {
+        production: product.production,
+        left: product.left.first + offset / product.right.count,
+        right: product.right.first + offset % product.right.count,
+      })
+    }
+  }
+}
