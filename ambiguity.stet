@@ -2,8 +2,12 @@
 
 pub module
 
+import ./src/binary { binarize }
+import ./src/check { is_genuine }
 import ./src/example as examples
 import ./src/grammar as grammars
+import ./src/outcome as outcomes
+import ./src/search { search }
 
 pub type Grammar = grammars.Grammar
 pub type Rule = grammars.Rule
@@ -11,8 +15,23 @@ pub type Symbol = grammars.Symbol
 pub type GrammarError = grammars.GrammarError
 pub type Reference = grammars.Reference
 
+pub type Outcome = outcomes.Outcome
 pub type Example = examples.Example
 pub type Fork = examples.Fork
 pub type Tree = examples.Tree
 pub type Node = examples.Node
 pub type Span = examples.Span
+
+// Looks for a shortest input of at most `max_length` tokens that has two parse trees.
+//
+// `budget` is a number of steps, and a step is about the work of building one string of tokens.
+// Reading the grammar isn't counted.
+pub fn find(grammar: Grammar, max_length: Size, budget: Size) -> Outcome fails GrammarError {
+  grammars.validate(grammar)
+  outcome = search(binarize(grammar), max_length, budget)
+  if outcome is :ambiguous(example) and not is_genuine(grammar, example) {
+    panic("the search made an example that isn't genuine")
+  }
+
+  outcome
+}

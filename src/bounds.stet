@@ -39,6 +39,11 @@ pub fn measure(grammar: BinaryGrammar, max_length: Size) -> Bounds {
   Bounds { shortest, contexts, uses }
 }
 
+// The part has to be in some complete parse.
+pub fn Bounds.context_of(self, part: PartId) -> Context {
+  @contexts[part] else panic("the head of a production that's used has a context")
+}
+
 // Leaves out a part that derives nothing within the maximum length. That also keeps lengths from
 // overflowing, though each rule can double the one before.
 fn shortest_phrases(grammar: BinaryGrammar, max_length: Size) -> List<Shortest> {

@@ -14,3 +14,12 @@ pub fn Budget.spend(edit self, steps: Size) fails OutOfBudget {
   if steps > @steps_left { fail OutOfBudget {} }
   @steps_left -= steps
 }
+
+// Spends `a * b` steps, which may be more than a number can hold.
+pub fn Budget.spend_product(edit self, a: Size, b: Size) fails OutOfBudget {
+  claim fails == (a * b > old @steps_left)
+  claim @steps_left == if succeeds { old @steps_left - a * b } else { old @steps_left }
+
+  steps = Size.of(a.checked_mul(b) else fail OutOfBudget {}) else fail OutOfBudget {}
+  @spend(steps)
+}

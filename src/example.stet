@@ -38,6 +38,11 @@ pub fn first_fork(first: Tree, second: Tree) -> Fork? {
   none
 }
 
+// Returns the tree's leaves, from left to right.
+pub fn Tree.tokens(self) -> List<Text> {
+  @nodes.filter_map(node => if node.symbol is :token(text) { text } else { none })
+}
+
 fn Tree.child_spans(self, node: Node) -> List<Span> {
   node.children.map(child => @nodes[child].span)
 }

@@ -3,7 +3,7 @@
 // Phrases are made a block at a time, by joining every phrase of one run to every phrase of
 // another. So a phrase's position says what it was made from, and only its fingerprint is stored,
 // however long it is.
-import ./binary { BinaryGrammar, PartId, ProductionId }
+import ./binary { BinaryGrammar, PartId, ProductionId, Use }
 import ./budget { Budget, OutOfBudget }
 import ./example { Node, Span, Tree }
 
@@ -18,6 +18,16 @@ pub data Phrases {
   // The forest's multiplier to the power of `length`.
   scale: u64,
 }
+
+// Returns one run for these phrases and the ones that were added right after them.
+pub fn Phrases.followed_by(self, next: Phrases) -> Phrases {
+  require next.first == @first + @count, next.length == @length
+
+  Phrases { ..self, count: @count + next.count }
+}
+
+// Returns a run of one phrase, which has to be as long as these.
+pub fn Phrases.only(self, phrase: Phrase) -> Phrases { Phrases { ..self, first: phrase, count: 1 } }
 
 type Block { phrases: Phrases, source: Source }
 type Source = leaf(PartId) | product(Product)
@@ -72,6 +82,14 @@ pub fn Forest.add_product(
 
   @blocks.push(Block { phrases, source: :product(Product { production, left, right }) })
   phrases
+}
+
+// Adds the product that has `phrases` at a use, and `sibling` on the other side.
+pub fn Forest.add_beside(edit self, use: Use, phrases: Phrases, sibling: Phrases) -> Phrases {
+  match use.side {
+    :left => @add_product(use.production, phrases, sibling)
+    :right => @add_product(use.production, sibling, phrases)
+  }
 }
 
 // Returns the phrase's tokens, in order.

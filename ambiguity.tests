@@ -1,0 +1,84 @@
+import ./src/notation { grammar_of, tokens_of, tree_of }
+
+const plenty = 1_000_000
+
+fn example_in(text: Str, max_length: Size = 20) -> Example {
+  outcome = find(grammar_of(text), max_length, plenty) catch e { panic("{e}") }
+  :ambiguous(example) = outcome else panic("no example was found")
+  example
+}
+
+// Returns the input, and the rule and span where its trees part.
+fn summary(text: Str) -> Text {
+  example = example_in(text)
+  fork = example.fork
+  "{example.tokens.join(" ")} @ {fork.rule} {fork.span.start}..{fork.span.end}"
+}
+
+test "a sum can be grouped in two ways" {
+  expect example_in("E = E + E | n") == Example {
+    tokens: tokens_of("n + n + n"),
+    first: tree_of("E:0 ( E:1 ( n ) + E:0 ( E:1 ( n ) + E:1 ( n ) ) )"),
+    second: tree_of("E:0 ( E:0 ( E:1 ( n ) + E:1 ( n ) ) + E:1 ( n ) )"),
+    fork: Fork { rule: "E", span: Span { start: 0, end: 5 }, node: 0 },
+  }
+}
+
+test summary {
+  // The dangling else.
+  "S = if c S | if c S else S | go"                   => "if c if c go else go @ S 0..7"
+  // The fork is inside a context, on both sides.
+  "S = [ L ] .; L = x | X; X = x"                     => "[ x ] . @ L 1..2"
+  // The clash is in a prefix of an alternative, so its own rule is the fork.
+  "S = A A end; A = a |"                              => "a end @ S 0..2"
+  "S = a | a"                                         => "a @ S 0..1"
+  "S = A | B; A =; B ="                               => " @ S 0..0"
+  "S = a E b; E = |"                                  => "a b @ E 1..1"
+  // Cycles give an input endlessly many trees.
+  "S = S | a"                                         => "a @ S 0..1"
+  "S = S S | a |"                                     => " @ S 0..0"
+  "S = x A; A = B | a; B = E A E; E ="                => "x a @ A 1..2"
+  // A's clash is shorter than B's, but needs a longer input.
+  "S = x x x x A | y B; A = a | a; B = b b b | b b b" => "y b b b @ B 1..4"
+}
+
+test "an unambiguous grammar is cleared up to the maximum length" {
+  text = each(
+    "E = E + T | T; T = T * F | F; F = n | [ E ]",
+    "S = [ S ] S |",
+    "S = a S a | b S b | a | b |",
+    "S = M | U; M = if M else M | go; U = if S | if M else U",
+    "S = A A; A = a | b",
+  )
+
+  expect find(grammar_of(text), 12, plenty) == :none_up_to(12)
+}
+
+test "an example of exactly the maximum length is found, and a longer one isn't" {
+  expect example_in("E = E + E | n", 5).tokens.size == 5
+  expect find(grammar_of("E = E + E | n"), 4, plenty) == :none_up_to(4)
+  expect example_in("S = |", 0).tokens.is_empty()
+  expect find(grammar_of("S = a | a"), 0, plenty) == :none_up_to(0)
+}
+
+test "an ambiguous rule that's in no complete parse isn't reported" {
+  text = each(
+    "S = a; Unreached = a | a",
+    "S = a | Twice Endless; Twice = b | b; Endless = c Endless",
+    "S = a | Cycle; Cycle = Cycle | Cycle",
+    "S = S | S S",
+  )
+
+  expect find(grammar_of(text), 20, plenty) == :none_up_to(20)
+}
+
+test "a search that runs out says which lengths it finished" {
+  expect find(grammar_of("S = a S | b S |"), 30, 0) == :out_of_budget(none)
+
+  // There are 511 inputs of up to 8 tokens, and 512 of 9.
+  expect find(grammar_of("S = a S | b S |"), 30, 1000) == :out_of_budget(8)
+}
+
+test "a faulty grammar is refused" {
+  expect find(grammar_of("S = a | a | T"), 5, plenty) fails :undefined_rule(_)
+}
