@@ -27,7 +27,6 @@ pub type Span = examples.Span
 // `budget` is a number of steps, and a step is about the work of building one string of tokens.
 // Reading the grammar isn't counted.
 pub fn find(grammar: Grammar, max_length: Size, budget: Size) -> Outcome fails GrammarError {
-  grammars.validate(grammar)
   outcome = search(binarize(grammar), max_length, budget)
   if outcome is :ambiguous(example) and not is_genuine(grammar, example) {
     panic("the search made an example that isn't genuine")

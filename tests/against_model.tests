@@ -1,0 +1,95 @@
+import ambiguity { Grammar, Outcome, Rule, Symbol, find }
+import random
+import ./grammars { random_grammar }
+import ./model { shortest_ambiguous }
+
+const plenty = 1_000_000
+
+// Compares a search that has enough budget with the model, and returns what it found.
+fn expect_agreement(grammar: Grammar, max_length: Size) -> Outcome {
+  expected = shortest_ambiguous(grammar, max_length)
+  outcome = find(grammar, max_length, plenty)
+  match outcome {
+    :ambiguous(example) => expect expected.has(example.tokens)
+    else => expect expected.is_empty() and outcome == :none_up_to(max_length)
+  }
+
+  outcome
+}
+
+test "it agrees with the model on random grammars" (seed: u64) {
+  var rng = random.new(seed)
+  _ = expect_agreement(random_grammar(edit rng), rng.below(7))
+}
+
+test "it agrees with the model on grammars whose examples have every length up to 6" {
+  set_time_limit(120s)
+  var rng = random.new(1), lengths = Set<Int>(), cleared = 0
+  for _ in 0..1500 {
+    match expect_agreement(random_grammar(edit rng), 6) {
+      :ambiguous(example) => lengths.add(example.tokens.size)
+      else => cleared += 1
+    }
+  }
+
+  expect lengths == Set.of([0, 1, 2, 3, 4, 5, 6]) and cleared > 100
+}
+
+// Every set of one or two alternatives that have up to two of the symbols a, S and T.
+fn small_rules(name: Str) -> List<Rule> {
+  symbols: List<Symbol> = [:token("a"), :rule("S"), :rule("T")]
+  var bodies: List<List<Symbol>> = [[]], rules = List<Rule>()
+  for first in symbols {
+    bodies.push([first])
+    for second in symbols { bodies.push([first, second]) }
+  }
+
+  for at, body in bodies {
+    rules.push(Rule { name, alternatives: [body] })
+    for other in bodies[at..] { rules.push(Rule { name, alternatives: [body, other] }) }
+  }
+
+  rules
+}
+
+test "it agrees with the model on every small grammar of two rules" {
+  set_time_limit(120s)
+  for s in small_rules("S") {
+    for t in small_rules("T") {
+      _ = expect_agreement(Grammar { start: "S", rules: [s, t] }, 5)
+    }
+  }
+}
+
+test "whatever the budget, only finished lengths are claimed" (seed: u64) {
+  var rng = random.new(seed)
+  grammar = random_grammar(edit rng)
+  unlimited = expect_agreement(grammar, 6)
+  really_clear = if unlimited is :ambiguous(example) { example.tokens.size - 1 } else { 6 }
+
+  var claimed = -1, budget: Size = 0
+  while find(grammar, 6, budget) is :out_of_budget(finished) {
+    length = finished else -1
+    expect claimed <= length <= really_clear and length < 6
+    claimed = length
+    budget += 1 + budget / 50
+  }
+
+  expect find(grammar, 6, budget) == unlimited
+}
+
+test "rules that are in no complete parse change nothing, and cost nothing" (seed: u64) {
+  var rng = random.new(seed)
+  grammar = random_grammar(edit rng)
+  useless = [
+    Rule { name: "Unreached", alternatives: [[:token("b")], [:token("b")], [:rule("R0")]] },
+    Rule { name: "Twice", alternatives: [[], [], [:token("c"), :rule("Twice")]] },
+    Rule { name: "Endless", alternatives: [[:rule("Endless")], [:token("a"), :rule("Endless")]] },
+  ]
+
+  var cluttered = Grammar { ..grammar, rules: useless + grammar.rules }
+  for edit rule in cluttered.rules { rule.alternatives.push([:rule("Twice"), :rule("Endless")]) }
+
+  budget = each(0, 10, 30, 100, plenty)
+  expect find(cluttered, 8, budget) == find(grammar, 8, budget)
+}
