@@ -1,5 +1,10 @@
 // An input with two parse trees, and the place where they part.
+import json
 import ./grammar { Symbol }
+
+// Deeper nodes say their depth and aren't indented further, or the text of a deep tree would grow
+// with the square of its size.
+const max_indent = 40
 
 // The tokens of an input from `start` up to, but not including, `end`.
 pub data Span { start: Size, end: Size }
@@ -45,4 +50,44 @@ pub fn Tree.tokens(self) -> List<Text> {
 
 fn Tree.child_spans(self, node: Node) -> List<Span> {
   node.children.map(child => @nodes[child].span)
+}
+
+pub Example is Shown {
+  fn text(self) -> Text {
+    forked = @tokens[@fork.span.start..@fork.span.end]
+    [
+      "This input has two parse trees: {quoted(@tokens)}",
+      "They part at the rule {@fork.rule}, which has two ways to derive {quoted(forked)}.",
+      "\nFirst tree:\n{@first.outline(@fork.node)}",
+      "\nSecond tree:\n{@second.outline(@fork.node)}",
+    ].join("\n")
+  }
+}
+
+fn quoted(tokens: [Text]) -> Text {
+  if tokens.is_empty() { "(no tokens)" } else { tokens.map(token => json.quote(token)).join(" ") }
+}
+
+// Returns a line for each node, indented below its parent.
+fn Tree.outline(self, fork: Size) -> Text {
+  var depths = List.filled(@nodes.size, 1), lines = List<Text>()
+  for at, node in @nodes {
+    depth = depths[at]
+    for child in node.children { depths[child] = depth + 1 }
+
+    var line = "  ".repeat(min(depth, max_indent))
+    if depth > max_indent { line.add("(depth {depth}) ") }
+    line.add(node.label())
+    if at == fork { line.add("  <-- they part here") }
+    lines.push(line)
+  }
+
+  lines.join("\n")
+}
+
+fn Node.label(self) -> Text {
+  match @symbol {
+    :token(text) => json.quote(text)
+    :rule(name) => if @alternative is some(number) { "{name} #{number}" } else { name }
+  }
 }

@@ -1,0 +1,46 @@
+// Finds the "dangling else" in a small language, and then checks a repair.
+import ambiguity { Grammar, Rule, Symbol }
+
+fn language(take alternatives: List<List<Symbol>>) -> Grammar {
+  Grammar {
+    start: "statement",
+    rules: [
+      Rule { name: "statement", alternatives },
+      Rule { name: "test", alternatives: [[:token("ready")], [:token("not"), :rule("test")]] },
+    ],
+  }
+}
+
+fn review(grammar: Grammar) {
+  outcome = ambiguity.find(grammar, max_length: 20, budget: 1_000_000)
+  Console.print(match outcome {
+    :ambiguous(_) => "AMBIGUOUS"
+    :none_up_to(_) => "CLEAR"
+    // This isn't an all-clear, since some lengths weren't tried.
+    :out_of_budget(_) => "UNFINISHED"
+  })
+
+  Console.print("{outcome}")
+}
+
+fn main() {
+  review(language([
+    [:token("go")],
+    [:token("if"), :rule("test"), :rule("statement")],
+    [:token("if"), :rule("test"), :rule("statement"), :token("else"), :rule("statement")],
+  ]))
+
+  Console.print("\nWith an \"end\" to close each \"if\":")
+  review(language([
+    [:token("go")],
+    [:token("if"), :rule("test"), :rule("statement"), :token("end")],
+    [
+      :token("if"),
+      :rule("test"),
+      :rule("statement"),
+      :token("else"),
+      :rule("statement"),
+      :token("end"),
+    ],
+  ]))
+}
