@@ -1,0 +1,102 @@
+// Searches large and awkward grammars with a built program, and prints how long each one took.
+// Where the budget runs out, the length that's expected is how far it went when this was written.
+import ambiguity { Grammar, Outcome, Rule, Symbol }
+
+const no_maximum: Size = 1 << 56
+const budget = 10_000_000
+const many = 100_000
+
+// Each line is a rule such as "S = a S | ". A word that begins with a capital is a rule.
+fn grammar_of(lines: [Text]) -> Grammar {
+  rules = lines.map(line => {
+    (name, body) = line.cut('=')
+    alternatives = (body else panic("a rule has an =")).split('|')
+    Rule { name: name.trim(), alternatives: alternatives.map(each => each.words().map(symbol_of)) }
+  })
+
+  Grammar { start: rules[0].name, rules }
+}
+
+fn symbol_of(word: Str) -> Symbol {
+  if word[0] is 'A'..='Z' { :rule(word) } else { :token(word) }
+}
+
+fn summary(outcome: Outcome) -> Text {
+  match outcome {
+    :ambiguous(example) => "{example.tokens.size} tokens, parting at {example.fork.rule}"
+    :none_up_to(_) => "clear"
+    :out_of_budget(finished) => "finished {finished else -1}"
+  }
+}
+
+fn try_grammar(title: Str, lines: [Text], expected: Str) {
+  grammar = grammar_of(lines)
+  start = Clock.monotonic()
+  outcome = ambiguity.find(grammar, no_maximum, budget)
+  elapsed = Clock.monotonic() - start
+  shown = "{outcome}"
+  Console.print("{title}: {summary(outcome)}, in {elapsed.ms()} ms, shown in {shown.size} bytes")
+  if summary(outcome) != expected { panic("{title}: expected {expected}") }
+}
+
+fn json(extra_value: Str) -> List<Text> {
+  [
+    "Value = string | number | true | false | null | Object | Array {extra_value}",
+    "Object = \{ } | \{ Members }",
+    "Members = Member | Members , Member",
+    "Member = string : Value",
+    "Array = [ ] | [ Values ]",
+    "Values = Value | Values , Value",
+  ]
+}
+
+fn try_realistic_grammars() {
+  try_grammar("JSON", json(""), "finished 15")
+  try_grammar(
+    "JSON with a tuple that looks like an array",
+    json("| [ Value , Value , Value , Value , Value ]"),
+    "11 tokens, parting at Value",
+  )
+
+  levels = List.filled_by(15, i => "E{i} = E{i + 1} | E{i} op{i} E{i + 1}")
+  try_grammar("15 levels of precedence", levels + ["E15 = n | ( E0 )"], "finished 12")
+  try_grammar("balanced brackets", ["S = ( S ) S |"], "finished 29")
+}
+
+fn try_large_grammars() {
+  chain = List.filled_by(many, i => "R{i} = R{i + 1}")
+  try_grammar("a deep chain", chain + ["R{many} = a | a"], "1 tokens, parting at R{many}")
+  try_grammar("a long cycle", chain + ["R{many} = a | R0"], "1 tokens, parting at R{many}")
+
+  words = List.filled_by(many, i => "w{i}")
+  try_grammar("many alternatives", ["S = {words.join(" | ")}"], "clear")
+  try_grammar("too many pairs", ["S = W W", "W = {words.join(" | ")}"], "finished 1")
+
+  long = words.join(" ")
+  try_grammar("long alternatives", ["S = {long} | {long}"], "{many} tokens, parting at S")
+  try_grammar("one input of each length", ["S = a S |"], "finished 3333331")
+  try_grammar("quadratically many joins", ["S = A B", "A = a A |", "B = b B |"], "finished 2578")
+}
+
+// Each rule is twice as long as the next.
+fn try_exponential_grammars() {
+  doubling = List.filled_by(50, i => "R{i} = R{i + 1} R{i + 1}")
+  try_grammar("one huge input", doubling + ["R50 = a"], "clear")
+  try_grammar("a huge example", doubling + ["R50 = a | a"], "finished {(1 << 50) - 1}")
+  try_grammar("a huge tree of no tokens", doubling + ["R50 = |"], "finished -1")
+
+  // These two Thue-Morse strings differ, but any 64-bit polynomial gives them one fingerprint.
+  halves = List.filled_by(12, i => ["A{i} = A{i + 1} B{i + 1}", "B{i} = B{i + 1} A{i + 1}"])
+  thue_morse: List<Text> = ["S = A0 | B0", "A12 = a", "B12 = b"]
+  try_grammar(
+    "colliding fingerprints",
+    thue_morse + halves.flat_map(pair => [pair[0], pair[1]]),
+    "clear",
+  )
+}
+
+fn main() {
+  try_realistic_grammars()
+  try_large_grammars()
+  try_exponential_grammars()
+}
