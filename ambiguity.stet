@@ -6,6 +6,7 @@ import ./src/binary { binarize }
 import ./src/check { is_genuine }
 import ./src/example as examples
 import ./src/grammar as grammars
+import ./src/meaning { shows_ambiguity, shows_fork }
 import ./src/outcome as outcomes
 import ./src/search { search }
 
@@ -27,6 +28,10 @@ pub type Span = examples.Span
 // `budget` is a number of steps, and a step is about the work of building one string of tokens.
 // Reading the grammar isn't counted.
 pub fn find(grammar: Grammar, max_length: Size, budget: Size) -> Outcome fails GrammarError {
+  claim if succeeds and result is :ambiguous(example) {
+    shows_ambiguity(grammar, example) and shows_fork(example)
+  }
+
   outcome = search(binarize(grammar), max_length, budget)
   if outcome is :ambiguous(example) and not is_genuine(grammar, example) {
     panic("the search made an example that isn't genuine")

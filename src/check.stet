@@ -1,36 +1,65 @@
 // Checks an example against the grammar as its author wrote it. This shares no code with the
 // search, so a slip there can't become a false report.
 import ./example { Example, Fork, Node, Span, Tree }
-import ./grammar { Grammar, Symbol, rule_positions }
+import ./grammar { Grammar, Rule, Symbol, rule_positions }
+import ./meaning {
+  Parse, applies, follows, is_parse_of, leaves, nested, nested_children, shows_ambiguity,
+  shows_fork, covers, stands_for,
+}
+
+part proofs/check
 
 // Whether both trees are complete parses of the example's tokens, and part at its fork.
 pub fn is_genuine(grammar: Grammar, example: Example) -> Bool {
+  claim if result { shows_ambiguity(grammar, example) and shows_fork(example) }
+
   is_complete_parse(grammar, example.tokens, example.first)
     and is_complete_parse(grammar, example.tokens, example.second)
-    and is_in_same_place(example.first, example.second, example.fork.node)
-    and parts_at(example.first, example.second, example.fork)
+    and reaches_fork(example)
+    and parts_at(example)
 }
 
 fn is_complete_parse(grammar: Grammar, tokens: [Text], tree: Tree) -> Bool {
+  claim if result { is_sound(tokens, tree) }
+  claim if result { is_parse_of(grammar, tokens, nested(tree, 0)) }
+
   root = tree.nodes.first() else return false
   if root.symbol != :rule(grammar.start) { return false }
   if root.span != (Span { start: 0, end: tokens.size }) { return false }
 
   positions = rule_positions(grammar)
-  for at, node in tree.nodes {
-    if not node.span.start <= node.span.end <= tokens.size { return false }
-    match node.symbol {
-      :token(text) => if not is_leaf(node, text, tokens) { return false }
-      :rule(name) => {
-        rule = grammar.rules.get(positions.get(name) else return false) else return false
-        if rule.name != name { return false }
-        symbols = rule.alternatives.get(node.alternative else return false) else return false
-        if not has_children(tree, at, symbols) { return false }
-      }
-    }
+  for at in 0..tree.nodes.size {
+    invariant every done in 0..at { is_valid_node(grammar, tokens, tree, done) }
+
+    if not check_node(grammar, positions, tokens, tree, at) { return false }
   }
 
+  proof valid_nodes_parse(grammar, tokens, tree, 0)
+  proof valid_nodes_are_sound(grammar, tokens, tree)
   true
+}
+
+fn check_node(
+  grammar: Grammar,
+  positions: Map<Text, Size>,
+  tokens: [Text],
+  tree: Tree,
+  at: Size,
+) -> Bool {
+  claim if result { is_valid_node(grammar, tokens, tree, at) }
+
+  node = tree.nodes[at]
+  if not node.span.start <= node.span.end <= tokens.size { return false }
+  match node.symbol {
+    :token(text) => is_leaf(node, text, tokens)
+    :rule(name) => {
+      rule = grammar.rules.get(positions.get(name) else return false) else return false
+      symbols = rule.alternatives.get(node.alternative else return false) else return false
+      if rule.name != name or not has_children(tree, at, symbols) { return false }
+      prove is_use_of(rule, tree, at)
+      true
+    }
+  }
 }
 
 fn is_leaf(node: Node, text: Str, tokens: [Text]) -> Bool {
@@ -42,11 +71,20 @@ fn is_leaf(node: Node, text: Str, tokens: [Text]) -> Bool {
 
 // Whether a node's children are these symbols, and cover its span from left to right.
 fn has_children(tree: Tree, at: Size, symbols: [Symbol]) -> Bool {
+  claim if result { has_symbols(tree, at, symbols) and tiles(tree, at) }
+
   node = tree.nodes[at]
   if node.children.size != symbols.size { return false }
 
   var reached = node.span.start
   for k, position in node.children {
+    invariant reached == boundary(tree, node, k)
+    invariant every done in 0..k { is_in_line(tree, at, done) }
+    invariant every done in 0..k {
+      node.children[done] < tree.nodes.size
+        and tree.nodes[node.children[done]].symbol == symbols[done]
+    }
+
     if not at < position < tree.nodes.size { return false }
     child = tree.nodes[position]
     if child.symbol != symbols[k] or child.span.start != reached { return false }
@@ -56,29 +94,59 @@ fn has_children(tree: Tree, at: Size, symbols: [Symbol]) -> Bool {
   reached == node.span.end
 }
 
-// Whether one path from the root leads to this position in both trees.
-fn is_in_same_place(first: Tree, second: Tree, target: Size) -> Bool {
+// Whether one path from the root leads to the fork in both trees.
+fn reaches_fork(example: Example) -> Bool {
+  spec first = example.first
+  spec second = example.second
+
+  proved require is_sound(example.tokens, first), is_sound(example.tokens, second)
+  claim if result {
+    example.fork.node < first.nodes.size and example.fork.node < second.nodes.size
+  }
+
+  claim if result and nested(first, 0) == nested(second, 0) {
+    nested(first, example.fork.node) == nested(second, example.fork.node)
+  }
+
   var at: Size = 0
-  while at < target {
-    children = first.nodes[at].children
-    k = children.find_last_where(child => child <= target) else return false
-    if second.nodes[at].children.get(k) != children[k] { return false }
+  while at < example.fork.node {
+    invariant at <= example.fork.node and at < first.nodes.size and at < second.nodes.size
+    invariant if nested(first, 0) == nested(second, 0) { nested(first, at) == nested(second, at) }
+    decreases example.fork.node - at
+
+    children = example.first.nodes[at].children
+    k = children.find_last_where(child => child <= example.fork.node) else return false
+    if example.second.nodes[at].children.get(k) != children[k] { return false }
+    proof child_matches(example.tokens, first, at, k)
+    proof child_matches(example.tokens, second, at, k)
     at = children[k]
   }
 
   true
 }
 
-fn parts_at(first: Tree, second: Tree, fork: Fork) -> Bool {
+fn parts_at(example: Example) -> Bool {
+  proved require is_sound(example.tokens, example.first), is_sound(example.tokens, example.second)
+  claim if result { shows_fork(example) }
+  claim if result {
+    nested(example.first, example.fork.node) != nested(example.second, example.fork.node)
+  }
+
+  Example { tokens, first, second, fork } = example
   one = first.nodes[fork.node]
   other = second.nodes[fork.node]
   if one.symbol != :rule(fork.rule) or other.symbol != :rule(fork.rule) { return false }
   if one.span != fork.span or other.span != fork.span { return false }
+  prove is_sound_node(tokens, first, fork.node) and is_sound_node(tokens, second, fork.node)
   if one.alternative != other.alternative { return true }
 
   for k, child in one.children {
     counterpart = other.children.get(k) else return false
-    if width(first.nodes[child].span) != width(second.nodes[counterpart].span) { return true }
+    if width(first.nodes[child].span) != width(second.nodes[counterpart].span) {
+      proof child_matches(tokens, first, fork.node, k)
+      proof child_matches(tokens, second, fork.node, k)
+      return true
+    }
   }
 
   false

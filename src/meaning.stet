@@ -1,0 +1,107 @@
+// What it means for an example to show an ambiguity, in a textbook's terms. These definitions are
+// only for claims, and are never compiled.
+import ./example { Example, Tree }
+import ./grammar { Grammar, Rule, Symbol }
+
+// A parse tree as a nested value, with no positions or spans.
+pub spec type Parse = leaf(Text) | branch(Branch)
+pub spec data Branch { rule: Text, alternative: Int, children: List<Parse> }
+
+pub spec fn shows_ambiguity(grammar: Grammar, example: Example) -> Bool {
+  first = nested(example.first, 0)
+  second = nested(example.second, 0)
+  is_parse_of(grammar, example.tokens, first)
+    and is_parse_of(grammar, example.tokens, second)
+    and first != second
+}
+
+// In both trees the fork is a branch of its rule, over its span. The two use different
+// alternatives, or give some symbol different numbers of tokens.
+pub spec fn shows_fork(example: Example) -> Bool {
+  fork = example.fork
+  first = nested(example.first, fork.node)
+  second = nested(example.second, fork.node)
+  covers(first, example.tokens, fork.span.start, fork.span.end)
+    and covers(second, example.tokens, fork.span.start, fork.span.end)
+    and first is :branch(one)
+    and second is :branch(other)
+    and one.rule == fork.rule
+    and other.rule == fork.rule
+    and (one.alternative != other.alternative
+      or any k in 0..min(one.children.size, other.children.size) {
+        leaves(one.children[k]).size != leaves(other.children[k]).size
+      })
+}
+
+pub spec fn covers(parse: Parse, tokens: [Text], start: Int, end: Int) -> Bool {
+  0 <= start <= end <= tokens.size and leaves(parse) == tokens[start..end]
+}
+
+pub spec fn is_parse_of(grammar: Grammar, tokens: [Text], parse: Parse) -> Bool {
+  parse is :branch(root)
+    and root.rule == grammar.start
+    and follows(grammar, parse)
+    and leaves(parse) == tokens
+}
+
+// Every branch has the symbols of the alternative that it names.
+pub spec fn follows(grammar: Grammar, parse: Parse) -> Bool {
+  match parse {
+    :leaf(_) => true
+    :branch(branch) => (any rule in grammar.rules { applies(rule, branch) })
+      and every child in branch.children { follows(grammar, child) }
+  }
+}
+
+pub spec fn applies(rule: Rule, branch: Branch) -> Bool {
+  if rule.name != branch.rule or not 0 <= branch.alternative < rule.alternatives.size {
+    return false
+  }
+
+  symbols = rule.alternatives[branch.alternative]
+  branch.children.size == symbols.size
+    and every k in 0..symbols.size { stands_for(branch.children[k], symbols[k]) }
+}
+
+pub spec fn stands_for(parse: Parse, symbol: Symbol) -> Bool {
+  match symbol {
+    :token(text) => parse is :leaf(leaf) and leaf == text
+    :rule(name) => parse is :branch(branch) and branch.rule == name
+  }
+}
+
+pub spec fn leaves(parse: Parse) -> [Text] {
+  match parse {
+    :leaf(text) => [text]
+    :branch(branch) => branch.children.flat_map(child => leaves(child))
+  }
+}
+
+// The parse that starts at a position in a tree.
+pub spec fn nested(tree: Tree, at: Int) -> Parse {
+  decreases (tree.nodes.size - at, 1, 0)
+
+  if not 0 <= at < tree.nodes.size { return broken() }
+  node = tree.nodes[at]
+  match node.symbol {
+    :token(text) => :leaf(text)
+    :rule(rule) => :branch(Branch {
+      rule,
+      alternative: node.alternative else -1,
+      children: nested_children(tree, at, node.children.size),
+    })
+  }
+}
+
+// The parses of a node's first `count` children.
+pub spec fn nested_children(tree: Tree, at: Int, count: Int) -> [Parse] {
+  decreases (tree.nodes.size - at, 0, count)
+
+  if not 0 <= at < tree.nodes.size or not 0 < count <= tree.nodes[at].children.size { return [] }
+  child = tree.nodes[at].children[count - 1]
+  last = if at < child < tree.nodes.size { nested(tree, child) } else { broken() }
+  nested_children(tree, at, count - 1) + [last]
+}
+
+// Stands in for a node that's missing or out of place. It follows no grammar.
+pub spec fn broken() -> Parse { :branch(Branch { rule: "", alternative: -1, children: [] }) }
