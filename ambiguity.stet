@@ -28,6 +28,9 @@ pub type Span = examples.Span
 // `budget` is a number of steps, and a step is about the work of building one string of tokens.
 // Reading the grammar isn't counted.
 pub fn find(grammar: Grammar, max_length: Size, budget: Size) -> Outcome fails GrammarError {
+  claim terminates
+  claim if succeeds and result is :none_up_to(length) { length == max_length }
+  claim if succeeds and result is :out_of_budget(some(length)) { length < max_length }
   claim if succeeds and result is :ambiguous(example) {
     shows_ambiguity(grammar, example) and shows_fork(example)
   }

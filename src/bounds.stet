@@ -58,6 +58,8 @@ fn shortest_phrases(grammar: BinaryGrammar, max_length: Size) -> List<Shortest> 
   }
 
   while offers.pop(is_shorter) is some(best) {
+    decreases (lengths.items.count(length => length is none), offers.size)
+
     if lengths[best.part] is not none { continue }
     lengths[best.part] = best.length
     found.push(best)
@@ -86,6 +88,8 @@ fn shortest_contexts(
   }
 
   while offers.pop(is_tighter) is some(best) {
+    decreases (contexts.items.count(context => context is none), offers.size)
+
     if contexts[best.part] is not none { continue }
     contexts[best.part] = best
     for id in by_head[best.part] {

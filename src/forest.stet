@@ -10,10 +10,13 @@ import ./example { Node, Span, Tree }
 // A phrase's position in its forest.
 pub type Phrase = Size
 
+// No run is empty, so every job costs at least a step.
+pub type Count = Size where it >= 1
+
 // A run of consecutive phrases that have the same length.
 pub data Phrases {
   first: Phrase,
-  count: Size,
+  count: Count,
   length: Size,
   // The forest's multiplier to the power of `length`.
   scale: u64,
@@ -94,8 +97,14 @@ pub fn Forest.add_beside(edit self, use: Use, phrases: Phrases, sibling: Phrases
 
 // Returns the phrase's tokens, in order.
 pub fn Forest.spell(self, phrase: Phrase, edit budget: Budget) -> List<PartId> fails OutOfBudget {
+  claim if succeeds { budget.steps_left < (old budget).steps_left }
+
   var tokens = List<PartId>(), pending: List<Phrase> = [phrase]
   while pending.pop() is some(next) {
+    invariant budget.steps_left < (old budget).steps_left
+      or (budget.steps_left == (old budget).steps_left and pending.size > 0)
+    decreases budget.steps_left
+
     budget.spend(1)
     block = @block_of(next)
     if block.phrases.length == 0 { continue }
@@ -114,6 +123,8 @@ pub fn Forest.tree(self, grammar: BinaryGrammar, phrase: Phrase, edit budget: Bu
   var nodes = List<Node>(), reached: Size = 0
   var pending: List<(Phrase, Size?)> = [(phrase, none)]
   while pending.pop() is some((next, parent)) {
+    decreases budget.steps_left
+
     budget.spend(1)
     block = @block_of(next)
     origin = block.origin(next)

@@ -43,6 +43,7 @@ type Search {
   // them, since it's shorter or of another part.
   seen: Map<(PartId, u64), Phrase> = Map(),
 }
+  claim @total <= @max_length and every job in @jobs.items() { job.total <= @max_length }
 
 // The forest has to be empty. It's a parameter so that a test can make fingerprints collide.
 pub fn search(
@@ -72,6 +73,8 @@ fn Search.run(edit self) -> Outcome fails OutOfBudget {
   // Jobs in a row that make phrases of one part and length share a run, which saves later jobs.
   var earlier: Phrases? = none
   while @jobs.pop(is_sooner) is some(job) {
+    decreases @budget.steps_left
+
     if job.total > @total {
       @total = job.total
       @seen = Map()
@@ -140,6 +143,8 @@ fn Search.find_clash(edit self, part: PartId, phrases: Phrases) -> Clash? fails 
   for phrase in phrases.first..phrases.first + phrases.count {
     var fingerprint = @forest.fingerprints[phrase]
     loop {
+      decreases @budget.steps_left
+
       known = @seen.get_or_insert((part, fingerprint), phrase)
       if known == phrase { break }
       if @forest.spell(known, edit @budget) == @forest.spell(phrase, edit @budget) {
@@ -159,6 +164,8 @@ fn Search.example_of(edit self, clash: Clash) -> Example fails OutOfBudget {
   fillers = @add_shortest_phrases()
   var part = clash.part, first = clash.first, second = clash.second
   while @bounds.context_of(part).use is some(use) {
+    decreases @budget.steps_left
+
     @budget.spend(1)
     filler = fillers[@grammar.sibling(use)]
     first = @forest.add_beside(use, first, filler)
