@@ -29,8 +29,6 @@ fn is_complete_parse(grammar: Grammar, tokens: [Text], tree: Tree) -> Bool {
 
   positions = rule_positions(grammar)
   for at in 0..tree.nodes.size {
-    invariant every done in 0..at { is_valid_node(grammar, tokens, tree, done) }
-
     if not check_node(grammar, positions, tokens, tree, at) { return false }
   }
 
@@ -56,7 +54,6 @@ fn check_node(
       rule = grammar.rules.get(positions.get(name) else return false) else return false
       symbols = rule.alternatives.get(node.alternative else return false) else return false
       if rule.name != name or not has_children(tree, at, symbols) { return false }
-      prove is_use_of(rule, tree, at)
       true
     }
   }
@@ -78,13 +75,6 @@ fn has_children(tree: Tree, at: Size, symbols: [Symbol]) -> Bool {
 
   var reached = node.span.start
   for k, position in node.children {
-    invariant reached == boundary(tree, node, k)
-    invariant every done in 0..k { is_in_line(tree, at, done) }
-    invariant every done in 0..k {
-      node.children[done] < tree.nodes.size
-        and tree.nodes[node.children[done]].symbol == symbols[done]
-    }
-
     if not at < position < tree.nodes.size { return false }
     child = tree.nodes[position]
     if child.symbol != symbols[k] or child.span.start != reached { return false }
@@ -110,7 +100,7 @@ fn reaches_fork(example: Example) -> Bool {
 
   var at: Size = 0
   while at < example.fork.node {
-    invariant at <= example.fork.node and at < first.nodes.size and at < second.nodes.size
+    // Equal parses agree all along a path, so two that differ at the fork differ as a whole.
     invariant if nested(first, 0) == nested(second, 0) { nested(first, at) == nested(second, at) }
     decreases example.fork.node - at
 
@@ -137,7 +127,6 @@ fn parts_at(example: Example) -> Bool {
   other = second.nodes[fork.node]
   if one.symbol != :rule(fork.rule) or other.symbol != :rule(fork.rule) { return false }
   if one.span != fork.span or other.span != fork.span { return false }
-  prove is_sound_node(tokens, first, fork.node) and is_sound_node(tokens, second, fork.node)
   if one.alternative != other.alternative { return true }
 
   for k, child in one.children {

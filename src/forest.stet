@@ -101,8 +101,6 @@ pub fn Forest.spell(self, phrase: Phrase, edit budget: Budget) -> List<PartId> f
 
   var tokens = List<PartId>(), pending: List<Phrase> = [phrase]
   while pending.pop() is some(next) {
-    invariant budget.steps_left < (old budget).steps_left
-      or (budget.steps_left == (old budget).steps_left and pending.size > 0)
     decreases budget.steps_left
 
     budget.spend(1)

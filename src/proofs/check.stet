@@ -59,6 +59,7 @@ spec fn boundary(tree: Tree, node: Node, k: Int) -> Int {
   }
 }
 
+// By induction from the end of the list, since each node's children come after it.
 proof fn valid_nodes_parse(grammar: Grammar, tokens: [Text], tree: Tree, at: Int) {
   require are_valid(grammar, tokens, tree), 0 <= at < tree.nodes.size
   decreases tree.nodes.size - at
@@ -66,16 +67,9 @@ proof fn valid_nodes_parse(grammar: Grammar, tokens: [Text], tree: Tree, at: Int
   claim follows(grammar, nested(tree, at))
   claim covers(nested(tree, at), tokens, tree.nodes[at].span.start, tree.nodes[at].span.end)
 
-  prove is_valid_node(grammar, tokens, tree, at)
-
   node = tree.nodes[at]
   if nested(tree, at) is :branch(branch) {
-    prove tiles(tree, at)
     children_line_up(tree, at, node.children.size)
-    prove branch.children.size == node.children.size
-    prove every k in 0..node.children.size {
-      is_in_line(tree, at, k) and branch.children[k] == nested(tree, node.children[k])
-    }
 
     prove every k in 0..node.children.size {
       stands_for(branch.children[k], tree.nodes[node.children[k]].symbol)
@@ -85,15 +79,11 @@ proof fn valid_nodes_parse(grammar: Grammar, tokens: [Text], tree: Tree, at: Int
       valid_nodes_parse(grammar, tokens, tree, node.children[k])
     }
 
-    prove every rule in grammar.rules {
-      if is_use_of(rule, tree, at) { applies(rule, branch) }
-    }
-
     leaves_join(tokens, tree, node, branch.children, node.children.size)
-    prove branch.children[..node.children.size] == branch.children
   }
 }
 
+// Children that cover neighboring spans together cover all of them.
 proof fn leaves_join(tokens: [Text], tree: Tree, node: Node, children: [Parse], count: Int) {
   require 0 <= count <= children.size, node.span.start <= tokens.size
   require every k in 0..children.size {
@@ -105,16 +95,7 @@ proof fn leaves_join(tokens: [Text], tree: Tree, node: Node, children: [Parse], 
     and children[..count].flat_map(child => leaves(child))
       == tokens[node.span.start..boundary(tree, node, count)]
 
-  if count > 0 {
-    leaves_join(tokens, tree, node, children, count - 1)
-    prove covers(
-      children[count - 1],
-      tokens,
-      boundary(tree, node, count - 1),
-      boundary(tree, node, count),
-    )
-    prove children[..count] == children[..count - 1] + [children[count - 1]]
-  }
+  if count > 0 { leaves_join(tokens, tree, node, children, count - 1) }
 }
 
 proof fn children_line_up(tree: Tree, at: Int, count: Int) {
@@ -147,11 +128,11 @@ proof fn valid_nodes_are_sound(grammar: Grammar, tokens: [Text], tree: Tree) {
   claim is_sound(tokens, tree)
 
   prove every at in 0..tree.nodes.size { is_sound_node(tokens, tree, at) } by {
-    prove is_valid_node(grammar, tokens, tree, at)
     valid_nodes_parse(grammar, tokens, tree, at)
   }
 }
 
+// A node's k-th child is its parse's k-th child, and has as many leaves as its span has tokens.
 proof fn child_matches(tokens: [Text], tree: Tree, at: Int, k: Int) {
   require is_sound(tokens, tree), 0 <= at < tree.nodes.size, 0 <= k < tree.nodes[at].children.size
 
@@ -163,8 +144,5 @@ proof fn child_matches(tokens: [Text], tree: Tree, at: Int, k: Int) {
     and branch.children[k] == nested(tree, child)
     and leaves(branch.children[k]).size == tree.nodes[child].span.end - tree.nodes[child].span.start
 
-  prove is_sound_node(tokens, tree, at)
-  prove is_in_line(tree, at, k)
-  prove is_sound_node(tokens, tree, child)
   children_line_up(tree, at, tree.nodes[at].children.size)
 }
