@@ -22,3 +22,54 @@ fn random_symbols(edit rng: Rng, names: [Text]) -> List<Symbol> {
     else => Symbol.rule(names[rng.below(names.size)])
   })
 }
+
+const keywords: List<Text> = ["if", "do", "let", "(", ")", "[", "]", ",", ";", "=", "+", "name"]
+
+// Has 8 to 24 rules over 12 tokens. Like a real notation, it's designed to be unambiguous, and then
+// gets a few careless additions, whose clashes often need a long input.
+pub fn random_notation(edit rng: Rng) -> Grammar {
+  names = List.filled_by(8 + rng.below(17), number => "R{number}")
+  var rules = List.filled_by(names.size, at => keyword_rule(edit rng, names, at))
+  for _ in 0..rng.below(4) {
+    at = rng.below(rules.size)
+    addition: List<Symbol> = match rng.below(6) {
+      0 => []
+      1 => [:rule(names[rng.below(names.size)])]
+      2 => [:rule(names[at]), random_keyword(edit rng), :rule(names[rng.below(names.size)])]
+      else => special_case(edit rng, rules, names[at], 1 + rng.below(3))
+    }
+
+    rules[at].alternatives.push(addition)
+  }
+
+  rng.shuffle(edit rules)
+  Grammar { start: "R0", rules }
+}
+
+// Each alternative starts with a keyword of its own. The first only uses the next few rules, so
+// every rule derives something.
+fn keyword_rule(edit rng: Rng, names: [Text], at: Size) -> Rule {
+  var starts = copy keywords
+  rng.shuffle(edit starts)
+  alternatives = List.filled_by(1 + rng.below(3), number => {
+    usable = if number == 0 { names[at + 1..].first_items(4) } else { names }
+    [Symbol.token(starts[number])] + List.filled_by(rng.below(4), _ => {
+      if rng.below(3) > 0 and rng.choice(usable) is some(name) { return Symbol.rule(name) }
+      random_keyword(edit rng)
+    })
+  })
+
+  Rule { name: names[at], alternatives }
+}
+
+fn random_keyword(edit rng: Rng) -> Symbol { :token(keywords[rng.below(keywords.size)]) }
+
+// Returns symbols that the rule already derives, by expanding it up to `depth` levels.
+fn special_case(edit rng: Rng, rules: [Rule], name: Str, depth: Int) -> List<Symbol> {
+  if depth == 0 { return [:rule(name)] }
+  rule = rules.first_where(each => each.name == name) else panic("every rule is defined")
+  rule.alternatives[rng.below(rule.alternatives.size)].flat_map(symbol => match symbol {
+    :rule(inner) => special_case(edit rng, rules, inner, rng.below(depth))
+    :token(_) => [symbol]
+  })
+}

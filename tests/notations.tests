@@ -1,0 +1,60 @@
+// Compares the search with a model on grammars of a realistic size, whose clashes lie deep.
+import ambiguity { Grammar, find }
+import random
+import ./grammars { random_grammar, random_notation }
+import ./languages { Survey, survey }
+import ./model { shortest_ambiguous }
+
+const plenty = 10_000_000
+
+// Searches as far as the model can afford to, and returns what the model found.
+fn expect_agreement(grammar: Grammar) -> Survey {
+  expected = survey(grammar, max_length: 24, max_strings: 3000)
+  outcome = find(grammar, expected.length, plenty)
+  if expected.ambiguous.is_empty() {
+    expect outcome == :none_up_to(expected.length)
+    return expected
+  }
+
+  expect outcome is :ambiguous(example) and expected.ambiguous.has(example.tokens)
+  expect find(grammar, 1000, plenty) is :ambiguous(same) and expected.ambiguous.has(same.tokens)
+  if Size.of(expected.length - 1) is some(shorter) {
+    expect find(grammar, shorter, plenty) == :none_up_to(shorter)
+  }
+
+  var budget: Size = 0
+  while find(grammar, 1000, budget) is :out_of_budget(finished) {
+    expect (finished else -1) < expected.length
+    budget += 1 + budget / 2
+  }
+
+  expected
+}
+
+test "the two models agree" (seed: u64) {
+  var rng = random.new(seed)
+  grammar = random_grammar(edit rng)
+  expect Set.of(survey(grammar, 5, plenty).ambiguous) == Set.of(shortest_ambiguous(grammar, 5))
+}
+
+test "it agrees with the model on random notations" (seed: u64) {
+  set_time_limit(120s)
+  var rng = random.new(seed)
+  _ = expect_agreement(random_notation(edit rng))
+}
+
+test "it agrees with the model on notations whose examples have every length up to 20" {
+  set_time_limit(120s)
+  var rng = random.new(1), lengths = Set<Int>(), cleared_deep = 0
+  for _ in 0..400 {
+    found = expect_agreement(random_notation(edit rng))
+    if not found.ambiguous.is_empty() {
+      lengths.add(found.length)
+    } else if found.length >= 12 {
+      cleared_deep += 1
+    }
+  }
+
+  expect every length in 1..=20 { lengths.has(length) }
+  expect cleared_deep > 200
+}
