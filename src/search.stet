@@ -52,7 +52,17 @@ pub fn search(
   steps: Size,
   take forest: Forest = Forest.new(),
 ) -> Outcome {
-  var state = Search {
+  var state = Search.new(grammar, max_length, steps, forest)
+  state.run() catch OutOfBudget(_) { :out_of_budget(Size.of(state.total - 1)) }
+}
+
+fn Search.new(
+  take grammar: BinaryGrammar,
+  max_length: Size,
+  steps: Size,
+  take forest: Forest,
+) -> Search {
+  Search {
     bounds: measure(grammar, max_length),
     runs: SideTable.filled(grammar.parts, []),
     grammar,
@@ -60,8 +70,6 @@ pub fn search(
     budget: Budget.new(steps),
     forest,
   }
-
-  state.run() catch OutOfBudget(_) { :out_of_budget(Size.of(state.total - 1)) }
 }
 
 fn Search.run(edit self) -> Outcome fails OutOfBudget {

@@ -1,6 +1,7 @@
 import random
 import ../tests/grammars { random_grammar }
 import ./binary { binarize }
+import ./notation { grammar_of }
 
 // With 0 every fingerprint is the same, and with 1 the order of the tokens is ignored.
 test "fingerprints that collide don't change the answer" (seed: u64) {
@@ -8,4 +9,31 @@ test "fingerprints that collide don't change the answer" (seed: u64) {
   grammar = binarize(random_grammar(edit rng))
   colliding = Forest.new(multiplier: each(0, 1))
   expect search(grammar, 6, 10_000_000, colliding) == search(grammar, 6, 10_000_000)
+}
+
+fn search_of(text: Str, max_length: Size, steps: Size) -> Search {
+  Search.new(binarize(grammar_of(text)), max_length, steps, Forest.new())
+}
+
+fn steps_to_clear(text: Str, max_length: Size) -> Int {
+  var state = search_of(text, max_length, 1000)
+  expect state.run() == :none_up_to(max_length)
+  1000 - state.budget.steps_left
+}
+
+test "a search pays a step for each use that a run is offered to, each job and each string" {
+  expect steps_to_clear("S = a", 1) == 2 + 1 + 1
+  expect steps_to_clear("S = a | b | c", 1) == 6 + 3 + 3
+  expect steps_to_clear("S = A A; A = a | b | c", 2) == 8 + 4 + 12
+  expect steps_to_clear("S = a S |", 5) == 9 + 6 + 6
+}
+
+test "a search never holds more strings and jobs than it has paid for" {
+  text = each("S = W W W; W = a | b | c | d | e | f", "S = A B; A = a A |; B = b B |")
+  steps: Size = each(0..100)
+  var state = search_of(text, 99, steps)
+  expect state.run() fails OutOfBudget {}
+
+  strings = state.forest.fingerprints.size - state.grammar.parts.count(part => part.is_leaf())
+  expect strings + state.jobs.size <= steps - state.budget.steps_left
 }

@@ -1,6 +1,7 @@
 // Searches large and awkward grammars with a built program, and prints how long each one took.
-// Where the budget runs out, the length that's expected is how far it went when this was written.
+// Where the budget runs out, the length that's expected is worked out from what a step pays for.
 import ambiguity { Grammar, Outcome, Rule, Symbol }
+import ./costs { affordable_length }
 
 const no_maximum: Size = 1 << 56
 const budget = 10_000_000
@@ -39,6 +40,27 @@ fn try_grammar(title: Str, lines: [Text], expected: Str) {
   if summary(outcome) != expected { panic("{title}: expected {expected}") }
 }
 
+// For an unambiguous grammar in which nearly every step builds a string.
+fn try_to_exhaust(title: Str, lines: [Text], length: Int) {
+  counted = affordable_length(grammar_of(lines), budget)
+  if counted != length {
+    panic("{title}: the budget covers the strings up to {counted} tokens")
+  }
+
+  try_grammar(title, lines, "finished {length}")
+}
+
+// Returns the last length that the budget covers, after the steps that it takes to start.
+fn last_covered(to_start: Int, cost_of: fn(Int) -> Int) -> Int {
+  var steps = to_start, length = 0
+  while steps + cost_of(length) <= budget {
+    steps += cost_of(length)
+    length += 1
+  }
+
+  length - 1
+}
+
 fn json(extra_value: Str) -> List<Text> {
   [
     "Value = string | number | true | false | null | Object | Array {extra_value}",
@@ -51,7 +73,7 @@ fn json(extra_value: Str) -> List<Text> {
 }
 
 fn try_realistic_grammars() {
-  try_grammar("JSON", json(""), "finished 15")
+  try_to_exhaust("JSON", json(""), 15)
   try_grammar(
     "JSON with a tuple that looks like an array",
     json("| [ Value , Value , Value , Value , Value ]"),
@@ -59,8 +81,8 @@ fn try_realistic_grammars() {
   )
 
   levels = List.filled_by(15, i => "E{i} = E{i + 1} | E{i} op{i} E{i + 1}")
-  try_grammar("15 levels of precedence", levels + ["E15 = n | ( E0 )"], "finished 12")
-  try_grammar("balanced brackets", ["S = ( S ) S |"], "finished 29")
+  try_to_exhaust("15 levels of precedence", levels + ["E15 = n | ( E0 )"], 12)
+  try_to_exhaust("balanced brackets", ["S = ( S ) S |"], 29)
 }
 
 fn try_large_grammars() {
@@ -74,8 +96,18 @@ fn try_large_grammars() {
 
   long = words.join(" ")
   try_grammar("long alternatives", ["S = {long} | {long}"], "{many} tokens, parting at S")
-  try_grammar("one input of each length", ["S = a S |"], "finished 3333331")
-  try_grammar("quadratically many joins", ["S = A B", "A = a A |", "B = b B |"], "finished 2578")
+
+  // Each length has one use, one job and one string.
+  try_grammar("one input of each length", ["S = a S |"], "finished {last_covered(4, _ => 3)}")
+
+  // A and B each have two uses, a job and a string. S has a job for each pair of runs so far that
+  // includes a new one, and a string for each cut.
+  joined = last_covered(8, length => 2 * 4 + (2 * length + 1) + (length + 1))
+  try_grammar(
+    "quadratically many joins",
+    ["S = A B", "A = a A |", "B = b B |"],
+    "finished {joined}",
+  )
 }
 
 // Each rule is twice as long as the next.
