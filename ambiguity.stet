@@ -29,6 +29,7 @@ pub type Span = examples.Span
 // Reading the grammar isn't counted.
 pub fn find(grammar: Grammar, max_length: Size, budget: Size) -> Outcome fails GrammarError {
   claim terminates
+  claim succeeds == grammars.is_valid(grammar)
   claim if succeeds and result is :none_up_to(length) { length == max_length }
   claim if succeeds and result is :out_of_budget(some(length)) { length < max_length }
   claim if succeeds and result is :ambiguous(example) {

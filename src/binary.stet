@@ -3,7 +3,7 @@
 //
 // `S = a b c | d |` becomes S → P c, P → a b, S → nothing d and S → nothing nothing. The parses of
 // the two grammars match one to one, so they have the same ambiguities.
-import ./grammar { Grammar, GrammarError, Symbol, rule_positions, validate }
+import ./grammar { Grammar, GrammarError, Symbol, is_valid, rule_positions, validate }
 
 pub type Part =
   | nothing
@@ -37,6 +37,8 @@ pub fn BinaryGrammar.sibling(self, use: Use) -> PartId {
 
 // The grammar's rules are the first parts, in their own order.
 pub fn binarize(grammar: Grammar) -> BinaryGrammar fails GrammarError {
+  claim succeeds == is_valid(grammar)
+
   validate(grammar)
   parts = grammar.rules.map(rule => Part.rule(rule.name)) + [Part.nothing]
   rules = rule_positions(grammar)

@@ -29,11 +29,48 @@ GrammarError is Shown {
   }
 }
 
+pub spec fn is_valid(grammar: Grammar) -> Bool {
+  has_distinct_names(grammar, grammar.rules.size)
+    and defines(grammar, grammar.start)
+    and every rule in grammar.rules {
+      every symbols in rule.alternatives {
+        every symbol in symbols { is_valid_symbol(grammar, symbol) }
+      }
+    }
+}
+
+// No two of the first `count` rules have one name.
+spec fn has_distinct_names(grammar: Grammar, count: Int) -> Bool {
+  every j in 0..min(count, grammar.rules.size) {
+    every i in 0..j { grammar.rules[i].name != grammar.rules[j].name }
+  }
+}
+
+pub spec fn defines(grammar: Grammar, name: Str) -> Bool {
+  any rule in grammar.rules { rule.name == name }
+}
+
+pub spec fn is_valid_symbol(grammar: Grammar, symbol: Symbol) -> Bool {
+  match symbol {
+    :token(text) => text.size > 0
+    :rule(name) => defines(grammar, name)
+  }
+}
+
 // Refuses a grammar that may not say what its author meant, since searching it could give a false
 // all-clear.
 pub fn validate(grammar: Grammar) fails GrammarError {
+  claim succeeds == is_valid(grammar)
+  claim never panics
+
   var names = Set<Str>()
-  for rule in grammar.rules {
+  for position, rule in grammar.rules {
+    invariant has_distinct_names(grammar, position)
+    invariant every i in 0..position { names.has(grammar.rules[i].name) }
+    invariant every name in names {
+      any i in 0..position { grammar.rules[i].name == name }
+    }
+
     // A second definition might be meant to add to the first, or to replace it.
     if not names.add(rule.name) { fail :duplicate_rule(rule.name) }
   }
@@ -56,6 +93,11 @@ fn validate_symbol(symbol: Symbol, used_in: Str, names: Set<Str>) fails GrammarE
 
 // Returns each rule's position in `grammar.rules`, by its name.
 pub fn rule_positions(grammar: Grammar) -> Map<Text, Size> {
+  claim every rule in grammar.rules { result.has(rule.name) }
+  claim every name, position in result {
+    position < grammar.rules.size and grammar.rules[position].name == name
+  }
+
   var positions = Map<Text, Size>()
   for position, rule in grammar.rules { positions[rule.name] = position }
   positions
