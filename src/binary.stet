@@ -3,7 +3,12 @@
 //
 // `S = a b c | d |` becomes S → P c, P → a b, S → nothing d and S → nothing nothing. The parses of
 // the two grammars match one to one, so they have the same ambiguities.
-import ./grammar { Grammar, GrammarError, Symbol, is_valid, rule_positions, validate }
+import ./grammar { Grammar, GrammarError, Rule, Symbol, is_valid, rule_positions, validate }
+
+part proofs/binary
+
+// An id has 32 bits.
+const max_ids = (1 << 32) - 1
 
 pub type Part =
   | nothing
@@ -18,7 +23,36 @@ pub type ProductionId = index of BinaryGrammar.productions
 // `alternative` is the number of the author's alternative that this is, or is a piece of.
 pub data Production { head: PartId, left: PartId, right: PartId, alternative: Size }
 
-pub data BinaryGrammar { parts: List<Part>, productions: List<Production>, start: PartId }
+pub type BinaryGrammar {
+  pub readonly parts: List<Part>,
+  pub readonly productions: List<Production>,
+  pub readonly start: PartId,
+  // The author's symbols that each part stands for.
+  pub readonly symbols: ProofOnly<List<List<Symbol>>>,
+}
+  claim Int(@start) < @parts.size <= max_ids and @productions.size <= max_ids
+  claim @symbols.size == @parts.size
+    and every at, part in @parts { part.can_stand_for(@symbols[at]) }
+  claim every production in @productions {
+    Int(production.left) < @parts.size
+      and Int(production.right) < @parts.size
+      and Int(production.head) < @parts.size
+      and @parts[Int(production.head)] is :rule(_) | :prefix
+  }
+  claim every at, part in @parts {
+    if part is :prefix {
+      any production in @productions {
+        Int(production.head) == at
+          and splits(@symbols, production.left, production.right, @symbols[at])
+      }
+    }
+  }
+
+pub spec fn BinaryGrammar.has_part(self, part: PartId) -> Bool { Int(part) < @parts.size }
+
+pub spec fn BinaryGrammar.has_production(self, id: ProductionId) -> Bool {
+  Int(id) < @productions.size
+}
 
 pub type Side = left | right
 
@@ -38,20 +72,17 @@ pub fn BinaryGrammar.sibling(self, use: Use) -> PartId {
 // The grammar's rules are the first parts, in their own order.
 pub fn binarize(grammar: Grammar) -> BinaryGrammar fails GrammarError {
   claim succeeds == is_valid(grammar)
+  claim if succeeds { result.translates(grammar) }
+  claim never panics except [grammar_is_too_large]
 
   validate(grammar)
-  parts = grammar.rules.map(rule => Part.rule(rule.name)) + [Part.nothing]
-  rules = rule_positions(grammar)
-  var builder = Builder {
-    nothing: PartId(grammar.rules.size),
-    binary: BinaryGrammar { start: PartId(rules[grammar.start]), parts, productions: [] },
-    rules,
-  }
-
+  var builder = Builder.new(grammar)
+  spec start = builder
   for position, rule in grammar.rules {
-    for alternative, symbols in rule.alternatives {
-      builder.add_alternative(PartId(position), alternative, symbols)
-    }
+    invariant builder.extends(start)
+    invariant every done in 0..position { builder.binary.has_rule(done, grammar.rules[done]) }
+
+    builder.add_rule(PartId(position), rule)
   }
 
   builder.binary
@@ -63,35 +94,104 @@ type Builder {
   rules: Map<Text, Size>,
   tokens: Map<Text, PartId> = Map(),
 }
+  claim @binary.parts.get(Int(@nothing)) == :nothing
+  claim every name, at in @rules { @binary.parts.get(at) == :rule(name) }
+  claim every text, id in @tokens { @binary.parts.get(Int(id)) == :token(text) }
+  claim every at, part in @binary.parts {
+    if part is :rule(name) { @rules.get(name) == at }
+  }
+  claim every at, part in @binary.parts {
+    if part is :token(text) { @tokens.get(text) is some(id) and Int(id) == at }
+  }
 
-fn Builder.add_alternative(edit self, head: PartId, alternative: Size, symbols: [Symbol]) {
-  var left = @nothing, right = @nothing
-  for at, symbol in symbols {
-    if at < 2 {
-      left = right
-    } else {
-      prefix = @add_part(:prefix)
-      @binary.productions.push(Production { head: prefix, left, right, alternative })
-      left = prefix
+fn Builder.new(grammar: Grammar) -> Builder {
+  proved require is_valid(grammar)
+  claim result.binary.parts[result.binary.start] == :rule(grammar.start)
+  claim every at, rule in grammar.rules { result.binary.parts.get(at) == :rule(rule.name) }
+  claim every rule in grammar.rules {
+    every symbols in rule.alternatives { are_defined(result.rules, symbols) }
+  }
+
+  if grammar.rules.size >= max_ids { grammar_is_too_large() }
+  rules = rule_positions(grammar)
+  binary = BinaryGrammar {
+    start: PartId(rules[grammar.start]),
+    parts: grammar.rules.map(rule => Part.rule(rule.name)) + [Part.nothing],
+    productions: [],
+    symbols: proof_only(grammar.rules.map(rule => [Symbol.rule(rule.name)]) + [[]]),
+  }
+
+  Builder { binary, nothing: PartId(grammar.rules.size), rules }
+}
+
+fn Builder.add_rule(edit self, head: PartId, rule: Rule) {
+  proved require @binary.parts.get(Int(head)) is some(:rule(_))
+  proved require every symbols in rule.alternatives { are_defined(@rules, symbols) }
+  claim @extends(old self) and @binary.has_rule(Int(head), rule)
+
+  for alternative, symbols in rule.alternatives {
+    invariant @extends(old self)
+    invariant every done in 0..alternative {
+      @binary.has_alternative(Int(head), done, rule.alternatives[done])
     }
 
+    @add_alternative(head, alternative, symbols)
+  }
+}
+
+fn Builder.add_alternative(edit self, head: PartId, alternative: Size, symbols: [Symbol]) {
+  proved require @binary.parts.get(Int(head)) is some(:rule(_)), are_defined(@rules, symbols)
+  claim @extends(old self) and @binary.has_alternative(Int(head), alternative, symbols)
+
+  var left = @nothing, right = @nothing
+  for at, symbol in symbols {
+    invariant @extends(old self) and splits(@binary.symbols, left, right, symbols[..at])
+
+    left = if at < 2 { right } else { @add_prefix(left, right, alternative) }
     right = @part_of(symbol)
   }
 
+  if @binary.productions.size == max_ids { grammar_is_too_large() }
   @binary.productions.push(Production { head, left, right, alternative })
 }
 
+fn Builder.add_prefix(edit self, left: PartId, right: PartId, alternative: Size) -> PartId {
+  spec symbols = (old @binary).symbols[Int(left)] + (old @binary).symbols[Int(right)]
+
+  proved require @binary.has_part(left)
+    and @binary.has_part(right)
+    and symbols.size >= 2
+    and splits(@binary.symbols, left, right, symbols)
+  claim @extends(old self) and @binary.has_part(result) and @binary.symbols[Int(result)] == symbols
+
+  if max(@binary.parts.size, @binary.productions.size) == max_ids { grammar_is_too_large() }
+  head = PartId(@binary.parts.size)
+  @binary.symbols = proof_only(@binary.symbols + [symbols])
+  @binary.parts.push(:prefix)
+  @binary.productions.push(Production { head, left, right, alternative })
+  head
+}
+
 fn Builder.part_of(edit self, symbol: Symbol) -> PartId {
+  proved require if symbol is :rule(name) { @rules.has(name) }
+  claim @extends(old self) and @binary.has_part(result) and @binary.symbols[Int(result)] == [symbol]
+
   match symbol {
     :rule(name) => PartId(@rules[name])
-    :token(text) => {
-      if not @tokens.has(text) { @tokens[text] = @add_part(:token(text)) }
-      @tokens[text]
-    }
+    :token(text) => @tokens.get(text) else @add_token(text)
   }
 }
 
-fn Builder.add_part(edit self, take part: Part) -> PartId {
-  @binary.parts.push(part)
-  PartId(@binary.parts.size - 1)
+fn Builder.add_token(edit self, text: Text) -> PartId {
+  proved require not @tokens.has(text)
+  claim @extends(old self) and @binary.parts.get(Int(result)) == :token(text)
+
+  if @binary.parts.size == max_ids { grammar_is_too_large() }
+  id = PartId(@binary.parts.size)
+  @binary.symbols = proof_only(@binary.symbols + [[Symbol.token(text)]])
+  @binary.parts.push(:token(text))
+  @tokens[text] = id
+  id
 }
+
+pub fn grammar_is_too_large() -> never { panic("the grammar has billions of symbols") }

@@ -67,9 +67,15 @@ fn shortest(symbols: [Symbol], counts: Map<Text, Counts>) -> Int {
 }
 
 fn count(symbols: [Symbol], counts: Map<Text, Counts>) -> Counts {
-  [symbol, ..] = symbols else return one_string(0)
-  starts = if symbol is :rule(name) { copy counts[name] } else { one_string(1) }
-  ends = count(symbols[1..], counts)
+  var strings = one_string(0)
+  for symbol in symbols {
+    strings = join(strings, if symbol is :rule(name) { copy counts[name] } else { one_string(1) })
+  }
+
+  strings
+}
+
+fn join(starts: Counts, ends: Counts) -> Counts {
   List.filled_by(horizon, length => {
     List.filled_by(length + 1, cut => starts[cut] * ends[length - cut]).sum()
   })

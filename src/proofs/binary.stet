@@ -1,0 +1,69 @@
+// How a binary grammar stands for the one that it was made from.
+part of binary
+
+// It has each of the author's rules and alternatives, and no rule or token has two parts.
+pub spec fn BinaryGrammar.translates(self, grammar: Grammar) -> Bool {
+  @parts[@start] == :rule(grammar.start)
+    and (every at, rule in grammar.rules {
+      @parts.get(at) == :rule(rule.name) and @has_rule(at, rule)
+    })
+    and every i, one in @parts {
+      every j, other in @parts {
+        if one == other and one is :rule(_) | :token(_) { i == j }
+      }
+    }
+}
+
+pub spec fn BinaryGrammar.has_rule(self, head: Int, rule: Rule) -> Bool {
+  every alternative, symbols in rule.alternatives { @has_alternative(head, alternative, symbols) }
+}
+
+pub spec fn BinaryGrammar.has_alternative(
+  self,
+  head: Int,
+  alternative: Int,
+  symbols: [Symbol],
+) -> Bool {
+  any production in @productions {
+    Int(production.head) == head
+      and production.alternative == alternative
+      and splits(@symbols, production.left, production.right, symbols)
+  }
+}
+
+// The right part stands for the last of the symbols, if there are any, and the left for the rest.
+pub spec fn splits(
+  by_part: [List<Symbol>],
+  left: PartId,
+  right: PartId,
+  symbols: [Symbol],
+) -> Bool {
+  cut = max(symbols.size - 1, 0)
+  Int(left) < by_part.size
+    and Int(right) < by_part.size
+    and by_part[Int(left)] == symbols[..cut]
+    and by_part[Int(right)] == symbols[cut..]
+}
+
+spec fn Part.can_stand_for(self, symbols: [Symbol]) -> Bool {
+  match self {
+    :nothing => symbols.size == 0
+    :token(text) => symbols.size == 1 and symbols[0] == :token(text)
+    :rule(name) => symbols.size == 1 and symbols[0] == :rule(name)
+    :prefix => symbols.size >= 2
+  }
+}
+
+spec fn Builder.extends(self, earlier: Builder) -> Bool {
+  identical(@rules, earlier.rules)
+    and @binary.start == earlier.binary.start
+    and earlier.binary.parts.is_prefix_of(@binary.parts)
+    and earlier.binary.symbols.is_prefix_of(@binary.symbols)
+    and earlier.binary.productions.is_prefix_of(@binary.productions)
+}
+
+spec fn are_defined(rules: Map<Text, Size>, symbols: [Symbol]) -> Bool {
+  every symbol in symbols {
+    if symbol is :rule(name) { rules.has(name) }
+  }
+}
