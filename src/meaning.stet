@@ -1,11 +1,25 @@
-// What it means for an example to show an ambiguity, in a textbook's terms. These definitions are
-// only for claims, and are never compiled.
+// What it means for a grammar to be ambiguous or clear, in a textbook's terms. These definitions
+// are only for claims, and are never compiled.
 import ./example { Example, Tree }
 import ./grammar { Grammar, Rule, Symbol }
 
 // A parse tree as a nested value, with no positions or spans.
 pub spec type Parse = leaf(Text) | branch(Branch)
 pub spec data Branch { rule: Text, alternative: Int, children: List<Parse> }
+
+// No input of fewer than `length` tokens has two parses.
+pub spec fn is_clear_below(grammar: Grammar, length: Int) -> Bool {
+  opaque
+  every one: Parse {
+    every other: Parse {
+      if is_parse_of(grammar, leaves(one), one)
+          and is_parse_of(grammar, leaves(one), other)
+          and leaves(one).size < length {
+        one == other
+      }
+    }
+  }
+}
 
 pub spec fn shows_ambiguity(grammar: Grammar, example: Example) -> Bool {
   first = nested(example.first, 0)

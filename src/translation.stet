@@ -1,0 +1,201 @@
+// Why an all-clear for a binary grammar is one for the author's grammar too: each parse has a
+// derivation with the same tokens, from which that parse can be read back.
+import ./binary { BinaryGrammar, PartId, Production, ProductionId, splits }
+import ./derivation { Derivation, derives, derives_once_below, joined, spelling }
+import ./grammar { Grammar, Symbol }
+import ./meaning {
+  Branch, Parse, applies, follows, is_clear_below, is_parse_of, leaves, stands_for,
+}
+
+pub proof fn all_clear_carries_over(grammar: Grammar, binary: BinaryGrammar, length: Int) {
+  require binary.translates(grammar), derives_once_below(binary, length)
+  claim is_clear_below(grammar, length)
+
+  prove every one: Parse {
+    every other: Parse {
+      if is_parse_of(grammar, leaves(one), one)
+          and is_parse_of(grammar, leaves(one), other)
+          and leaves(one).size < length {
+        one == other
+      }
+    }
+  } by {
+    parses_are_equal(grammar, binary, length, one, other)
+  }
+
+  unfold is_clear_below(grammar, length)
+}
+
+proof fn parses_are_equal(
+  grammar: Grammar,
+  binary: BinaryGrammar,
+  length: Int,
+  one: Parse,
+  other: Parse,
+) {
+  require binary.translates(grammar), derives_once_below(binary, length), leaves(one).size < length
+  require is_parse_of(grammar, leaves(one), one), is_parse_of(grammar, leaves(one), other)
+  claim one == other
+
+  first = derivation_of(binary, binary.start, [one])
+  second = derivation_of(binary, binary.start, [other])
+  reads_back(grammar, binary, binary.start, [one])
+  reads_back(grammar, binary, binary.start, [other])
+  spells_its_leaves(binary, binary.start, first)
+  spells_its_leaves(binary, binary.start, second)
+  spellings_are_unique(grammar, binary, spelling(first), spelling(second), leaves(one))
+  unfold derives_once_below(binary, length)
+  prove first == second
+}
+
+// The parses of the symbols that a derivation's part stands for.
+pub spec fn parses_of(binary: BinaryGrammar, derivation: Derivation) -> [Parse] {
+  match derivation {
+    :nothing(_) => []
+    :token(token) => if binary.parts.get(Int(token)) is some(:token(text)) {
+      [Parse.leaf(text)]
+    } else {
+      []
+    }
+    :join(join) => {
+      production = binary.productions.get(Int(join.production)) else return []
+      children = parses_of(binary, join.left) + parses_of(binary, join.right)
+      :rule(rule) = binary.parts[production.head] else return children
+      [Parse.branch(Branch { rule, alternative: production.alternative, children })]
+    }
+  }
+}
+
+spec fn node_count(parse: Parse) -> Int {
+  claim result >= 1
+
+  match parse {
+    :leaf(_) => 1
+    :branch(branch) => 1 + branch.children.sum(child => node_count(child))
+  }
+}
+
+// What a production of this part divides between its two sides.
+spec fn body_of(parses: [Parse]) -> [Parse] {
+  if parses is [:branch(branch)] { branch.children } else { parses }
+}
+
+spec fn stand_for(parses: [Parse], symbols: [Symbol]) -> Bool {
+  parses.size == symbols.size and every k in 0..parses.size { stands_for(parses[k], symbols[k]) }
+}
+
+spec fn fits(binary: BinaryGrammar, production: Production, part: PartId, parses: [Parse]) -> Bool {
+  body = body_of(parses)
+  cut = max(body.size - 1, 0)
+  production.head == part
+    and (if parses is [:branch(branch)] {
+      production.alternative == branch.alternative
+    } else {
+      parses.size >= 2
+    })
+    and binary.has_part(production.left)
+    and binary.has_part(production.right)
+    and stand_for(body[..cut], binary.symbols[Int(production.left)])
+    and stand_for(body[cut..], binary.symbols[Int(production.right)])
+}
+
+spec fn derivation_of(binary: BinaryGrammar, part: PartId, parses: [Parse]) -> Derivation {
+  decreases (parses.sum(parse => node_count(parse)), parses.size)
+
+  if parses.size == 0 { return :nothing(part) }
+  if parses is [:leaf(_)] { return :token(part) }
+  at = binary.productions.find_where(each => fits(binary, each, part, parses))
+    else return :nothing(part)
+  body = body_of(parses)
+  cut = max(body.size - 1, 0)
+  joined(
+    ProductionId(at),
+    derivation_of(binary, binary.productions[at].left, body[..cut]),
+    derivation_of(binary, binary.productions[at].right, body[cut..]),
+  )
+}
+
+proof fn reads_back(grammar: Grammar, binary: BinaryGrammar, part: PartId, parses: [Parse]) {
+  require binary.translates(grammar),
+    binary.has_part(part),
+    stand_for(parses, binary.symbols[Int(part)])
+  require every parse in parses { follows(grammar, parse) }
+  decreases (parses.sum(parse => node_count(parse)), parses.size)
+  claim derives(binary, part, derivation_of(binary, part, parses))
+  claim parses_of(binary, derivation_of(binary, part, parses)) == parses
+
+  if binary.parts[part] is :rule(_) | :prefix {
+    some_production_fits(grammar, binary, part, parses)
+    if binary.productions.find_where(each => fits(binary, each, part, parses)) is some(at) {
+      body = body_of(parses)
+      cut = max(body.size - 1, 0)
+      reads_back(grammar, binary, binary.productions[at].left, body[..cut])
+      reads_back(grammar, binary, binary.productions[at].right, body[cut..])
+      prove body[..cut] + body[cut..] == body
+    }
+  }
+}
+
+proof fn some_production_fits(
+  grammar: Grammar,
+  binary: BinaryGrammar,
+  part: PartId,
+  parses: [Parse],
+) {
+  require binary.translates(grammar),
+    binary.has_part(part),
+    stand_for(parses, binary.symbols[Int(part)])
+  require binary.parts[part] is :rule(_) | :prefix,
+    every parse in parses { follows(grammar, parse) }
+  claim any production in binary.productions { fits(binary, production, part, parses) }
+
+  if parses is [:branch(branch)] {
+    prove follows(grammar, parses[0])
+    if grammar.rules.find_where(rule => applies(rule, branch)) is some(at) {
+      prove at == Int(part)
+      prove binary.has_alternative(
+        at,
+        branch.alternative,
+        grammar.rules[at].alternatives[branch.alternative],
+      )
+    }
+  }
+}
+
+spec fn spells(binary: BinaryGrammar, tokens: [PartId], texts: [Text]) -> Bool {
+  tokens.size == texts.size and every k in 0..tokens.size {
+    binary.parts.get(Int(tokens[k])) is some(:token(text)) and text == texts[k]
+  }
+}
+
+proof fn spells_its_leaves(binary: BinaryGrammar, part: PartId, derivation: Derivation) {
+  require derives(binary, part, derivation)
+  claim spells(
+    binary,
+    spelling(derivation),
+    parses_of(binary, derivation).flat_map(parse => leaves(parse)),
+  )
+
+  if derivation is :join(join) {
+    spells_its_leaves(binary, binary.productions[join.production].left, join.left)
+    spells_its_leaves(binary, binary.productions[join.production].right, join.right)
+    flat_map_join(
+      parses_of(binary, join.left),
+      parses_of(binary, join.right),
+      parse => leaves(parse),
+    )
+  }
+}
+
+proof fn spellings_are_unique(
+  grammar: Grammar,
+  binary: BinaryGrammar,
+  one: [PartId],
+  other: [PartId],
+  texts: [Text],
+) {
+  require binary.translates(grammar), spells(binary, one, texts), spells(binary, other, texts)
+  claim one == other
+
+  prove every k in 0..one.size { one[k] == other[k] }
+}
