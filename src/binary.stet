@@ -61,6 +61,19 @@ pub data Use { production: ProductionId, side: Side }
 
 pub fn Part.is_leaf(self) -> Bool { self is :nothing | :token(_) }
 
+// The number of tokens in a leaf's one phrase.
+pub fn Part.leaf_length(self) -> Size {
+  if self is :token(_) { 1 } else { 0 }
+}
+
+pub spec fn Production.part_on(self, side: Side) -> PartId {
+  if side == :left { @left } else { @right }
+}
+
+pub spec fn Production.part_opposite(self, side: Side) -> PartId {
+  if side == :left { @right } else { @left }
+}
+
 // Returns the part on the other side of the production.
 pub fn BinaryGrammar.sibling(self, use: Use) -> PartId {
   match use.side {

@@ -3,7 +3,9 @@
 // within the maximum length, and how to extend any phrase to a shortest complete input.
 //
 // Both are shortest-path searches, so their time depends only on the size of the grammar.
-import ./binary { BinaryGrammar, PartId, ProductionId, Use }
+import ./binary { BinaryGrammar, PartId, Production, ProductionId, Side, Use }
+
+part proofs/bounds
 
 // A part's shortest phrase joins the shortest phrases of this production's two parts. A leaf has no
 // production.
@@ -13,30 +15,35 @@ pub data Shortest { part: PartId, length: Size, production: ProductionId? }
 // head. The start rule has no use, since nothing surrounds it.
 pub data Context { part: PartId, length: Size, use: Use? }
 
+pub type Lengths = SideTable<PartId, Size?>
+pub type Contexts = SideTable<PartId, Context?>
+pub type Uses = SideTable<PartId, List<Use>>
+
 pub data Bounds {
   // Each comes after the ones that it's made from.
   shortest: List<Shortest>,
+  // The lengths of those phrases. A part has none if it derives nothing within the maximum length.
+  lengths: Lengths,
   // A part has none if it's in no complete parse within the maximum length.
-  contexts: SideTable<PartId, Context?>,
+  contexts: Contexts,
   // Leaves out the productions that are in no such parse.
-  uses: SideTable<PartId, List<Use>>,
+  uses: Uses,
 }
 
 pub fn measure(grammar: BinaryGrammar, max_length: Size) -> Bounds {
-  shortest = shortest_phrases(grammar, max_length)
-  var lengths = SideTable<PartId, Size?>.filled(grammar.parts, none)
-  for each in shortest { lengths[each.part] = each.length }
+  claim result.describe(grammar, max_length)
+  claim never panics
 
+  (shortest, lengths) = shortest_phrases(grammar, max_length)
   contexts = shortest_contexts(grammar, lengths, max_length)
-  uses = uses_where(grammar, id => {
-    production = grammar.productions[id]
+  is_used = grammar.productions.map(production => {
     around = contexts[production.head] else return false
     left = lengths[production.left] else return false
     right = lengths[production.right] else return false
     around.length + left + right <= max_length
   })
 
-  Bounds { shortest, contexts, uses }
+  Bounds { shortest, lengths, contexts, uses: uses_where(grammar, is_used) }
 }
 
 // The part has to be in some complete parse.
@@ -46,24 +53,63 @@ pub fn Bounds.context_of(self, part: PartId) -> Context {
 
 // Leaves out a part that derives nothing within the maximum length. That also keeps lengths from
 // overflowing, though each rule can double the one before.
-fn shortest_phrases(grammar: BinaryGrammar, max_length: Size) -> List<Shortest> {
-  uses = uses_where(grammar, _ => true)
-  var lengths = SideTable<PartId, Size?>.filled(grammar.parts, none)
+fn shortest_phrases(grammar: BinaryGrammar, max_length: Size) -> (List<Shortest>, Lengths) {
+  claim lengths_are_least(grammar, result.1, [], max_length)
+  claim lengths_are_reached(grammar, result.0, result.1, max_length)
+
+  uses = uses_where(grammar, List.filled(grammar.productions.size, true))
+  var lengths = Lengths.filled(grammar.parts, none)
   var found = List<Shortest>(), offers = Heap<Shortest>()
   for part: PartId, kind in grammar.parts {
-    length = if kind is :token(_) { 1 } else { 0 }
+    invariant is_heap(offers.items(), is_shorter)
+    invariant every offer in offers.items() { offer.is_reached(grammar, lengths, max_length) }
+    invariant every at in 0..Int(part) {
+      leaf_is_covered(grammar, lengths, offers.items(), at, max_length)
+    }
+
+    length = kind.leaf_length()
     if kind.is_leaf() and length <= max_length {
       offers.push(Shortest { part, length, production: none }, is_shorter)
     }
   }
 
+  spec var reached = 0
   while offers.pop(is_shorter) is some(best) {
+    invariant is_heap(offers.items(), is_shorter)
+    invariant every offer in offers.items() {
+      offer.is_reached(grammar, lengths, max_length) and reached <= offer.length
+    }
+
+    invariant every known in lengths.items {
+      if known is some(length) { length <= reached }
+    }
+
+    invariant lengths_are_least(grammar, lengths, offers.items(), max_length)
+    invariant lengths_are_reached(grammar, found, lengths, max_length)
     decreases (lengths.items.count(length => length is none), offers.size)
 
+    spec reached = best.length
     if lengths[best.part] is not none { continue }
+    spec before = lengths
+    spec waiting = offers.items()
     lengths[best.part] = best.length
     found.push(best)
-    for use in uses[best.part] {
+    for at, use in uses[best.part] {
+      invariant is_heap(offers.items(), is_shorter)
+      invariant every offer in offers.items() {
+        offer.is_reached(grammar, lengths, max_length) and reached <= offer.length
+      }
+
+      invariant every offer in waiting { offers.items().has(offer) }
+      invariant every done in 0..at {
+        join_is_covered(
+          grammar.productions[uses[best.part][done].production],
+          lengths,
+          offers.items(),
+          max_length,
+        )
+      }
+
       length = best.length + (lengths[grammar.sibling(use)] else continue)
       if length > max_length { continue }
       part = grammar.productions[use.production].head
@@ -71,28 +117,56 @@ fn shortest_phrases(grammar: BinaryGrammar, max_length: Size) -> List<Shortest> 
     }
   }
 
-  found
+  (found, lengths)
 }
 
-fn shortest_contexts(
-  grammar: BinaryGrammar,
-  lengths: SideTable<PartId, Size?>,
-  max_length: Size,
-) -> SideTable<PartId, Context?> {
-  var by_head = SideTable<PartId, List<ProductionId>>.filled(grammar.parts, [])
-  for id: ProductionId, production in grammar.productions { by_head[production.head].push(id) }
+fn shortest_contexts(grammar: BinaryGrammar, lengths: Lengths, max_length: Size) -> Contexts {
+  proved require lengths.size == grammar.parts.size
+  claim contexts_are_least(grammar, lengths, result, [], max_length)
+  claim contexts_are_reached(grammar, lengths, result, max_length)
 
-  var contexts = SideTable<PartId, Context?>.filled(grammar.parts, none), offers = Heap<Context>()
+  by_head = productions_by_head(grammar)
+  var contexts = Contexts.filled(grammar.parts, none), offers = Heap<Context>()
   if lengths[grammar.start] is not none {
     offers.push(Context { part: grammar.start, length: 0, use: none }, is_tighter)
   }
 
+  spec var reached = 0
   while offers.pop(is_tighter) is some(best) {
+    invariant is_heap(offers.items(), is_tighter)
+    invariant every offer in offers.items() {
+      offer.is_reached(grammar, lengths, contexts, max_length) and reached <= offer.length
+    }
+
+    invariant every known in contexts.items {
+      if known is some(context) { context.length <= reached }
+    }
+
+    invariant contexts_are_least(grammar, lengths, contexts, offers.items(), max_length)
+    invariant contexts_are_reached(grammar, lengths, contexts, max_length)
     decreases (contexts.items.count(context => context is none), offers.size)
 
+    spec reached = best.length
     if contexts[best.part] is not none { continue }
+    spec waiting = offers.items()
     contexts[best.part] = best
-    for id in by_head[best.part] {
+    for at, id in by_head[best.part] {
+      invariant is_heap(offers.items(), is_tighter)
+      invariant every offer in offers.items() {
+        offer.is_reached(grammar, lengths, contexts, max_length) and reached <= offer.length
+      }
+
+      invariant every offer in waiting { offers.items().has(offer) }
+      invariant every done in 0..at {
+        sides_are_covered(
+          grammar.productions[by_head[best.part][done]],
+          lengths,
+          contexts,
+          offers.items(),
+          max_length,
+        )
+      }
+
       production = grammar.productions[id]
       left = lengths[production.left] else continue
       right = lengths[production.right] else continue
@@ -113,13 +187,29 @@ fn shortest_contexts(
   contexts
 }
 
-fn uses_where(
-  grammar: BinaryGrammar,
-  is_wanted: fn(ProductionId) -> Bool,
-) -> SideTable<PartId, List<Use>> {
-  var uses = SideTable<PartId, List<Use>>.filled(grammar.parts, [])
+fn productions_by_head(grammar: BinaryGrammar) -> SideTable<PartId, List<ProductionId>> {
+  claim lists_heads(grammar, result, grammar.productions.size)
+
+  var by_head = SideTable<PartId, List<ProductionId>>.filled(grammar.parts, [])
   for id: ProductionId, production in grammar.productions {
-    if not is_wanted(id) { continue }
+    invariant lists_heads(grammar, by_head, Int(id))
+
+    by_head[production.head].push(id)
+  }
+
+  by_head
+}
+
+// `is_wanted` has an item for each production.
+fn uses_where(grammar: BinaryGrammar, is_wanted: [Bool]) -> Uses {
+  proved require is_wanted.size == grammar.productions.size
+  claim lists_uses(grammar, result, is_wanted)
+
+  var uses = Uses.filled(grammar.parts, [])
+  for id: ProductionId, production in grammar.productions {
+    invariant lists_uses(grammar, uses, is_wanted[..Int(id)])
+
+    if not is_wanted[Int(id)] { continue }
     uses[production.left].push(Use { production: id, side: :left })
     uses[production.right].push(Use { production: id, side: :right })
   }
