@@ -9,6 +9,10 @@ pub spec fn joined(production: ProductionId, left: Derivation, right: Derivation
   :join(Joined { production, left, right })
 }
 
+pub spec fn leaf_derivation(grammar: BinaryGrammar, leaf: PartId) -> Derivation {
+  if grammar.parts.get(Int(leaf)) is some(:token(_)) { :token(leaf) } else { :nothing(leaf) }
+}
+
 pub spec fn spelling(derivation: Derivation) -> [PartId] {
   match derivation {
     :nothing(_) => []

@@ -5,7 +5,10 @@
 // however long it is.
 import ./binary { BinaryGrammar, PartId, ProductionId, Use }
 import ./budget { Budget, OutOfBudget }
+import ./derivation { Derivation, joined, leaf_derivation, spelling }
 import ./example { Node, Span, Tree }
+
+part proofs/forest
 
 // A phrase's position in its forest.
 pub type Phrase = Size
@@ -41,14 +44,30 @@ type Join { production: ProductionId, left: Phrase, right: Phrase }
 
 // A fingerprint is a polynomial in `multiplier`, with a term for each token. Equal strings have
 // equal fingerprints, but different strings can too.
-pub type Forest { multiplier: u64, blocks: List<Block>, pub readonly fingerprints: List<u64> }
+pub type Forest {
+  multiplier: u64,
+  blocks: List<Block>,
+  pub readonly fingerprints: List<u64>,
+  // What each phrase stands for.
+  pub readonly derivations: ProofOnly<List<Derivation>>,
+}
+  claim @derivations.size == @fingerprints.size and every phrase, derivation in @derivations {
+    @fingerprints[phrase] == fingerprint_of(@multiplier, spelling(derivation))
+  }
+  claim are_consecutive(@blocks, @fingerprints.size)
+  claim every block in @blocks { block.explains(@derivations) }
 
 pub fn Forest.new(multiplier: u64 = 0x9e37_79b9_7f4a_7c15) -> Forest {
-  Forest { multiplier, blocks: [], fingerprints: [] }
+  Forest { multiplier, blocks: [], fingerprints: [], derivations: proof_only([]) }
 }
 
 // Adds the one phrase of a token, or of `nothing`.
 pub fn Forest.add_leaf(edit self, grammar: BinaryGrammar, leaf: PartId) -> Phrases {
+  proved require grammar.has_part(leaf)
+  claim @extends(old self) and @has_newest(old self, result)
+  claim result.count == 1 and result.length == grammar.parts[leaf].leaf_length()
+  claim @derivations[result.first] == leaf_derivation(grammar, leaf)
+
   is_token = grammar.parts[leaf] is :token(_)
   phrases = Phrases {
     first: @fingerprints.size,
@@ -59,6 +78,7 @@ pub fn Forest.add_leaf(edit self, grammar: BinaryGrammar, leaf: PartId) -> Phras
 
   @fingerprints.push(if is_token { u64(Int(leaf)) *% @multiplier } else { 0 })
   @blocks.push(Block { phrases, source: :leaf(leaf) })
+  @derivations = proof_only(@derivations + [leaf_derivation(grammar, leaf)])
   phrases
 }
 
@@ -69,6 +89,14 @@ pub fn Forest.add_product(
   left: Phrases,
   right: Phrases,
 ) -> Phrases {
+  proved require @has_run(left), @has_run(right), can_be_joined(left, right)
+  claim @extends(old self) and @has_newest(old self, result)
+  claim result.count == left.count * right.count and result.length == left.length + right.length
+  claim @members(result)
+    == product_of(production, (old self).members(left), (old self).members(right))
+
+  spec before = self
+  spec made = product_of(production, @members(left), @members(right))
   phrases = Phrases {
     first: @fingerprints.size,
     count: left.count * right.count,
@@ -77,18 +105,41 @@ pub fn Forest.add_product(
   }
 
   for start in left.first..left.first + left.count {
+    invariant @fingerprints.size == phrases.first + (start - left.first) * right.count
+    invariant are_fingerprints(@multiplier, @fingerprints, before.derivations + made)
+
     shifted = @fingerprints[start] *% right.scale
     for end in right.first..right.first + right.count {
+      invariant @fingerprints.size
+        == phrases.first + (start - left.first) * right.count + (end - right.first)
+      invariant are_fingerprints(@multiplier, @fingerprints, before.derivations + made)
+
+      proof product_has_pair(
+        production,
+        before.members(left),
+        before.members(right),
+        start - left.first,
+        end - right.first,
+      )
+      proof fingerprints_join(
+        @multiplier,
+        spelling(@derivations[start]),
+        spelling(@derivations[end]),
+      )
       @fingerprints.push(shifted +% @fingerprints[end])
     }
   }
 
   @blocks.push(Block { phrases, source: :product(Product { production, left, right }) })
+  @derivations = proof_only(@derivations + made)
+  proof scales_multiply(@multiplier, left.length, right.length)
   phrases
 }
 
 // Adds the product that has `phrases` at a use, and `sibling` on the other side.
 pub fn Forest.add_beside(edit self, use: Use, phrases: Phrases, sibling: Phrases) -> Phrases {
+  proved require @has_run(phrases), @has_run(sibling), can_be_joined(phrases, sibling)
+
   match use.side {
     :left => @add_product(use.production, phrases, sibling)
     :right => @add_product(use.production, sibling, phrases)
@@ -97,10 +148,15 @@ pub fn Forest.add_beside(edit self, use: Use, phrases: Phrases, sibling: Phrases
 
 // Returns the phrase's tokens, in order.
 pub fn Forest.spell(self, phrase: Phrase, edit budget: Budget) -> List<PartId> fails OutOfBudget {
+  proved require phrase < @fingerprints.size
+  claim if succeeds { result == spelling(@derivations[phrase]) }
   claim if succeeds { budget.steps_left < (old budget).steps_left }
+  claim budget.steps_left <= (old budget).steps_left
 
   var tokens = List<PartId>(), pending: List<Phrase> = [phrase]
   while pending.pop() is some(next) {
+    invariant every each in pending { each < @fingerprints.size }
+    invariant tokens + @stacked_spelling(pending) == spelling(@derivations[phrase])
     decreases budget.steps_left
 
     budget.spend(1)
@@ -161,6 +217,9 @@ fn node_for(grammar: BinaryGrammar, origin: Origin, span: Span) -> Node? {
 }
 
 fn Forest.block_of(self, phrase: Phrase) -> Block {
+  proved require phrase < @fingerprints.size
+  claim result.phrases.covers(phrase) and result.explains(@derivations)
+
   @blocks[@blocks.partition_point(block => block.phrases.first <= phrase) - 1]
 }
 

@@ -1,0 +1,139 @@
+// What a forest's positions, blocks and fingerprints stand for.
+part of forest
+
+pub spec fn Phrases.end(self) -> Int { @first + @count }
+
+pub spec fn Phrases.covers(self, phrase: Int) -> Bool { @first <= phrase < @end() }
+
+pub spec fn can_be_joined(left: Phrases, right: Phrases) -> Bool {
+  left.count * right.count <= 1 << 56 and left.length + right.length <= 1 << 56
+}
+
+pub spec fn Forest.members(self, run: Phrases) -> [Derivation] {
+  if run.end() <= @derivations.size { @derivations[run.first..run.end()] } else { [] }
+}
+
+pub spec fn Forest.has_run(self, run: Phrases) -> Bool {
+  run.end() <= @derivations.size
+    and run.scale == scale_of(@multiplier, run.length)
+    and every phrase in run.first..run.end() { spelling(@derivations[phrase]).size == run.length }
+}
+
+pub spec fn Forest.extends(self, earlier: Forest) -> Bool {
+  @multiplier == earlier.multiplier and earlier.derivations.is_prefix_of(@derivations)
+}
+
+// The run is all that has been added since.
+pub spec fn Forest.has_newest(self, earlier: Forest, run: Phrases) -> Bool {
+  @has_run(run) and run.first == earlier.derivations.size and run.end() == @derivations.size
+}
+
+// Each of `lefts` joined to each of `rights`, in a block's order.
+pub spec fn product_of(
+  production: ProductionId,
+  lefts: [Derivation],
+  rights: [Derivation],
+) -> [Derivation] {
+  claim result.size == lefts.size * rights.size
+
+  range_list(0, lefts.size * rights.size)
+    .map(at => joined(production, lefts[at / rights.size], rights[at % rights.size]))
+}
+
+pub proof fn product_has_pair(
+  production: ProductionId,
+  lefts: [Derivation],
+  rights: [Derivation],
+  i: Int,
+  j: Int,
+) {
+  require 0 <= i < lefts.size, 0 <= j < rights.size
+  claim 0 <= i * rights.size + j < lefts.size * rights.size
+  claim product_of(production, lefts, rights)[i * rights.size + j]
+    == joined(production, lefts[i], rights[j])
+}
+
+spec fn are_consecutive(blocks: [Block], size: Int) -> Bool {
+  if blocks.size == 0 { return size == 0 }
+  blocks[0].phrases.first == 0
+    and blocks[blocks.size - 1].phrases.end() == size
+    and every at in 1..blocks.size { blocks[at].phrases.first == blocks[at - 1].phrases.end() }
+}
+
+spec fn Block.explains(self, derivations: [Derivation]) -> Bool {
+  @phrases.end() <= derivations.size
+    and every phrase in @phrases.first..@phrases.end() { @explains_phrase(derivations, phrase) }
+}
+
+spec fn Block.explains_phrase(self, derivations: [Derivation], phrase: Int) -> Bool {
+  if not @phrases.first <= phrase < derivations.size { return false }
+  spelling(derivations[phrase]).size == @phrases.length and match @source {
+    :leaf(leaf) => derivations[phrase] == :nothing(leaf) or derivations[phrase] == :token(leaf)
+    :product(product) => {
+      left = product.left.first + (phrase - @phrases.first) / product.right.count
+      right = product.right.first + (phrase - @phrases.first) % product.right.count
+      0 <= left < phrase
+        and 0 <= right < phrase
+        and derivations[phrase] == joined(product.production, derivations[left], derivations[right])
+    }
+  }
+}
+
+// The tokens of a stack of phrases, from its top down.
+spec fn Forest.stacked_spelling(self, stack: [Phrase]) -> [PartId] {
+  top = stack.last() else return []
+  derivation = @derivations.get(top) else return []
+  spelling(derivation) + @stacked_spelling(stack[..stack.size - 1])
+}
+
+spec fn fingerprint_of(multiplier: u64, tokens: [PartId]) -> u64 {
+  last = tokens.last() else return 0
+  fingerprint_of(multiplier, tokens[..tokens.size - 1]) *% multiplier
+    +% u64(Int(last)) *% multiplier
+}
+
+spec fn scale_of(multiplier: u64, length: Int) -> u64 {
+  if length <= 0 { 1 } else { scale_of(multiplier, length - 1) *% multiplier }
+}
+
+spec fn are_fingerprints(multiplier: u64, fingerprints: [u64], derivations: [Derivation]) -> Bool {
+  fingerprints.size <= derivations.size and every at, fingerprint in fingerprints {
+    fingerprint == fingerprint_of(multiplier, spelling(derivations[at]))
+  }
+}
+
+// A string's fingerprint doesn't depend on where it was joined.
+proof fn fingerprints_join(multiplier: u64, left: [PartId], right: [PartId]) {
+  decreases right.size
+  claim fingerprint_of(multiplier, left + right)
+    == fingerprint_of(multiplier, left) *% scale_of(multiplier, right.size)
+      +% fingerprint_of(multiplier, right)
+
+  if right.last() is some(last) {
+    rest = right[..right.size - 1]
+    fingerprints_join(multiplier, left, rest)
+    prove (left + right)[..left.size + rest.size] == left + rest
+    wrapping_distributes(
+      fingerprint_of(multiplier, left),
+      scale_of(multiplier, rest.size),
+      fingerprint_of(multiplier, rest),
+      multiplier,
+    )
+  }
+}
+
+proof fn scales_multiply(multiplier: u64, left: Int, right: Int) {
+  require left >= 0, right >= 0
+  decreases right
+  claim scale_of(multiplier, left + right)
+    == scale_of(multiplier, left) *% scale_of(multiplier, right)
+
+  if right > 0 {
+    scales_multiply(multiplier, left, right - 1)
+    wrapping_distributes(scale_of(multiplier, left), scale_of(multiplier, right - 1), 0, multiplier)
+  }
+}
+
+proof fn wrapping_distributes(a: u64, b: u64, c: u64, factor: u64) {
+  claim (a *% b +% c) *% factor == a *% (b *% factor) +% c *% factor
+}
