@@ -6,9 +6,10 @@ import ./src/binary { binarize }
 import ./src/check { is_genuine }
 import ./src/example as examples
 import ./src/grammar as grammars
-import ./src/meaning { shows_ambiguity, shows_fork }
+import ./src/meaning { is_clear_below, shows_ambiguity, shows_fork }
 import ./src/outcome as outcomes
 import ./src/search { search }
+import ./src/translation { all_clear_carries_over }
 
 pub type Grammar = grammars.Grammar
 pub type Rule = grammars.Rule
@@ -30,13 +31,25 @@ pub type Span = examples.Span
 pub fn find(grammar: Grammar, max_length: Size, budget: Size) -> Outcome fails GrammarError {
   claim terminates
   claim succeeds == grammars.is_valid(grammar)
-  claim if succeeds and result is :none_up_to(length) { length == max_length }
-  claim if succeeds and result is :out_of_budget(some(length)) { length < max_length }
+  claim if succeeds and result is :none_up_to(length) {
+    length == max_length and is_clear_below(grammar, length + 1)
+  }
+
+  claim if succeeds and result is :out_of_budget(some(length)) {
+    length < max_length and is_clear_below(grammar, length + 1)
+  }
+
   claim if succeeds and result is :ambiguous(example) {
     shows_ambiguity(grammar, example) and shows_fork(example)
   }
 
-  outcome = search(binarize(grammar), max_length, budget)
+  binary = binarize(grammar)
+  spec searched = binary
+  outcome = search(binary, max_length, budget)
+  proof if outcome is :none_up_to(length) | :out_of_budget(some(length)) {
+    all_clear_carries_over(grammar, searched, length + 1)
+  }
+
   if outcome is :ambiguous(example) and not is_genuine(grammar, example) {
     panic("the search made an example that isn't genuine")
   }

@@ -7,12 +7,15 @@
 // joins, so:
 // - when the first phrase of some total is built, every shorter input has at most one parse, and
 // - the first clash, in its shortest context, is a shortest ambiguous input.
-import ./binary { BinaryGrammar, PartId, ProductionId, Side }
-import ./bounds { Bounds, Context, measure }
+import ./binary { BinaryGrammar, PartId, ProductionId, Use }
+import ./bounds { Bounds, inside, least_total, measure, outside }
 import ./budget { Budget, OutOfBudget }
+import ./derivation { Derivation, derives, derives_once_below, joined, leaf_derivation, spelling }
 import ./example { Example, first_fork }
-import ./forest { Forest, Phrase, Phrases }
+import ./forest { Forest, Phrase, Phrases, product_has_pair, product_of }
 import ./outcome { Outcome }
+
+part proofs/search, proofs/jobs, proofs/seen
 
 // Asks for a run of a production's left part to be joined to a run of its right part. `left` and
 // `right` are positions in those parts' lists of runs.
@@ -42,8 +45,12 @@ type Search {
   // The phrases of this total, by part and fingerprint. One of an earlier total can't clash with
   // them, since it's shorter or of another part.
   seen: Map<(PartId, u64), Phrase> = Map(),
+  // The jobs that have left the queue.
+  taken: ProofOnly<List<Job>> = proof_only([]),
 }
   claim @total <= @max_length and every job in @jobs.items() { job.total <= @max_length }
+  claim derives_once_below(@grammar, @total)
+  claim @bounds.describe(@grammar, @max_length) and @runs.size == @grammar.parts.size
 
 // The forest has to be empty. It's a parameter so that a test can make fingerprints collide.
 pub fn search(
@@ -52,6 +59,15 @@ pub fn search(
   steps: Size,
   take forest: Forest = Forest.new(),
 ) -> Outcome {
+  proved require forest.derivations.size == 0
+  claim if result is :none_up_to(length) {
+    length == max_length and derives_once_below(grammar, length + 1)
+  }
+
+  claim if result is :out_of_budget(some(length)) {
+    length < max_length and derives_once_below(grammar, length + 1)
+  }
+
   var state = Search.new(grammar, max_length, steps, forest)
   state.run() catch OutOfBudget(_) { :out_of_budget(Size.of(state.total - 1)) }
 }
@@ -73,37 +89,100 @@ fn Search.new(
 }
 
 fn Search.run(edit self) -> Outcome fails OutOfBudget {
-  for position in 0..@grammar.parts.size {
-    part = PartId(position)
-    if @grammar.parts[part].is_leaf() { @publish(part, @forest.add_leaf(@grammar, part)) }
+  proved require @is_new()
+  claim if succeeds { result is not :out_of_budget(_) }
+  claim if succeeds and result is :none_up_to(length) {
+    length == @max_length and derives_once_below(@grammar, length + 1)
   }
+
+  @publish_leaves()
+  clash = @first_clash() else return :none_up_to(@max_length)
+  :ambiguous(@example_of(clash))
+}
+
+fn Search.publish_leaves(edit self) fails OutOfBudget {
+  proved require @is_new()
+  claim if succeeds { @is_between_jobs(none) }
+
+  for position in 0..@grammar.parts.size {
+    invariant @has_leaves_below(position) and @has_only_leaves_below(position)
+    invariant @is_in_order() and @has_published(@phrase_count())
+
+    part = PartId(position)
+    if not @grammar.parts[part].is_leaf() { continue }
+    spec before = self
+    run = @forest.add_leaf(@grammar, part)
+    proof new_phrases_keep_runs(before, self, run.first)
+    @publish(part, run)
+  }
+}
+
+fn Search.first_clash(edit self) -> Clash? fails OutOfBudget {
+  proved require @is_between_jobs(none)
+  claim if succeeds and result is none { derives_once_below(@grammar, @max_length + 1) }
 
   // Jobs in a row that make phrases of one part and length share a run, which saves later jobs.
   var earlier: Phrases? = none
-  while @jobs.pop(is_sooner) is some(job) {
+  while @jobs.peek() is some(next) {
+    invariant @is_between_jobs(earlier)
     decreases @budget.steps_left
 
-    if job.total > @total {
-      @total = job.total
-      @seen = Map()
-    }
-
+    if next.total > @total { @move_on_to(next.total) }
+    spec ready = self
+    job = @take_job()
     phrases = @build(job)
-    if @find_clash(job.head, phrases) is some(clash) { return :ambiguous(@example_of(clash)) }
+    proof job_is_built(ready, self, earlier, job, phrases)
+    if @find_clash(job.head, phrases) is some(clash) { return clash }
 
     run = if earlier is some(start) { start.followed_by(phrases) } else { phrases }
-    if @jobs.peek() is some(next) and next.total == job.total and next.head == job.head {
+    prove @is_run_of(job.head, run)
+    if @jobs.peek() is some(later) and later.total == job.total and later.head == job.head {
       earlier = run
     } else {
       earlier = none
+      spec before = self
       @publish(job.head, run)
+      proof new_run_keeps_products(before, self, job.head, run)
     }
   }
 
-  :none_up_to(@max_length)
+  proof all_clear(self, @max_length + 1)
+  none
+}
+
+fn Search.move_on_to(edit self, total: Size) {
+  proved require @is_between_jobs(none),
+    @jobs.size > 0,
+    @total < total,
+    total == @jobs.items()[0].total
+  claim @is_between_jobs(none) and @total == total
+
+  proof first_job_is_soonest(@jobs.items())
+  proof all_clear(self, total)
+  @total = total
+  @seen = Map()
+}
+
+fn Search.take_job(edit self) -> Job {
+  proved require @is_in_order(), @jobs.size > 0
+  claim result == (old @jobs).items()[0] and @taken == old @taken + [result]
+  claim @is_in_order() and @is_due(result)
+
+  job = @jobs.pop(is_sooner) else never
+  @taken = proof_only(@taken + [job])
+  job
 }
 
 fn Search.build(edit self, job: Job) -> Phrases fails OutOfBudget {
+  proved require @is_in_order(), @is_due(job), job.total == @total
+  claim if succeeds {
+    @forest.extends(old @forest) and @forest.has_newest(old @forest, result)
+  }
+
+  claim if succeeds {
+    @forest.members(result) == (old self).product_for(job) and result.length == job.length
+  }
+
   production = @grammar.productions[job.production]
   left = @runs[production.left][job.left]
   right = @runs[production.right][job.right]
@@ -112,29 +191,71 @@ fn Search.build(edit self, job: Job) -> Phrases fails OutOfBudget {
 }
 
 // Adds a run to its part, and schedules a job for it with each run that it can be joined to. Each
-// pair of runs gets one job, from whichever is published later. A second job would look like a
-// clash, so for A → B B, only the right side pairs a run with itself.
+// pair of runs gets one job, from whichever is published later.
 fn Search.publish(edit self, part: PartId, run: Phrases) fails OutOfBudget {
-  @schedule(part, @runs[part].size, run.length, :left)
+  proved require @is_in_order(), @has_published(run.first), @can_publish(part, run)
+  claim @adds_run(old self, part, run)
+  claim if succeeds { @is_in_order() and @has_published(run.end()) }
+
+  spec before = self
   @runs[part].push(run)
-  @schedule(part, @runs[part].size - 1, run.length, :right)
+  proof new_run_is_in_order(before, self, part, run)
+  for at in 0..@bounds.uses[part].size {
+    invariant @has_ordered_jobs()
+    invariant every job: Job {
+      @jobs.items().count_of(job)
+        == before.jobs.items().count_of(job)
+          + if @use_that_schedules(job, part) is some(own) {
+            @bounds.uses[part][..at].count_of(own)
+          } else {
+            0
+          }
+    }
+
+    @schedule(part, @bounds.uses[part][at])
+  }
+
+  proof new_run_has_its_jobs(before, self, part, run)
 }
 
-fn Search.schedule(edit self, part: PartId, run: Size, run_length: Size, side: Side)
-    fails OutOfBudget {
-  for use in @bounds.uses[part] {
-    if use.side != side { continue }
-    @budget.spend(1)
-    head = @grammar.productions[use.production].head
-    around = @bounds.context_of(head).length
-    for other, sibling in @runs[@grammar.sibling(use)] {
-      length = run_length + sibling.length
-      if around + length > @max_length { break }
-      @budget.spend(1)
-      (left, right) = if side == :left { (run, other) } else { (other, run) }
-      job = Job { total: around + length, length, head, production: use.production, left, right }
-      @jobs.push(job, is_sooner)
+// Schedules the jobs that have the part's newest run at one of its uses.
+fn Search.schedule(edit self, part: PartId, use: Use) fails OutOfBudget {
+  proved require @has_ordered_runs(),
+    @has_ordered_jobs(),
+    @grammar.has_part(part),
+    @bounds.uses[part].has(use)
+  proved require @runs[part].last() is some(newest)
+    and @total <= outside(@bounds.contexts, part) + newest.length
+  claim @has_ordered_jobs()
+  claim if succeeds {
+    every job: Job {
+      @jobs.items().count_of(job)
+        == (old @jobs).items().count_of(job) + one_if(@use_that_schedules(job, part) == use)
     }
+  }
+
+  @budget.spend(1)
+  run = @runs[part].size - 1
+  head = @grammar.productions[use.production].head
+  around = @bounds.context_of(head).length
+  beside = @grammar.sibling(use)
+  for other, sibling in @runs[beside] {
+    invariant @has_ordered_jobs()
+    invariant every job: Job {
+      @jobs.items().count_of(job)
+        == (old @jobs).items().count_of(job)
+          + one_if(@use_that_schedules(job, part) == use and job.run_opposite(use) < other)
+    }
+
+    length = @runs[part][run].length + sibling.length
+    if around + length > @max_length { break }
+
+    // A second job would look like a clash, so for A → B B, only one side pairs a run with itself.
+    if use.side == :left and beside == part and other == run { break }
+    @budget.spend(1)
+    (left, right) = if use.side == :left { (run, other) } else { (other, run) }
+    job = Job { total: around + length, length, head, production: use.production, left, right }
+    @jobs.push(job, is_sooner)
   }
 }
 
@@ -148,23 +269,47 @@ fn Job.rank(self) -> (Size, Size, Int, ProductionId, Size, Size) {
 
 // Records new phrases, and stops at the first whose tokens the part already has.
 fn Search.find_clash(edit self, part: PartId, phrases: Phrases) -> Clash? fails OutOfBudget {
+  proved require @has_valid_phrases(), @has_checked(phrases.first), @is_of_this_total(part, phrases)
+  proved require not @grammar.parts[part].is_leaf()
+  claim if succeeds and result is none { @has_checked(phrases.end()) }
+
   for phrase in phrases.first..phrases.first + phrases.count {
-    var fingerprint = @forest.fingerprints[phrase]
-    loop {
-      decreases @budget.steps_left
+    invariant @has_checked(phrase)
 
-      known = @seen.get_or_insert((part, fingerprint), phrase)
-      if known == phrase { break }
-      if @forest.spell(known, edit @budget) == @forest.spell(phrase, edit @budget) {
-        return Clash { part, first: phrases.only(known), second: phrases.only(phrase) }
-      }
-
-      // Another string has this fingerprint, so try the next.
-      fingerprint +%= 1
+    if @record(part, phrase) is some(known) {
+      return Clash { part, first: phrases.only(known), second: phrases.only(phrase) }
     }
   }
 
   none
+}
+
+// Adds a phrase to `seen`, unless the part has one with the same tokens, which it then returns.
+fn Search.record(edit self, part: PartId, phrase: Phrase) -> Phrase? fails OutOfBudget {
+  proved require @has_valid_phrases(), @has_checked(phrase), phrase < @phrase_count()
+  proved require @forest.derivations[phrase] is :join(_)
+  proved require @part_of(@forest.derivations[phrase]) == part,
+    @total_of(@forest.derivations[phrase]) == @total
+  claim if succeeds and result is none { @has_checked(phrase + 1) }
+  claim if succeeds and result is some(known) { known < phrase and @are_rivals(known, phrase) }
+
+  spec before = self
+  var fingerprint = @forest.fingerprints[phrase]
+  loop {
+    invariant identical(@seen, before.seen) and before.has_no_rival_before(phrase, fingerprint)
+    decreases @budget.steps_left
+
+    known = @seen.get_or_insert((part, fingerprint), phrase)
+    if known == phrase {
+      proof recorded_phrase_is_checked(before, self, phrase, fingerprint)
+      return none
+    }
+
+    if @forest.spell(known, edit @budget) == @forest.spell(phrase, edit @budget) { return known }
+
+    // Another string has this fingerprint, so try the next.
+    fingerprint +%= 1
+  }
 }
 
 // Extends both phrases of a clash to a complete input, by their part's shortest context.

@@ -208,13 +208,14 @@ spec fn lists_heads(
     }
 }
 
-// The table has just the two uses of each wanted production, each under its part.
+// The table has just the two uses of each wanted production, each once under its part.
 spec fn lists_uses(grammar: BinaryGrammar, uses: Uses, is_wanted: [Bool]) -> Bool {
   uses.size == grammar.parts.size
     and is_wanted.size <= grammar.productions.size
     and (every part, listed in uses.items {
       every use in listed {
-        Int(use.production) < is_wanted.size
+        listed.count_of(use) == 1
+          and Int(use.production) < is_wanted.size
           and is_wanted[Int(use.production)]
           and Int(grammar.productions[use.production].part_on(use.side)) == part
       }

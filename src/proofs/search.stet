@@ -1,0 +1,219 @@
+// Why a search misses no ambiguity: by the time that it moves on from a total, it has built every
+// derivation of that total, and compared it with all the others.
+part of search
+
+spec fn Search.phrase_count(self) -> Int { @forest.derivations.size }
+
+spec fn Search.part_of(self, derivation: Derivation) -> PartId {
+  match derivation {
+    :nothing(leaf) | :token(leaf) => leaf
+    :join(join) => if @grammar.has_production(join.production) {
+      @grammar.productions[join.production].head
+    } else {
+      @grammar.start
+    }
+  }
+}
+
+spec fn Search.total_of(self, derivation: Derivation) -> Int {
+  outside(@bounds.contexts, @part_of(derivation)) + spelling(derivation).size
+}
+
+spec fn Search.is_new(self) -> Bool {
+  @phrase_count() == 0 and @jobs.size == 0 and @has_only_leaves_below(0)
+}
+
+spec fn Search.has_only_leaves_below(self, position: Int) -> Bool {
+  @total == 0
+    and @taken.size == 0
+    and @seen.size == 0
+    and (every derivation in @forest.derivations {
+      derivation is not :join(_) and Int(@part_of(derivation)) < position
+    })
+    and @has_checked(@phrase_count())
+    and every part, runs in @runs.items { part < position or runs.size == 0 }
+}
+
+// What holds before each job. The `earlier` phrases aren't published yet, since that job adds more.
+spec fn Search.is_between_jobs(self, earlier: Phrases?) -> Bool {
+  @is_in_order() and @has_built_taken_jobs() and @has_checked(@phrase_count()) and match earlier {
+    none => @has_published(@phrase_count())
+    some(run) => @has_published(run.first)
+      and run.end() == @phrase_count()
+      and @jobs.size > 0
+      and @jobs.items()[0].total == @total
+      and @is_of_this_total(@jobs.items()[0].head, run)
+  }
+}
+
+spec fn Search.is_in_order(self) -> Bool {
+  @has_valid_phrases() and @has_ordered_runs() and @has_ordered_jobs() and @has_each_job_once()
+}
+
+spec fn Search.has_valid_phrases(self) -> Bool {
+  every derivation in @forest.derivations {
+    derives(@grammar, @part_of(derivation), derivation)
+      and (derivation is not :join(_) or @total_of(derivation) <= @total)
+  }
+}
+
+spec fn Search.has_ordered_runs(self) -> Bool {
+  every part, runs in @runs.items {
+    every j, run in runs {
+      @is_run_of(PartId(part), run)
+        and every i in 0..j { runs[i].end() <= run.first and runs[i].length <= run.length }
+    }
+  }
+}
+
+spec fn Search.is_run_of(self, part: PartId, run: Phrases) -> Bool {
+  @grammar.has_part(part)
+    and @forest.has_run(run)
+    and (every phrase in run.first..run.end() { @part_of(@forest.derivations[phrase]) == part })
+    and (run.length >= inside(@bounds.lengths, part) or run.length > @max_length)
+    and (@grammar.parts[part].is_leaf() or outside(@bounds.contexts, part) + run.length <= @total)
+}
+
+spec fn Search.is_of_this_total(self, part: PartId, run: Phrases) -> Bool {
+  @is_run_of(part, run) and outside(@bounds.contexts, part) + run.length == @total
+}
+
+// The runs have just the first `count` phrases.
+spec fn Search.has_published(self, count: Int) -> Bool {
+  (every runs in @runs.items {
+    every run in runs { run.end() <= count }
+  })
+    and every phrase, derivation in @forest.derivations {
+      if phrase < count {
+        any run in @runs_of(@part_of(derivation)) { run.covers(phrase) }
+      }
+    }
+}
+
+spec fn Search.runs_of(self, part: PartId) -> [Phrases] {
+  if Int(part) < @runs.size { @runs[part] } else { [] }
+}
+
+spec fn Search.can_publish(self, part: PartId, run: Phrases) -> Bool {
+  @is_run_of(part, run)
+    and @total <= outside(@bounds.contexts, part) + run.length
+    and every other in @runs_of(part) { other.length <= run.length }
+}
+
+spec fn Search.has_inputs_of(self, before: Search) -> Bool {
+  identical(@grammar, before.grammar)
+    and identical(@bounds, before.bounds)
+    and @max_length == before.max_length
+}
+
+spec fn Search.adds_run(self, before: Search, part: PartId, run: Phrases) -> Bool {
+  @has_inputs_of(before)
+    and @total == before.total
+    and identical(@forest, before.forest)
+    and @taken == before.taken
+    and Int(part) < before.runs.size
+    and @runs.items == before.runs.items.with_item_at(Int(part), before.runs[part] + [run])
+}
+
+spec fn Search.adds_phrases(self, before: Search) -> Bool {
+  @has_inputs_of(before)
+    and @total == before.total
+    and identical(@runs, before.runs)
+    and identical(@seen, before.seen)
+    and @forest.extends(before.forest)
+}
+
+proof fn new_phrases_keep_runs(before: Search, after: Search, published: Int) {
+  require after.adds_phrases(before),
+    before.has_ordered_runs(),
+    before.has_published(published),
+    published <= before.phrase_count()
+  claim after.has_ordered_runs() and after.has_published(published)
+}
+
+proof fn new_run_is_in_order(before: Search, after: Search, part: PartId, run: Phrases) {
+  require after.adds_run(before, part, run),
+    before.has_ordered_runs(),
+    before.has_published(run.first),
+    before.can_publish(part, run)
+  claim after.has_ordered_runs() and after.has_published(run.end())
+}
+
+proof fn job_is_built(
+  before: Search,
+  after: Search,
+  earlier: Phrases?,
+  job: Job,
+  phrases: Phrases,
+) {
+  require before.is_between_jobs(earlier), before.is_due(job), job.total == before.total
+  require before.jobs.size > 0, job == before.jobs.items()[0]
+  require after.adds_phrases(before),
+    after.taken == before.taken + [job],
+    after.forest.has_newest(before.forest, phrases)
+  require after.forest.members(phrases) == before.product_for(job), phrases.length == job.length
+  claim after.has_valid_phrases() and after.has_ordered_runs() and after.has_built_taken_jobs()
+  claim after.has_checked(phrases.first) and after.has_published((earlier else phrases).first)
+  claim after.is_of_this_total(job.head, phrases)
+    and after.is_of_this_total(job.head, earlier else phrases)
+
+  new_phrases_keep_runs(before, after, (earlier else phrases).first)
+  prove after.forest.derivations == before.forest.derivations + before.product_for(job)
+  product_is_valid(before, job)
+  product_is_added(before, after, job)
+  new_phrases_keep_checks(before, after)
+}
+
+// A derivation is no shorter than its part's shortest phrase.
+proof fn is_no_shorter(state: Search, part: PartId, derivation: Derivation) {
+  require derives(state.grammar, part, derivation), spelling(derivation).size <= state.max_length
+  claim inside(state.bounds.lengths, part) <= spelling(derivation).size
+
+  if derivation is :join(join) {
+    is_no_shorter(state, state.grammar.productions[join.production].left, join.left)
+    is_no_shorter(state, state.grammar.productions[join.production].right, join.right)
+  }
+}
+
+spec fn Search.has_finished_below(self, total: Int) -> Bool {
+  @is_between_jobs(none)
+    and total <= @max_length + 1
+    and every job in @jobs.items() { total <= job.total }
+}
+
+// By induction: a derivation's two halves have no greater totals, so they were built and published.
+proof fn was_built(state: Search, total: Int, part: PartId, derivation: Derivation) {
+  require state.has_finished_below(total),
+    derives(state.grammar, part, derivation),
+    state.total_of(derivation) < total
+  claim state.forest.derivations.has(derivation)
+
+  if derivation is :join(join) {
+    production = state.grammar.productions[join.production]
+    is_no_shorter(state, production.left, join.left)
+    is_no_shorter(state, production.right, join.right)
+    was_built(state, total, production.left, join.left)
+    was_built(state, total, production.right, join.right)
+    if state.forest.derivations.find_where(each => each == join.left) is some(left)
+        and state.forest.derivations.find_where(each => each == join.right) is some(right) {
+      pair_was_joined(state, total, join.production, left, right)
+    }
+  }
+}
+
+proof fn all_clear(state: Search, total: Int) {
+  require state.has_finished_below(total)
+  claim derives_once_below(state.grammar, total)
+
+  start = state.grammar.start
+  prove every derivation: Derivation {
+    if derives(state.grammar, start, derivation) and spelling(derivation).size < total {
+      state.forest.derivations.has(derivation)
+    }
+  } by {
+    is_no_shorter(state, start, derivation)
+    was_built(state, total, start, derivation)
+  }
+
+  unfold derives_once_below(state.grammar, total)
+}
