@@ -52,6 +52,12 @@ type Search {
   claim derives_once_below(@grammar, @total)
   claim @bounds.describe(@grammar, @max_length) and @runs.size == @grammar.parts.size
 
+// The strings and jobs that have been made, plus the steps that are left. This doesn't grow, even
+// in a call that runs out, so each of them is paid for before it's made.
+spec fn Search.allowance(self) -> Int {
+  @phrase_count() + @taken.size + @jobs.size + @budget.steps_left
+}
+
 // The forest has to be empty. It's a parameter so that a test can make fingerprints collide.
 pub fn search(
   take grammar: BinaryGrammar,
@@ -103,8 +109,10 @@ fn Search.run(edit self) -> Outcome fails OutOfBudget {
 fn Search.publish_leaves(edit self) fails OutOfBudget {
   proved require @is_new()
   claim if succeeds { @is_between_jobs(none) }
+  claim @allowance() <= (old self).allowance() + @grammar.parts.size
 
   for position in 0..@grammar.parts.size {
+    invariant @allowance() <= (old self).allowance() + position
     invariant @has_leaves_below(position) and @has_only_leaves_below(position)
     invariant @is_in_order() and @has_published(@phrase_count())
 
@@ -120,11 +128,13 @@ fn Search.publish_leaves(edit self) fails OutOfBudget {
 fn Search.first_clash(edit self) -> Clash? fails OutOfBudget {
   proved require @is_between_jobs(none)
   claim if succeeds and result is none { derives_once_below(@grammar, @max_length + 1) }
+  claim @allowance() <= (old self).allowance()
 
   // Jobs in a row that make phrases of one part and length share a run, which saves later jobs.
   var earlier: Phrases? = none
   while @jobs.peek() is some(next) {
     invariant @is_between_jobs(earlier)
+    invariant @allowance() <= (old self).allowance()
     decreases @budget.steps_left
 
     if next.total > @total { @move_on_to(next.total) }
@@ -166,7 +176,7 @@ fn Search.move_on_to(edit self, total: Size) {
 fn Search.take_job(edit self) -> Job {
   proved require @is_in_order(), @jobs.size > 0
   claim result == (old @jobs).items()[0] and @taken == old @taken + [result]
-  claim @is_in_order() and @is_due(result)
+  claim @is_in_order() and @is_due(result) and @jobs.size == old @jobs.size - 1
 
   job = @jobs.pop(is_sooner) else never
   @taken = proof_only(@taken + [job])
@@ -183,6 +193,8 @@ fn Search.build(edit self, job: Job) -> Phrases fails OutOfBudget {
     @forest.members(result) == (old self).product_for(job) and result.length == job.length
   }
 
+  claim @allowance() == (old self).allowance()
+
   production = @grammar.productions[job.production]
   left = @runs[production.left][job.left]
   right = @runs[production.right][job.right]
@@ -194,13 +206,15 @@ fn Search.build(edit self, job: Job) -> Phrases fails OutOfBudget {
 // pair of runs gets one job, from whichever is published later.
 fn Search.publish(edit self, part: PartId, run: Phrases) fails OutOfBudget {
   proved require @is_in_order(), @has_published(run.first), @can_publish(part, run)
-  claim @adds_run(old self, part, run)
+  claim @adds_run(old self, part, run) and @allowance() <= (old self).allowance()
+  claim @budget.steps_left <= (old @budget).steps_left
   claim if succeeds { @is_in_order() and @has_published(run.end()) }
 
   spec before = self
   @runs[part].push(run)
   proof new_run_is_in_order(before, self, part, run)
   for at in 0..@bounds.uses[part].size {
+    invariant @allowance() <= (old self).allowance()
     invariant @has_ordered_jobs()
     invariant every job: Job {
       @jobs.items().count_of(job)
@@ -226,7 +240,10 @@ fn Search.schedule(edit self, part: PartId, use: Use) fails OutOfBudget {
     @bounds.uses[part].has(use)
   proved require @runs[part].last() is some(newest)
     and @total <= outside(@bounds.contexts, part) + newest.length
-  claim @has_ordered_jobs()
+  claim @has_ordered_jobs() and @budget.steps_left <= (old @budget).steps_left
+
+  // Looking at a use costs a step, even if it gives no job.
+  claim @allowance() <= (old self).allowance() - one_if(succeeds)
   claim if succeeds {
     every job: Job {
       @jobs.items().count_of(job)
@@ -240,6 +257,7 @@ fn Search.schedule(edit self, part: PartId, use: Use) fails OutOfBudget {
   around = @bounds.context_of(head).length
   beside = @grammar.sibling(use)
   for other, sibling in @runs[beside] {
+    invariant @allowance() < (old self).allowance()
     invariant @has_ordered_jobs()
     invariant every job: Job {
       @jobs.items().count_of(job)
@@ -272,6 +290,7 @@ fn Search.find_clash(edit self, part: PartId, phrases: Phrases) -> Clash? fails 
   proved require @has_valid_phrases(), @has_checked(phrases.first), @is_of_this_total(part, phrases)
   proved require not @grammar.parts[part].is_leaf()
   claim if succeeds and result is none { @has_checked(phrases.end()) }
+  claim @budget.steps_left <= (old @budget).steps_left
 
   for phrase in phrases.first..phrases.first + phrases.count {
     invariant @has_checked(phrase)
@@ -291,6 +310,7 @@ fn Search.record(edit self, part: PartId, phrase: Phrase) -> Phrase? fails OutOf
   proved require @part_of(@forest.derivations[phrase]) == part,
     @total_of(@forest.derivations[phrase]) == @total
   claim if succeeds and result is none { @has_checked(phrase + 1) }
+  claim @budget.steps_left <= (old @budget).steps_left
   claim if succeeds and result is some(known) { known < phrase and @are_rivals(known, phrase) }
 
   spec before = self
