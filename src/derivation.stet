@@ -1,12 +1,19 @@
 // What a parse is in a binary grammar. These definitions are only for claims, and are never
 // compiled.
-import ./binary { BinaryGrammar, PartId, ProductionId }
+import ./binary { BinaryGrammar, PartId, ProductionId, Use }
 
 pub spec type Derivation = nothing(PartId) | token(PartId) | join(Joined)
 pub spec data Joined { production: ProductionId, left: Derivation, right: Derivation }
 
 pub spec fn joined(production: ProductionId, left: Derivation, right: Derivation) -> Derivation {
   :join(Joined { production, left, right })
+}
+
+pub spec fn beside(use: Use, used: Derivation, sibling: Derivation) -> Derivation {
+  match use.side {
+    :left => joined(use.production, used, sibling)
+    :right => joined(use.production, sibling, used)
+  }
 }
 
 pub spec fn leaf_derivation(grammar: BinaryGrammar, leaf: PartId) -> Derivation {

@@ -5,7 +5,7 @@
 // however long it is.
 import ./binary { BinaryGrammar, PartId, ProductionId, Use }
 import ./budget { Budget, OutOfBudget }
-import ./derivation { Derivation, joined, leaf_derivation, spelling }
+import ./derivation { Derivation, beside, joined, leaf_derivation, spelling }
 import ./example { Node, Span, Tree }
 
 part proofs/forest
@@ -139,6 +139,11 @@ pub fn Forest.add_product(
 // Adds the product that has `phrases` at a use, and `sibling` on the other side.
 pub fn Forest.add_beside(edit self, use: Use, phrases: Phrases, sibling: Phrases) -> Phrases {
   proved require @has_run(phrases), @has_run(sibling), can_be_joined(phrases, sibling)
+  proved require phrases.count == 1, sibling.count == 1
+  claim @extends(old self) and @has_newest(old self, result)
+  claim result.count == 1 and result.length == phrases.length + sibling.length
+  claim @derivations[result.first]
+    == beside(use, @derivations[phrases.first], @derivations[sibling.first])
 
   match use.side {
     :left => @add_product(use.production, phrases, sibling)
@@ -174,9 +179,13 @@ pub fn Forest.spell(self, phrase: Phrase, edit budget: Budget) -> List<PartId> f
 // Returns the parse tree of a rule's phrase, in the terms of the author's grammar.
 pub fn Forest.tree(self, grammar: BinaryGrammar, phrase: Phrase, edit budget: Budget) -> Tree
     fails OutOfBudget {
+  proved require phrase < @fingerprints.size
+  claim budget.steps_left <= (old budget).steps_left
+
   var nodes = List<Node>(), reached: Size = 0
   var pending: List<(Phrase, Size?)> = [(phrase, none)]
   while pending.pop() is some((next, parent)) {
+    invariant every each in pending { each.0 < @fingerprints.size }
     decreases budget.steps_left
 
     budget.spend(1)

@@ -127,6 +127,7 @@ fn Search.publish_leaves(edit self) fails OutOfBudget {
 
 fn Search.first_clash(edit self) -> Clash? fails OutOfBudget {
   proved require @is_between_jobs(none)
+  claim if succeeds and result is some(clash) { @is_clash(clash) }
   claim if succeeds and result is none { derives_once_below(@grammar, @max_length + 1) }
   claim @allowance() <= (old self).allowance()
 
@@ -288,7 +289,8 @@ fn Job.rank(self) -> (Size, Size, Int, ProductionId, Size, Size) {
 // Records new phrases, and stops at the first whose tokens the part already has.
 fn Search.find_clash(edit self, part: PartId, phrases: Phrases) -> Clash? fails OutOfBudget {
   proved require @has_valid_phrases(), @has_checked(phrases.first), @is_of_this_total(part, phrases)
-  proved require not @grammar.parts[part].is_leaf()
+  proved require not @grammar.parts[part].is_leaf(), @has_no_phrase_twice()
+  claim if succeeds and result is some(clash) { @is_clash(clash) }
   claim if succeeds and result is none { @has_checked(phrases.end()) }
   claim @budget.steps_left <= (old @budget).steps_left
 
@@ -332,33 +334,62 @@ fn Search.record(edit self, part: PartId, phrase: Phrase) -> Phrase? fails OutOf
   }
 }
 
-// Extends both phrases of a clash to a complete input, by their part's shortest context.
 fn Search.example_of(edit self, clash: Clash) -> Example fails OutOfBudget {
+  proved require @is_clash(clash)
+
+  complete = @complete(clash)
+  first = @forest.tree(@grammar, complete.first.first, edit @budget)
+  second = @forest.tree(@grammar, complete.second.first, edit @budget)
+  Example {
+    tokens: first.tokens(),
+    fork: first_fork(first, second) else panic("no phrase is built twice"),
+    first,
+    second,
+  }
+}
+
+// Extends both phrases of a clash to a complete input, by their part's shortest context.
+fn Search.complete(edit self, clash: Clash) -> Clash fails OutOfBudget {
+  proved require @is_clash(clash)
+  claim if succeeds {
+    @is_clash(result) and result.part == @grammar.start and result.first.length == @total
+  }
+
   fillers = @add_shortest_phrases()
-  var part = clash.part, first = clash.first, second = clash.second
-  while @bounds.context_of(part).use is some(use) {
+  var widened = clash
+  while @bounds.context_of(widened.part).use is some(use) {
+    invariant @is_clash(widened) and @are_fillers(fillers)
     decreases @budget.steps_left
 
     @budget.spend(1)
-    filler = fillers[@grammar.sibling(use)]
-    first = @forest.add_beside(use, first, filler)
-    second = @forest.add_beside(use, second, filler)
-    part = @grammar.productions[use.production].head
+    widened = @widen(widened, use, fillers[@grammar.sibling(use)])
   }
 
-  first_tree = @forest.tree(@grammar, first.first, edit @budget)
-  second_tree = @forest.tree(@grammar, second.first, edit @budget)
-  Example {
-    tokens: first_tree.tokens(),
-    fork: first_fork(first_tree, second_tree) else panic("no phrase is built twice"),
-    first: first_tree,
-    second: second_tree,
+  widened
+}
+
+fn Search.widen(edit self, clash: Clash, use: Use, filler: Phrases) -> Clash {
+  proved require @is_clash(clash),
+    @bounds.contexts[clash.part] is some(context) and context.use == use
+  proved require @is_filler(@grammar.sibling(use), filler)
+  claim @forest.extends(old @forest) and @is_clash(result)
+
+  Clash {
+    part: @grammar.productions[use.production].head,
+    first: @forest.add_beside(use, clash.first, filler),
+    second: @forest.add_beside(use, clash.second, filler),
   }
 }
 
 fn Search.add_shortest_phrases(edit self) -> Map<PartId, Phrases> {
+  claim @forest.extends(old @forest) and @are_fillers(result)
+  claim every shortest in @bounds.shortest { result.has(shortest.part) }
+
   var phrases = Map<PartId, Phrases>()
-  for shortest in @bounds.shortest {
+  for at, shortest in @bounds.shortest {
+    invariant @forest.extends(old @forest) and @are_fillers(phrases)
+    invariant every done in 0..at { phrases.has(@bounds.shortest[done].part) }
+
     phrases[shortest.part] = if shortest.production is some(id) {
       production = @grammar.productions[id]
       @forest.add_product(id, phrases[production.left], phrases[production.right])

@@ -57,8 +57,22 @@ spec fn Search.product_for(self, job: Job) -> [Derivation] {
 }
 
 spec fn Search.has_built_taken_jobs(self) -> Bool {
-  @has_leaves_below(@grammar.parts.size) and every job in @taken {
-    every derivation in @product_for(job) { @forest.derivations.has(derivation) }
+  @has_leaves_below(@grammar.parts.size)
+    and (every job in @taken {
+      every derivation in @product_for(job) { @forest.derivations.has(derivation) }
+    })
+    and every derivation in @forest.derivations {
+      if derivation is :join(_) {
+        any job in @taken { @product_for(job).has(derivation) }
+      }
+    }
+}
+
+spec fn Search.has_no_phrase_twice(self) -> Bool { are_distinct(@forest.derivations) }
+
+spec fn are_distinct(derivations: [Derivation]) -> Bool {
+  every j in 0..derivations.size {
+    every i in 0..j { derivations[i] != derivations[j] }
   }
 }
 
@@ -172,4 +186,46 @@ proof fn pair_was_joined(state: Search, total: Int, id: ProductionId, left: Int,
       right - rights.first,
     )
   }
+}
+
+proof fn product_is_new(state: Search, job: Job) {
+  require state.is_in_order(), state.has_built_taken_jobs(), state.has_no_phrase_twice()
+  require state.is_due(job), not state.taken.has(job)
+  claim are_distinct(state.forest.derivations + state.product_for(job))
+
+  product = state.product_for(job)
+  prove every other: Job {
+    every i in 0..product.size {
+      every j in 0..state.product_for(other).size {
+        if product[i] == state.product_for(other)[j] { job == other and i == j }
+      }
+    }
+  } by {
+    has_one_origin(state, job, i, other, j)
+  }
+
+  prove every derivation in product { not state.forest.derivations.has(derivation) }
+}
+
+// Each half of a derivation is one phrase, which is in one run.
+proof fn has_one_origin(state: Search, job: Job, i: Int, other: Job, j: Int) {
+  require state.has_ordered_runs(), state.has_no_phrase_twice()
+  require 0 <= i < state.product_for(job).size, 0 <= j < state.product_for(other).size
+  require state.product_for(job)[i] == state.product_for(other)[j]
+  claim job == other and i == j
+
+  production = state.grammar.productions[job.production]
+  width = state.runs[production.right][job.right].count
+  other_width = state.runs[production.right][other.right].count
+  has_one_place(state, production.left, job.left, i / width, other.left, j / other_width)
+  has_one_place(state, production.right, job.right, i % width, other.right, j % other_width)
+}
+
+proof fn has_one_place(state: Search, part: PartId, run: Int, i: Int, other: Int, j: Int) {
+  require state.has_ordered_runs(), state.has_no_phrase_twice()
+  require state.runs_of(part).get(run) is some(first)
+    and state.runs_of(part).get(other) is some(second)
+    and state.forest.members(first).get(i) is some(derivation)
+    and state.forest.members(second).get(j) == derivation
+  claim run == other and i == j
 }

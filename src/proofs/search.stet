@@ -100,6 +100,30 @@ spec fn Search.can_publish(self, part: PartId, run: Phrases) -> Bool {
     and every other in @runs_of(part) { other.length <= run.length }
 }
 
+spec fn Search.is_phrase_of(self, part: PartId, run: Phrases) -> Bool {
+  @forest.has_run(run)
+    and run.count == 1
+    and derives(@grammar, part, @forest.derivations[run.first])
+}
+
+// The two derivations differ, and have the total that's being built.
+spec fn Search.is_clash(self, clash: Clash) -> Bool {
+  @is_phrase_of(clash.part, clash.first)
+    and @is_phrase_of(clash.part, clash.second)
+    and @forest.derivations[clash.first.first] != @forest.derivations[clash.second.first]
+    and spelling(@forest.derivations[clash.first.first])
+      == spelling(@forest.derivations[clash.second.first])
+    and outside(@bounds.contexts, clash.part) + clash.first.length == @total
+}
+
+spec fn Search.is_filler(self, part: PartId, run: Phrases) -> Bool {
+  @is_phrase_of(part, run) and run.length == inside(@bounds.lengths, part)
+}
+
+spec fn Search.are_fillers(self, fillers: Map<PartId, Phrases>) -> Bool {
+  every part, run in fillers { @is_filler(part, run) }
+}
+
 spec fn Search.has_inputs_of(self, before: Search) -> Bool {
   identical(@grammar, before.grammar)
     and identical(@bounds, before.bounds)
@@ -153,6 +177,7 @@ proof fn job_is_built(
     after.forest.has_newest(before.forest, phrases)
   require after.forest.members(phrases) == before.product_for(job), phrases.length == job.length
   claim after.has_valid_phrases() and after.has_ordered_runs() and after.has_built_taken_jobs()
+  claim after.has_no_phrase_twice()
   claim after.has_checked(phrases.first) and after.has_published((earlier else phrases).first)
   claim after.is_of_this_total(job.head, phrases)
     and after.is_of_this_total(job.head, earlier else phrases)
@@ -161,6 +186,7 @@ proof fn job_is_built(
   prove after.forest.derivations == before.forest.derivations + before.product_for(job)
   product_is_valid(before, job)
   product_is_added(before, after, job)
+  product_is_new(before, job)
   new_phrases_keep_checks(before, after)
 }
 
