@@ -47,7 +47,7 @@ pub fn find(grammar: Grammar, max_length: Size, budget: Size) -> Outcome fails G
   spec searched = binary
   outcome = search(binary, max_length, budget)
   proof if outcome is :none_up_to(length) | :out_of_budget(some(length)) {
-    all_clear_carries_over(grammar, searched, length + 1)
+    all_clear_carries_over(searched, length + 1)
   }
 
   if outcome is :ambiguous(example) and not is_genuine(grammar, example) {

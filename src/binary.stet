@@ -27,7 +27,8 @@ pub type BinaryGrammar {
   pub readonly parts: List<Part>,
   pub readonly productions: List<Production>,
   pub readonly start: PartId,
-  // The author's symbols that each part stands for.
+  // The author's grammar, and the symbols of it that each part stands for.
+  pub readonly source: ProofOnly<Grammar>,
   pub readonly symbols: ProofOnly<List<List<Symbol>>>,
 }
   claim Int(@start) < @parts.size <= max_ids and @productions.size <= max_ids
@@ -44,6 +45,17 @@ pub type BinaryGrammar {
       any production in @productions {
         Int(production.head) == at
           and splits(@symbols, production.left, production.right, @symbols[at])
+      }
+    }
+  }
+  claim every production in @productions {
+    body_of(@source, @parts, @symbols, production) is some(body)
+      and splits(@symbols, production.left, production.right, body)
+  }
+  claim every j, later in @productions {
+    every i in 0..j {
+      if @productions[i].head == later.head {
+        @parts[Int(later.head)] is :rule(_) and @productions[i].alternative != later.alternative
       }
     }
   }
@@ -85,14 +97,14 @@ pub fn BinaryGrammar.sibling(self, use: Use) -> PartId {
 // The grammar's rules are the first parts, in their own order.
 pub fn binarize(grammar: Grammar) -> BinaryGrammar fails GrammarError {
   claim succeeds == is_valid(grammar)
-  claim if succeeds { result.translates(grammar) }
+  claim if succeeds { result.source == grammar and result.is_complete() }
   claim never panics except [grammar_is_too_large]
 
   validate(grammar)
   var builder = Builder.new(grammar)
   spec start = builder
   for position, rule in grammar.rules {
-    invariant builder.extends(start)
+    invariant builder.extends(start) and builder.is_before(position, 0)
     invariant every done in 0..position { builder.binary.has_rule(done, grammar.rules[done]) }
 
     builder.add_rule(PartId(position), rule)
@@ -119,6 +131,7 @@ type Builder {
 
 fn Builder.new(grammar: Grammar) -> Builder {
   proved require is_valid(grammar)
+  claim result.binary.source == grammar and result.binary.productions.size == 0
   claim result.binary.parts[result.binary.start] == :rule(grammar.start)
   claim every at, rule in grammar.rules { result.binary.parts.get(at) == :rule(rule.name) }
   claim every rule in grammar.rules {
@@ -131,6 +144,7 @@ fn Builder.new(grammar: Grammar) -> Builder {
     start: PartId(rules[grammar.start]),
     parts: grammar.rules.map(rule => Part.rule(rule.name)) + [Part.nothing],
     productions: [],
+    source: proof_only(grammar),
     symbols: proof_only(grammar.rules.map(rule => [Symbol.rule(rule.name)]) + [[]]),
   }
 
@@ -138,12 +152,13 @@ fn Builder.new(grammar: Grammar) -> Builder {
 }
 
 fn Builder.add_rule(edit self, head: PartId, rule: Rule) {
+  proved require @binary.source.rules.get(Int(head)) == rule, @is_before(Int(head), 0)
   proved require @binary.parts.get(Int(head)) is some(:rule(_))
   proved require every symbols in rule.alternatives { are_defined(@rules, symbols) }
-  claim @extends(old self) and @binary.has_rule(Int(head), rule)
+  claim @extends(old self) and @binary.has_rule(Int(head), rule) and @is_before(Int(head) + 1, 0)
 
   for alternative, symbols in rule.alternatives {
-    invariant @extends(old self)
+    invariant @extends(old self) and @is_before(Int(head), alternative)
     invariant every done in 0..alternative {
       @binary.has_alternative(Int(head), done, rule.alternatives[done])
     }
@@ -153,12 +168,18 @@ fn Builder.add_rule(edit self, head: PartId, rule: Rule) {
 }
 
 fn Builder.add_alternative(edit self, head: PartId, alternative: Size, symbols: [Symbol]) {
+  proved require @binary.source.rules.get(Int(head)) is some(rule)
+    and rule.alternatives.get(alternative) is some(written)
+    and written == symbols
+  proved require @is_before(Int(head), alternative)
   proved require @binary.parts.get(Int(head)) is some(:rule(_)), are_defined(@rules, symbols)
   claim @extends(old self) and @binary.has_alternative(Int(head), alternative, symbols)
+  claim @is_before(Int(head), alternative + 1)
 
   var left = @nothing, right = @nothing
   for at, symbol in symbols {
     invariant @extends(old self) and splits(@binary.symbols, left, right, symbols[..at])
+    invariant @is_before(Int(head), alternative)
 
     left = if at < 2 { right } else { @add_prefix(left, right, alternative) }
     right = @part_of(symbol)

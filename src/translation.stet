@@ -2,48 +2,43 @@
 // derivation with the same tokens, from which that parse can be read back.
 import ./binary { BinaryGrammar, PartId, Production, ProductionId, splits }
 import ./derivation { Derivation, derives, derives_once_below, joined, spelling }
-import ./grammar { Grammar, Symbol }
+import ./grammar { Symbol }
 import ./meaning {
   Branch, Parse, applies, follows, is_clear_below, is_parse_of, leaves, stands_for,
 }
 
-pub proof fn all_clear_carries_over(grammar: Grammar, binary: BinaryGrammar, length: Int) {
-  require binary.translates(grammar), derives_once_below(binary, length)
-  claim is_clear_below(grammar, length)
+pub proof fn all_clear_carries_over(binary: BinaryGrammar, length: Int) {
+  require binary.is_complete(), derives_once_below(binary, length)
+  claim is_clear_below(binary.source, length)
 
   prove every one: Parse {
     every other: Parse {
-      if is_parse_of(grammar, leaves(one), one)
-          and is_parse_of(grammar, leaves(one), other)
+      if is_parse_of(binary.source, leaves(one), one)
+          and is_parse_of(binary.source, leaves(one), other)
           and leaves(one).size < length {
         one == other
       }
     }
   } by {
-    parses_are_equal(grammar, binary, length, one, other)
+    parses_are_equal(binary, length, one, other)
   }
 
-  unfold is_clear_below(grammar, length)
+  unfold is_clear_below(binary.source, length)
 }
 
-proof fn parses_are_equal(
-  grammar: Grammar,
-  binary: BinaryGrammar,
-  length: Int,
-  one: Parse,
-  other: Parse,
-) {
-  require binary.translates(grammar), derives_once_below(binary, length), leaves(one).size < length
-  require is_parse_of(grammar, leaves(one), one), is_parse_of(grammar, leaves(one), other)
+proof fn parses_are_equal(binary: BinaryGrammar, length: Int, one: Parse, other: Parse) {
+  require binary.is_complete(), derives_once_below(binary, length), leaves(one).size < length
+  require is_parse_of(binary.source, leaves(one), one),
+    is_parse_of(binary.source, leaves(one), other)
   claim one == other
 
   first = derivation_of(binary, binary.start, [one])
   second = derivation_of(binary, binary.start, [other])
-  reads_back(grammar, binary, binary.start, [one])
-  reads_back(grammar, binary, binary.start, [other])
+  reads_back(binary, binary.start, [one])
+  reads_back(binary, binary.start, [other])
   spells_its_leaves(binary, binary.start, first)
   spells_its_leaves(binary, binary.start, second)
-  spellings_are_unique(grammar, binary, spelling(first), spelling(second), leaves(one))
+  spellings_are_unique(binary, spelling(first), spelling(second), leaves(one))
   unfold derives_once_below(binary, length)
   prove first == second
 }
@@ -80,7 +75,7 @@ spec fn body_of(parses: [Parse]) -> [Parse] {
   if parses is [:branch(branch)] { branch.children } else { parses }
 }
 
-spec fn stand_for(parses: [Parse], symbols: [Symbol]) -> Bool {
+pub spec fn stand_for(parses: [Parse], symbols: [Symbol]) -> Bool {
   parses.size == symbols.size and every k in 0..parses.size { stands_for(parses[k], symbols[k]) }
 }
 
@@ -115,60 +110,51 @@ spec fn derivation_of(binary: BinaryGrammar, part: PartId, parses: [Parse]) -> D
   )
 }
 
-proof fn reads_back(grammar: Grammar, binary: BinaryGrammar, part: PartId, parses: [Parse]) {
-  require binary.translates(grammar),
-    binary.has_part(part),
-    stand_for(parses, binary.symbols[Int(part)])
-  require every parse in parses { follows(grammar, parse) }
+proof fn reads_back(binary: BinaryGrammar, part: PartId, parses: [Parse]) {
+  require binary.is_complete(), binary.has_part(part), stand_for(parses, binary.symbols[Int(part)])
+  require every parse in parses { follows(binary.source, parse) }
   decreases (parses.sum(parse => node_count(parse)), parses.size)
   claim derives(binary, part, derivation_of(binary, part, parses))
   claim parses_of(binary, derivation_of(binary, part, parses)) == parses
 
   if binary.parts[part] is :rule(_) | :prefix {
-    some_production_fits(grammar, binary, part, parses)
+    some_production_fits(binary, part, parses)
     if binary.productions.find_where(each => fits(binary, each, part, parses)) is some(at) {
       body = body_of(parses)
       cut = max(body.size - 1, 0)
-      reads_back(grammar, binary, binary.productions[at].left, body[..cut])
-      reads_back(grammar, binary, binary.productions[at].right, body[cut..])
+      reads_back(binary, binary.productions[at].left, body[..cut])
+      reads_back(binary, binary.productions[at].right, body[cut..])
       prove body[..cut] + body[cut..] == body
     }
   }
 }
 
-proof fn some_production_fits(
-  grammar: Grammar,
-  binary: BinaryGrammar,
-  part: PartId,
-  parses: [Parse],
-) {
-  require binary.translates(grammar),
-    binary.has_part(part),
-    stand_for(parses, binary.symbols[Int(part)])
+proof fn some_production_fits(binary: BinaryGrammar, part: PartId, parses: [Parse]) {
+  require binary.is_complete(), binary.has_part(part), stand_for(parses, binary.symbols[Int(part)])
   require binary.parts[part] is :rule(_) | :prefix,
-    every parse in parses { follows(grammar, parse) }
+    every parse in parses { follows(binary.source, parse) }
   claim any production in binary.productions { fits(binary, production, part, parses) }
 
   if parses is [:branch(branch)] {
-    prove follows(grammar, parses[0])
-    if grammar.rules.find_where(rule => applies(rule, branch)) is some(at) {
+    prove follows(binary.source, parses[0])
+    if binary.source.rules.find_where(rule => applies(rule, branch)) is some(at) {
       prove at == Int(part)
       prove binary.has_alternative(
         at,
         branch.alternative,
-        grammar.rules[at].alternatives[branch.alternative],
+        binary.source.rules[at].alternatives[branch.alternative],
       )
     }
   }
 }
 
-spec fn spells(binary: BinaryGrammar, tokens: [PartId], texts: [Text]) -> Bool {
+pub spec fn spells(binary: BinaryGrammar, tokens: [PartId], texts: [Text]) -> Bool {
   tokens.size == texts.size and every k in 0..tokens.size {
     binary.parts.get(Int(tokens[k])) is some(:token(text)) and text == texts[k]
   }
 }
 
-proof fn spells_its_leaves(binary: BinaryGrammar, part: PartId, derivation: Derivation) {
+pub proof fn spells_its_leaves(binary: BinaryGrammar, part: PartId, derivation: Derivation) {
   require derives(binary, part, derivation)
   claim spells(
     binary,
@@ -188,13 +174,12 @@ proof fn spells_its_leaves(binary: BinaryGrammar, part: PartId, derivation: Deri
 }
 
 proof fn spellings_are_unique(
-  grammar: Grammar,
   binary: BinaryGrammar,
   one: [PartId],
   other: [PartId],
   texts: [Text],
 ) {
-  require binary.translates(grammar), spells(binary, one, texts), spells(binary, other, texts)
+  require binary.is_complete(), spells(binary, one, texts), spells(binary, other, texts)
   claim one == other
 
   prove every k in 0..one.size { one[k] == other[k] }

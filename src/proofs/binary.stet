@@ -2,9 +2,9 @@
 part of binary
 
 // It has each of the author's rules and alternatives, and no rule or token has two parts.
-pub spec fn BinaryGrammar.translates(self, grammar: Grammar) -> Bool {
-  @parts[@start] == :rule(grammar.start)
-    and (every at, rule in grammar.rules {
+pub spec fn BinaryGrammar.is_complete(self) -> Bool {
+  @parts[@start] == :rule(@source.start)
+    and (every at, rule in @source.rules {
       @parts.get(at) == :rule(rule.name) and @has_rule(at, rule)
     })
     and every i, one in @parts {
@@ -45,6 +45,18 @@ pub spec fn splits(
     and by_part[Int(right)] == symbols[cut..]
 }
 
+// The symbols that a production should join: its prefix's, or else its alternative's.
+spec fn body_of(
+  source: Grammar,
+  parts: [Part],
+  by_part: [List<Symbol>],
+  production: Production,
+) -> [Symbol]? {
+  head = Int(production.head)
+  if parts.get(head) == :prefix { return by_part.get(head) }
+  (try source.rules.get(head)).alternatives.get(production.alternative)
+}
+
 spec fn Part.can_stand_for(self, symbols: [Symbol]) -> Bool {
   match self {
     :nothing => symbols.size == 0
@@ -56,10 +68,20 @@ spec fn Part.can_stand_for(self, symbols: [Symbol]) -> Bool {
 
 spec fn Builder.extends(self, earlier: Builder) -> Bool {
   identical(@rules, earlier.rules)
+    and @binary.source == earlier.binary.source
     and @binary.start == earlier.binary.start
     and earlier.binary.parts.is_prefix_of(@binary.parts)
     and earlier.binary.symbols.is_prefix_of(@binary.symbols)
     and earlier.binary.productions.is_prefix_of(@binary.productions)
+}
+
+// Only the alternatives that come before this one have been added.
+spec fn Builder.is_before(self, head: Int, alternative: Int) -> Bool {
+  every production in @binary.productions {
+    @binary.parts[production.head] is :prefix
+      or Int(production.head) < head
+      or (Int(production.head) == head and production.alternative < alternative)
+  }
 }
 
 spec fn are_defined(rules: Map<Text, Size>, symbols: [Symbol]) -> Bool {
