@@ -91,6 +91,16 @@ pub spec fn leaves(parse: Parse) -> [Text] {
   }
 }
 
+// A parse and all those inside it, each before its children.
+pub spec fn preorder(parse: Parse) -> [Parse] {
+  claim result.size >= 1
+
+  match parse {
+    :leaf(_) => [parse]
+    :branch(branch) => [parse] + branch.children.flat_map(child => preorder(child))
+  }
+}
+
 // The parse that starts at a position in a tree.
 pub spec fn nested(tree: Tree, at: Int) -> Parse {
   decreases (tree.nodes.size - at, 1, 0)
