@@ -6,7 +6,7 @@ import ./src/binary { binarize }
 import ./src/check { is_genuine }
 import ./src/example as examples
 import ./src/grammar as grammars
-import ./src/meaning { is_clear_below, shows_ambiguity, shows_fork }
+import ./src/meaning { is_clear_below, is_in_preorder, shows_ambiguity, shows_fork }
 import ./src/outcome as outcomes
 import ./src/search { search }
 import ./src/translation { all_clear_carries_over }
@@ -40,7 +40,14 @@ pub fn find(grammar: Grammar, max_length: Size, budget: Size) -> Outcome fails G
   }
 
   claim if succeeds and result is :ambiguous(example) {
-    shows_ambiguity(grammar, example) and shows_fork(example)
+    shows_ambiguity(grammar, example)
+      and shows_fork(example)
+      and is_in_preorder(example.first)
+      and is_in_preorder(example.second)
+  }
+
+  claim if succeeds and result is :ambiguous(example) {
+    example.tokens.size <= max_length and is_clear_below(grammar, example.tokens.size)
   }
 
   binary = binarize(grammar)
@@ -50,6 +57,7 @@ pub fn find(grammar: Grammar, max_length: Size, budget: Size) -> Outcome fails G
     all_clear_carries_over(searched, length + 1)
   }
 
+  proof if outcome is :ambiguous(example) { all_clear_carries_over(searched, example.tokens.size) }
   if outcome is :ambiguous(example) and not is_genuine(grammar, example) {
     panic("the search made an example that isn't genuine")
   }

@@ -28,6 +28,17 @@ pub spec fn spelling(derivation: Derivation) -> [PartId] {
   }
 }
 
+pub spec fn part_of(grammar: BinaryGrammar, derivation: Derivation) -> PartId {
+  match derivation {
+    :nothing(leaf) | :token(leaf) => leaf
+    :join(join) => if grammar.has_production(join.production) {
+      grammar.productions[join.production].head
+    } else {
+      grammar.start
+    }
+  }
+}
+
 pub spec fn derives(grammar: BinaryGrammar, part: PartId, derivation: Derivation) -> Bool {
   match derivation {
     :nothing(leaf) => leaf == part and grammar.has_part(part) and grammar.parts[part] is :nothing

@@ -1,6 +1,7 @@
 // An input with two parse trees, and the place where they part.
 import json
 import ./grammar { Symbol }
+import ./layout { token_of }
 
 // Deeper nodes say their depth and aren't indented further, or the text of a deep tree would grow
 // with the square of its size.
@@ -45,6 +46,8 @@ pub fn first_fork(first: Tree, second: Tree) -> Fork? {
 
 // Returns the tree's leaves, from left to right.
 pub fn Tree.tokens(self) -> List<Text> {
+  claim result == @nodes.flat_map(node => token_of(node))
+
   @nodes.filter_map(node => if node.symbol is :token(text) { text } else { none })
 }
 

@@ -5,10 +5,21 @@
 // however long it is.
 import ./binary { BinaryGrammar, PartId, ProductionId, Use }
 import ./budget { Budget, OutOfBudget }
-import ./derivation { Derivation, beside, joined, leaf_derivation, spelling }
+import ./derivation { Derivation, beside, derives, joined, leaf_derivation, part_of, spelling }
 import ./example { Node, Span, Tree }
+import ./layout {
+  adds_child, all_is_laid_out, describes, is_laid_out_so_far, lays_out, next_child_is_laid_out,
+}
+import ./listing {
+  are_listed_at, child_position, children_are_in_order, children_of,
+  listed_parses_have_their_tokens, listed_parses_split, listing_has_the_leaves, listing_of,
+  listing_starts, listings_join, own_token, tokens_before,
+}
+import ./meaning { Parse, leaves, preorder }
+import ./reading_back { parse_of }
+import ./translation { parses_of, spells_its_leaves }
 
-part proofs/forest
+part proofs/forest, proofs/tree
 
 // A phrase's position in its forest.
 pub type Phrase = Size
@@ -179,14 +190,39 @@ pub fn Forest.spell(self, phrase: Phrase, edit budget: Budget) -> List<PartId> f
 // Returns the parse tree of a rule's phrase, in the terms of the author's grammar.
 pub fn Forest.tree(self, grammar: BinaryGrammar, phrase: Phrase, edit budget: Budget) -> Tree
     fails OutOfBudget {
-  proved require phrase < @fingerprints.size
-  claim budget.steps_left <= (old budget).steps_left
+  proved require @derivations.get(phrase) is some(derivation)
+    and derives(grammar, grammar.start, derivation)
+
+  spec root = parse_of(grammar, @derivations[phrase])
+
+  proved require grammar.parts[grammar.start] is :rule(_), leaves(root).size <= 1 << 56
+  claim if succeeds { lays_out(result, root) }
+  claim if succeeds {
+    result.nodes.size <= (old budget).steps_left - budget.steps_left
+  }
 
   var nodes = List<Node>(), reached: Size = 0
   var pending: List<(Phrase, Size?)> = [(phrase, none)]
+  spec var awaited: List<Awaited> = [
+    Awaited { parses: [root], parent: none, first_child: 0, position: 0 },
+  ]
+  proof listing_has_the_leaves([root])
   while pending.pop() is some((next, parent)) {
-    invariant every each in pending { each.0 < @fingerprints.size }
+    invariant awaited.size == pending.size and every at, each in pending {
+      @has_parses(grammar, each.0, awaited[at].parses)
+        and each.1 == awaited[at].parent
+        and (each.1 is not none or each.0 == phrase)
+    }
+
+    invariant are_the_rest(awaited, root, nodes.size) and is_laid_out_so_far(nodes, root)
+    invariant reached == tokens_before(preorder(root), nodes.size)
+    invariant nodes.size <= (old budget).steps_left - budget.steps_left
     decreases budget.steps_left
+
+    spec var top = awaited[awaited.size - 1]
+    spec awaited = awaited[..awaited.size - 1]
+    proof spells_its_leaves(grammar, part_of(grammar, @derivations[next]), @derivations[next])
+    proof listed_parses_have_their_tokens(preorder(root), top.position, top.parses)
 
     budget.spend(1)
     block = @block_of(next)
@@ -196,18 +232,40 @@ pub fn Forest.tree(self, grammar: BinaryGrammar, phrase: Phrase, edit budget: Bu
     // A prefix has no node, so what it joins belongs to its own parent.
     var owner = parent
     if node_for(grammar, origin, span) is some(node) {
-      if parent is some(at) { nodes[at].children.push(nodes.size) }
-      owner = nodes.size
-      nodes.push(node)
+      spec before = nodes
+      owner = add_node(edit nodes, parent, node)
+      proof awaited_node_opens(root, top)
+      proof awaited_node_is_written(root, top, before, nodes)
+      spec top = top.children()
     }
 
     match origin {
       :leaf(_) => reached = span.end
-      :join(join) => pending.extend([(join.right, owner), (join.left, owner)])
+      :join(join) => {
+        pending.extend([(join.right, owner), (join.left, owner)])
+        spec left = parses_of(grammar, @derivations[join.left])
+        spec right = parses_of(grammar, @derivations[join.right])
+        proof awaited_parses_split(root, top, left, right, awaited)
+        spec awaited = awaited + [top.past(left, right), top.with_only(left)]
+      }
     }
   }
 
-  Tree { nodes }
+  tree = Tree { nodes }
+  proof all_is_laid_out(tree, root)
+  tree
+}
+
+// Returns the new node's position.
+fn add_node(edit nodes: List<Node>, parent: Size?, take node: Node) -> Size {
+  proved require (parent else -1) < nodes.size, node.children.size == 0
+  claim adds_child(old nodes, nodes, parent else -1)
+    and result == (old nodes).size
+    and nodes[result] == node
+
+  if parent is some(at) { nodes[at].children.push(nodes.size) }
+  nodes.push(node)
+  nodes.size - 1
 }
 
 // Returns none for a part that isn't one of the author's symbols.

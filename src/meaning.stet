@@ -91,6 +91,11 @@ pub spec fn leaves(parse: Parse) -> [Text] {
   }
 }
 
+pub spec fn is_in_preorder(tree: Tree) -> Bool {
+  parses = preorder(nested(tree, 0))
+  tree.nodes.size == parses.size and every at, parse in parses { nested(tree, at) == parse }
+}
+
 // A parse and all those inside it, each before its children.
 pub spec fn preorder(parse: Parse) -> [Parse] {
   claim result.size >= 1

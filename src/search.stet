@@ -10,10 +10,15 @@
 import ./binary { BinaryGrammar, PartId, ProductionId, Use }
 import ./bounds { Bounds, inside, least_total, measure, outside }
 import ./budget { Budget, OutOfBudget }
-import ./derivation { Derivation, derives, derives_once_below, joined, leaf_derivation, spelling }
+import ./derivation {
+  Derivation, derives, derives_once_below, joined, leaf_derivation, part_of, spelling,
+}
 import ./example { Example, first_fork }
 import ./forest { Forest, Phrase, Phrases, product_has_pair, product_of }
+import ./layout { layout_reads_back }
+import ./meaning { is_in_preorder }
 import ./outcome { Outcome }
+import ./reading_back { clash_carries_over, parse_of }
 
 part proofs/search, proofs/jobs, proofs/seen
 
@@ -65,7 +70,14 @@ pub fn search(
   steps: Size,
   take forest: Forest = Forest.new(),
 ) -> Outcome {
-  proved require forest.derivations.size == 0
+  proved require grammar.is_complete(), forest.derivations.size == 0
+  claim if result is :ambiguous(example) {
+    example.tokens.size <= max_length
+      and derives_once_below(grammar, example.tokens.size)
+      and is_in_preorder(example.first)
+      and is_in_preorder(example.second)
+  }
+
   claim if result is :none_up_to(length) {
     length == max_length and derives_once_below(grammar, length + 1)
   }
@@ -95,8 +107,14 @@ fn Search.new(
 }
 
 fn Search.run(edit self) -> Outcome fails OutOfBudget {
-  proved require @is_new()
+  proved require @grammar.is_complete(), @is_new()
   claim if succeeds { result is not :out_of_budget(_) }
+  claim if succeeds and result is :ambiguous(example) {
+    example.tokens.size == @total
+      and is_in_preorder(example.first)
+      and is_in_preorder(example.second)
+  }
+
   claim if succeeds and result is :none_up_to(length) {
     length == @max_length and derives_once_below(@grammar, length + 1)
   }
@@ -335,11 +353,21 @@ fn Search.record(edit self, part: PartId, phrase: Phrase) -> Phrase? fails OutOf
 }
 
 fn Search.example_of(edit self, clash: Clash) -> Example fails OutOfBudget {
-  proved require @is_clash(clash)
+  proved require @grammar.is_complete(), @is_clash(clash)
+  claim if succeeds {
+    result.tokens.size == @total and is_in_preorder(result.first) and is_in_preorder(result.second)
+  }
 
   complete = @complete(clash)
+  spec one = @forest.derivations[complete.first.first]
+  spec other = @forest.derivations[complete.second.first]
+  proof clash_carries_over(@grammar, one, other)
+
   first = @forest.tree(@grammar, complete.first.first, edit @budget)
   second = @forest.tree(@grammar, complete.second.first, edit @budget)
+  proof layout_reads_back(first, parse_of(@grammar, one))
+  proof layout_reads_back(second, parse_of(@grammar, other))
+
   Example {
     tokens: first.tokens(),
     fork: first_fork(first, second) else panic("no phrase is built twice"),

@@ -3,7 +3,8 @@ part of binary
 
 // It has each of the author's rules and alternatives, and no rule or token has two parts.
 pub spec fn BinaryGrammar.is_complete(self) -> Bool {
-  @parts[@start] == :rule(@source.start)
+  is_valid(@source)
+    and @parts[@start] == :rule(@source.start)
     and (every at, rule in @source.rules {
       @parts.get(at) == :rule(rule.name) and @has_rule(at, rule)
     })

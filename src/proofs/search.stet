@@ -4,16 +4,7 @@ part of search
 
 spec fn Search.phrase_count(self) -> Int { @forest.derivations.size }
 
-spec fn Search.part_of(self, derivation: Derivation) -> PartId {
-  match derivation {
-    :nothing(leaf) | :token(leaf) => leaf
-    :join(join) => if @grammar.has_production(join.production) {
-      @grammar.productions[join.production].head
-    } else {
-      @grammar.start
-    }
-  }
-}
+spec fn Search.part_of(self, derivation: Derivation) -> PartId { part_of(@grammar, derivation) }
 
 spec fn Search.total_of(self, derivation: Derivation) -> Int {
   outside(@bounds.contexts, @part_of(derivation)) + spelling(derivation).size
