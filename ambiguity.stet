@@ -6,7 +6,9 @@ import ./src/binary { binarize }
 import ./src/check { is_genuine }
 import ./src/example as examples
 import ./src/grammar as grammars
-import ./src/meaning { is_clear_below, is_in_preorder, shows_ambiguity, shows_fork }
+import ./src/meaning {
+  has_no_earlier_fork, is_clear_below, is_in_preorder, shows_ambiguity, shows_fork,
+}
 import ./src/outcome as outcomes
 import ./src/search { search }
 import ./src/translation { all_clear_carries_over }
@@ -42,6 +44,7 @@ pub fn find(grammar: Grammar, max_length: Size, budget: Size) -> Outcome fails G
   claim if succeeds and result is :ambiguous(example) {
     shows_ambiguity(grammar, example)
       and shows_fork(example)
+      and has_no_earlier_fork(example)
       and is_in_preorder(example.first)
       and is_in_preorder(example.second)
   }

@@ -1,7 +1,9 @@
 // An input with two parse trees, and the place where they part.
 import json
 import ./grammar { Symbol }
-import ./layout { token_of }
+import ./layout { lays_out, token_of }
+import ./meaning { nested, preorder }
+import ./parting { agree_before, is_first_fork, spans_show_the_choice, stay_in_step }
 
 // Deeper nodes say their depth and aren't indented further, or the text of a deep tree would grow
 // with the square of its size.
@@ -31,8 +33,22 @@ pub data Example { tokens: List<Text>, first: Tree, second: Tree, fork: Fork }
 
 // Returns the first place where two parses of one input part, or none if they're the same parse.
 pub fn first_fork(first: Tree, second: Tree) -> Fork? {
+  spec first_parse = nested(first, 0)
+  spec second_parse = nested(second, 0)
+
+  proved require lays_out(first, first_parse), lays_out(second, second_parse)
+  proved require stay_in_step(first_parse, second_parse)
+  claim if result is some(fork) {
+    is_first_fork(fork, preorder(first_parse), preorder(second_parse))
+  } else {
+    first_parse == second_parse
+  }
+
   // Until the trees part, each position holds the same symbol and span in both.
   for at, node in first.nodes {
+    invariant agree_before(preorder(first_parse), preorder(second_parse), at)
+
+    proof spans_show_the_choice(first, first_parse, second, second_parse, at)
     other = second.nodes[at]
     is_same_choice =
       node.alternative == other.alternative and first.child_spans(node) == second.child_spans(other)

@@ -132,3 +132,34 @@ proof fn children_read_back(tree: Tree, root: Parse, at: Int, count: Int) {
     node_reads_back(tree, root, tree.nodes[at].children[count - 1])
   }
 }
+
+// A node's children lay out its parse's, and each starts where the one before it ends.
+pub proof fn children_tile(tree: Tree, root: Parse, at: Int) {
+  require lays_out(tree, root), 0 <= at < tree.nodes.size
+
+  spec node = tree.nodes[at]
+
+  claim every k in 0..node.children.size { has_child_in_place(tree, root, at, k) }
+
+  prove every k in 0..node.children.size { has_child_in_place(tree, root, at, k) } by {
+    if k > 0 { child_is_listed(root, at, k - 1) }
+    child_is_listed(root, at, k)
+    child_is_listed(root, at, k + 1)
+  }
+}
+
+spec fn has_child_in_place(tree: Tree, root: Parse, at: Int, k: Int) -> Bool {
+  node = tree.nodes.get(at) else return false
+  parse = preorder(root).get(at) else return false
+  position = node.children.get(k) else return false
+  child = tree.nodes.get(position) else return false
+  at < position
+    and preorder(root).get(position) == children_of(parse).get(k)
+    and (if k == 0 {
+      child.span.start == node.span.start
+    } else {
+      tree.nodes.get(node.children[k - 1]) is some(previous)
+        and child.span.start == previous.span.end
+    })
+    and (k + 1 < node.children.size or child.span.end == node.span.end)
+}

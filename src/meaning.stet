@@ -47,6 +47,27 @@ pub spec fn shows_fork(example: Example) -> Bool {
       })
 }
 
+// The trees make the same choice at each node before the fork.
+pub spec fn has_no_earlier_fork(example: Example) -> Bool {
+  every at in 0..example.fork.node {
+    make_same_choice(nested(example.first, at), nested(example.second, at))
+  }
+}
+
+// They're one token, or one alternative of one rule with the tokens divided alike.
+pub spec fn make_same_choice(one: Parse, other: Parse) -> Bool {
+  match one {
+    :leaf(_) => one == other
+    :branch(first) => other is :branch(second)
+      and first.rule == second.rule
+      and first.alternative == second.alternative
+      and first.children.size == second.children.size
+      and every k in 0..first.children.size {
+        leaves(first.children[k]).size == leaves(second.children[k]).size
+      }
+  }
+}
+
 pub spec fn covers(parse: Parse, tokens: [Text], start: Int, end: Int) -> Bool {
   0 <= start <= end <= tokens.size and leaves(parse) == tokens[start..end]
 }

@@ -16,8 +16,8 @@ import ./derivation {
 import ./example { Example, first_fork }
 import ./forest { Forest, Phrase, Phrases, product_has_pair, product_of }
 import ./layout { layout_reads_back }
-import ./meaning { is_in_preorder }
 import ./outcome { Outcome }
+import ./parting { is_well_made, parses_stay_in_step }
 import ./reading_back { clash_carries_over, parse_of }
 
 part proofs/search, proofs/jobs, proofs/seen
@@ -74,8 +74,7 @@ pub fn search(
   claim if result is :ambiguous(example) {
     example.tokens.size <= max_length
       and derives_once_below(grammar, example.tokens.size)
-      and is_in_preorder(example.first)
-      and is_in_preorder(example.second)
+      and is_well_made(grammar.source, example)
   }
 
   claim if result is :none_up_to(length) {
@@ -110,9 +109,7 @@ fn Search.run(edit self) -> Outcome fails OutOfBudget {
   proved require @grammar.is_complete(), @is_new()
   claim if succeeds { result is not :out_of_budget(_) }
   claim if succeeds and result is :ambiguous(example) {
-    example.tokens.size == @total
-      and is_in_preorder(example.first)
-      and is_in_preorder(example.second)
+    example.tokens.size == @total and is_well_made(@grammar.source, example)
   }
 
   claim if succeeds and result is :none_up_to(length) {
@@ -355,7 +352,7 @@ fn Search.record(edit self, part: PartId, phrase: Phrase) -> Phrase? fails OutOf
 fn Search.example_of(edit self, clash: Clash) -> Example fails OutOfBudget {
   proved require @grammar.is_complete(), @is_clash(clash)
   claim if succeeds {
-    result.tokens.size == @total and is_in_preorder(result.first) and is_in_preorder(result.second)
+    result.tokens.size == @total and is_well_made(@grammar.source, result)
   }
 
   complete = @complete(clash)
@@ -367,6 +364,7 @@ fn Search.example_of(edit self, clash: Clash) -> Example fails OutOfBudget {
   second = @forest.tree(@grammar, complete.second.first, edit @budget)
   proof layout_reads_back(first, parse_of(@grammar, one))
   proof layout_reads_back(second, parse_of(@grammar, other))
+  proof parses_stay_in_step(@grammar.source, parse_of(@grammar, one), parse_of(@grammar, other))
 
   Example {
     tokens: first.tokens(),
