@@ -2,7 +2,7 @@
 
 pub module
 
-import ./src/binary { binarize }
+import ./src/binary { binarize, grammar_is_too_large }
 import ./src/check { is_genuine }
 import ./src/example as examples
 import ./src/grammar as grammars
@@ -32,6 +32,7 @@ pub type Span = examples.Span
 // Reading the grammar isn't counted.
 pub fn find(grammar: Grammar, max_length: Size, budget: Size) -> Outcome fails GrammarError {
   claim terminates
+  claim never panics except [grammar_is_too_large]
   claim succeeds == grammars.is_valid(grammar)
   claim if succeeds and result is :none_up_to(length) {
     length == max_length and is_clear_below(grammar, length + 1)

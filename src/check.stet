@@ -1,18 +1,27 @@
 // Checks an example against the grammar as its author wrote it. This shares no code with the
 // search, so a slip there can't become a false report.
 import ./example { Example, Fork, Node, Span, Tree }
-import ./grammar { Grammar, Rule, Symbol, rule_positions }
+import ./grammar { Grammar, Rule, Symbol, is_valid, rule_positions }
+import ./layout { children_tile, lays_out }
+import ./listing {
+  child_is_listed, child_position, children_are_in_order, children_of, each_follows,
+  each_has_its_tokens, listing_of,
+}
 import ./meaning {
   Parse, applies, follows, is_parse_of, leaves, nested, nested_children, shows_ambiguity,
-  shows_fork, covers, stands_for,
+  shows_fork, covers, preorder, stands_for,
 }
+import ./parting { children_start_together, is_well_made }
 
-part proofs/check
+part proofs/check, proofs/acceptance
 
 // Whether both trees are complete parses of the example's tokens, and part at its fork.
 pub fn is_genuine(grammar: Grammar, example: Example) -> Bool {
   claim if result { shows_ambiguity(grammar, example) and shows_fork(example) }
+  claim if is_well_made(grammar, example) { result }
+  claim never panics
 
+  proof if is_well_made(grammar, example) { well_made_fork_passes(grammar, example) }
   is_complete_parse(grammar, example.tokens, example.first)
     and is_complete_parse(grammar, example.tokens, example.second)
     and reaches_fork(example)
@@ -22,6 +31,11 @@ pub fn is_genuine(grammar: Grammar, example: Example) -> Bool {
 fn is_complete_parse(grammar: Grammar, tokens: [Text], tree: Tree) -> Bool {
   claim if result { is_sound(tokens, tree) }
   claim if result { is_parse_of(grammar, tokens, nested(tree, 0)) }
+  claim if is_written_parse(grammar, tokens, tree) { result }
+
+  proof if is_written_parse(grammar, tokens, tree) {
+    written_nodes_are_valid(grammar, tokens, tree)
+  }
 
   root = tree.nodes.first() else return false
   if root.symbol != :rule(grammar.start) { return false }
@@ -44,7 +58,11 @@ fn check_node(
   tree: Tree,
   at: Size,
 ) -> Bool {
+  require at < tree.nodes.size
   claim if result { is_valid_node(grammar, tokens, tree, at) }
+  claim if are_positions_of(grammar, positions) and is_valid_node(grammar, tokens, tree, at) {
+    result
+  }
 
   node = tree.nodes[at]
   if not node.span.start <= node.span.end <= tokens.size { return false }
@@ -68,7 +86,8 @@ fn is_leaf(node: Node, text: Str, tokens: [Text]) -> Bool {
 
 // Whether a node's children are these symbols, and cover its span from left to right.
 fn has_children(tree: Tree, at: Size, symbols: [Symbol]) -> Bool {
-  claim if result { has_symbols(tree, at, symbols) and tiles(tree, at) }
+  require at < tree.nodes.size
+  claim result == (has_symbols(tree, at, symbols) and tiles(tree, at))
 
   node = tree.nodes[at]
   if node.children.size != symbols.size { return false }
@@ -98,10 +117,14 @@ fn reaches_fork(example: Example) -> Bool {
     nested(first, example.fork.node) == nested(second, example.fork.node)
   }
 
+  claim if agree_up_to_fork(example) { result }
+
+  spec root = nested(first, 0)
   var at: Size = 0
   while at < example.fork.node {
     // Equal parses agree all along a path, so two that differ at the fork differ as a whole.
     invariant if nested(first, 0) == nested(second, 0) { nested(first, at) == nested(second, at) }
+    invariant if agree_up_to_fork(example) { is_above_fork(example, at) }
     decreases example.fork.node - at
 
     children = example.first.nodes[at].children
@@ -109,6 +132,11 @@ fn reaches_fork(example: Example) -> Bool {
     if example.second.nodes[at].children.get(k) != children[k] { return false }
     proof child_matches(example.tokens, first, at, k)
     proof child_matches(example.tokens, second, at, k)
+    proof if agree_up_to_fork(example) {
+      child_is_listed(root, at, k)
+      children_are_in_order(preorder(root), at, k, k + 1)
+    }
+
     at = children[k]
   }
 
@@ -117,6 +145,7 @@ fn reaches_fork(example: Example) -> Bool {
 
 fn parts_at(example: Example) -> Bool {
   proved require is_sound(example.tokens, example.first), is_sound(example.tokens, example.second)
+  claim if differ_at_fork(example) { result }
   claim if result { shows_fork(example) }
   claim if result {
     nested(example.first, example.fork.node) != nested(example.second, example.fork.node)

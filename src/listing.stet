@@ -1,7 +1,7 @@
 // Facts about a *listing*, which is a parse in preorder: where each parse's children are in it, and
 // how many tokens come before each. These are only for proofs, and are never compiled.
 import ./grammar { Grammar }
-import ./meaning { Parse, follows, leaves, preorder }
+import ./meaning { Parse, covers, follows, leaves, preorder }
 
 pub spec fn children_of(parse: Parse) -> [Parse] {
   if parse is :branch(branch) { branch.children } else { [] }
@@ -167,4 +167,19 @@ pub proof fn no_child_is_shared(root: Parse, outer: Int, k: Int, inner: Int, j: 
   child_is_listed(root, outer, k)
   each_is_listed_whole(children_of(listing[outer])[..k], inner - outer - 1)
   children_are_in_order(listing, inner, j, children_of(listing[inner]).size)
+}
+
+pub proof fn each_has_its_tokens(root: Parse, at: Int) {
+  spec listing = preorder(root)
+  spec start = tokens_before(listing, at)
+
+  require 0 <= at < listing.size
+
+  claim covers(listing[at], leaves(root), start, start + leaves(listing[at]).size)
+
+  prove listing_of([root]) == listing
+  each_is_listed_whole([root], at)
+  listing_starts([listing[at]])
+  listing_has_the_leaves([root])
+  listed_parses_have_their_tokens(listing, at, [listing[at]])
 }

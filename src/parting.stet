@@ -155,3 +155,27 @@ pub proof fn spans_show_the_choice(first: Tree, one: Parse, second: Tree, other:
     prove every k in 0..ones.size { first.nodes[ones[k]].span == second.nodes[others[k]].span }
   }
 }
+
+// If the parses agree up to a child, the children before it are the same, and so are their sizes.
+pub proof fn children_start_together(grammar: Grammar, one: Parse, other: Parse, at: Int, k: Int) {
+  spec first = preorder(one)
+  spec second = preorder(other)
+
+  require parse_one_input(grammar, one, other),
+    0 <= at < first.size,
+    0 <= k < children_of(first[at]).size
+  require agree_before(first, second, child_position(first, at, k))
+
+  claim child_position(first, at, k) == child_position(second, at, k)
+
+  prove listing_of([one]) == first and listing_of([other]) == second
+  prove make_same_choice(first[at], second[at])
+  each_follows(grammar, [one], at)
+  each_follows(grammar, [other], at)
+  children_are_alike(grammar, first[at], second[at])
+  child_is_listed(one, at, k)
+  child_is_listed(other, at, k)
+  ones = children_of(first[at])[..k]
+  others = children_of(second[at])[..k]
+  listings_stay_in_step(grammar, ones, others, min(listing_of(ones).size, listing_of(others).size))
+}

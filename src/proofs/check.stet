@@ -10,7 +10,8 @@ spec fn is_valid_node(grammar: Grammar, tokens: [Text], tree: Tree, at: Int) -> 
   node = tree.nodes[at]
   if not node.span.start <= node.span.end <= tokens.size { return false }
   match node.symbol {
-    :token(text) => node.children.size == 0
+    :token(text) => node.alternative is none
+      and node.children.size == 0
       and node.span.end == node.span.start + 1
       and tokens[node.span.start] == text
     :rule(_) => tiles(tree, at) and any rule in grammar.rules { is_use_of(rule, tree, at) }
