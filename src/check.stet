@@ -129,7 +129,7 @@ fn reaches_fork(example: Example) -> Bool {
 
     children = example.first.nodes[at].children
     k = children.find_last_where(child => child <= example.fork.node) else return false
-    if example.second.nodes[at].children.get(k) != children[k] { return false }
+    if children[k] <= at or example.second.nodes[at].children.get(k) != children[k] { return false }
     proof child_matches(example.tokens, first, at, k)
     proof child_matches(example.tokens, second, at, k)
     proof if agree_up_to_fork(example) {

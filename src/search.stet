@@ -210,6 +210,7 @@ fn Search.build(edit self, job: Job) -> Phrases fails OutOfBudget {
   }
 
   claim @allowance() == (old self).allowance()
+  claim if succeeds { @budget.steps_left < old @budget.steps_left }
 
   production = @grammar.productions[job.production]
   left = @runs[production.left][job.left]
@@ -256,7 +257,8 @@ fn Search.schedule(edit self, part: PartId, use: Use) fails OutOfBudget {
     @bounds.uses[part].has(use)
   proved require @runs[part].last() is some(newest)
     and @total <= outside(@bounds.contexts, part) + newest.length
-  claim @has_ordered_jobs() and @budget.steps_left <= (old @budget).steps_left
+  claim @has_ordered_jobs()
+  claim @budget.steps_left <= (old @budget).steps_left
 
   // Looking at a use costs a step, even if it gives no job.
   claim @allowance() <= (old self).allowance() - one_if(succeeds)
