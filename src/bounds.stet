@@ -73,7 +73,8 @@ fn shortest_phrases(grammar: BinaryGrammar, max_length: Size) -> (List<Shortest>
     }
   }
 
-  var unsettled = all_parts(grammar)
+  // This count lets `stet add`, which proves no claims, see that the loop ends.
+  var unsettled: Size = grammar.parts.size
   spec var reached = 0
   while offers.pop(is_shorter) is some(best) {
     invariant is_heap(offers.items(), is_shorter)
@@ -87,11 +88,12 @@ fn shortest_phrases(grammar: BinaryGrammar, max_length: Size) -> (List<Shortest>
 
     invariant lengths_are_least(grammar, lengths, offers.items(), max_length)
     invariant lengths_are_reached(grammar, found, lengths, max_length)
-    invariant every at, known in lengths.items { unsettled.has(PartId(at)) == (known is none) }
-    decreases (unsettled.size, offers.size)
+    invariant unsettled == lengths.items.count(length => length is none)
+    decreases (unsettled, offers.size)
 
     spec reached = best.length
-    if not unsettled.swap_remove(best.part) { continue }
+    if lengths[best.part] is not none { continue }
+    unsettled -= 1
     spec before = lengths
     spec waiting = offers.items()
     lengths[best.part] = best.length
@@ -133,7 +135,7 @@ fn shortest_contexts(grammar: BinaryGrammar, lengths: Lengths, max_length: Size)
     offers.push(Context { part: grammar.start, length: 0, use: none }, is_tighter)
   }
 
-  var unsettled = all_parts(grammar)
+  var unsettled: Size = grammar.parts.size
   spec var reached = 0
   while offers.pop(is_tighter) is some(best) {
     invariant is_heap(offers.items(), is_tighter)
@@ -147,11 +149,12 @@ fn shortest_contexts(grammar: BinaryGrammar, lengths: Lengths, max_length: Size)
 
     invariant contexts_are_least(grammar, lengths, contexts, offers.items(), max_length)
     invariant contexts_are_reached(grammar, lengths, contexts, max_length)
-    invariant every at, known in contexts.items { unsettled.has(PartId(at)) == (known is none) }
-    decreases (unsettled.size, offers.size)
+    invariant unsettled == contexts.items.count(context => context is none)
+    decreases (unsettled, offers.size)
 
     spec reached = best.length
-    if not unsettled.swap_remove(best.part) { continue }
+    if contexts[best.part] is not none { continue }
+    unsettled -= 1
     spec waiting = offers.items()
     contexts[best.part] = best
     for at, id in by_head[best.part] {
@@ -189,16 +192,6 @@ fn shortest_contexts(grammar: BinaryGrammar, lengths: Lengths, max_length: Size)
   }
 
   contexts
-}
-
-// Each search removes a part from this set as it settles it. That lets `stet add` see that they
-// end, though it proves no claims.
-fn all_parts(grammar: BinaryGrammar) -> Set<PartId> {
-  claim every at in 0..grammar.parts.size { result.has(PartId(at)) }
-
-  var parts = Set<PartId>()
-  for part: PartId, _ in grammar.parts { parts.add(part) }
-  parts
 }
 
 fn productions_by_head(grammar: BinaryGrammar) -> SideTable<PartId, List<ProductionId>> {
