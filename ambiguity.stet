@@ -34,6 +34,8 @@ pub fn find(grammar: Grammar, max_length: Size, budget: Size) -> Outcome fails G
   claim terminates
   claim never panics except [grammar_is_too_large]
   claim succeeds == grammars.is_valid(grammar)
+
+  // An all-clear is true, however early the budget ran out.
   claim if succeeds and result is :none_up_to(length) {
     length == max_length and is_clear_below(grammar, length + 1)
   }
@@ -42,16 +44,18 @@ pub fn find(grammar: Grammar, max_length: Size, budget: Size) -> Outcome fails G
     length < max_length and is_clear_below(grammar, length + 1)
   }
 
+  // An example is real, and its fork is the first place where its trees part.
   claim if succeeds and result is :ambiguous(example) {
-    shows_ambiguity(grammar, example)
-      and shows_fork(example)
-      and has_no_earlier_fork(example)
-      and is_in_preorder(example.first)
-      and is_in_preorder(example.second)
+    shows_ambiguity(grammar, example) and shows_fork(example) and has_no_earlier_fork(example)
+  }
+
+  // It's within the maximum length, and there's no shorter one.
+  claim if succeeds and result is :ambiguous(example) {
+    example.tokens.size <= max_length and is_clear_below(grammar, example.tokens.size)
   }
 
   claim if succeeds and result is :ambiguous(example) {
-    example.tokens.size <= max_length and is_clear_below(grammar, example.tokens.size)
+    is_in_preorder(example.first) and is_in_preorder(example.second)
   }
 
   binary = binarize(grammar)

@@ -2,8 +2,8 @@
 // for proofs, and are never compiled.
 import ./example { Node, Tree }
 import ./listing {
-  child_is_listed, child_position, children_are_in_order, children_of, listing_has_the_leaves,
-  no_child_is_shared, own_token, tokens_before,
+  child_is_listed, child_position, children_are_in_order, children_of, each_leaf_is_a_token,
+  listing_has_the_leaves, no_child_is_shared, own_token, tokens_before,
 }
 import ./meaning { Parse, is_in_preorder, leaves, nested, nested_children, preorder, stands_for }
 
@@ -105,6 +105,12 @@ pub proof fn layout_reads_back(tree: Tree, root: Parse) {
 
   prove every at in 0..tree.nodes.size { nested(tree, at) == preorder(root)[at] } by {
     node_reads_back(tree, root, at)
+  }
+
+  prove every at, node in tree.nodes {
+    node.span.start == preorder(root)[..at].count(parse => parse is :leaf(_))
+  } by {
+    each_leaf_is_a_token(preorder(root)[..at])
   }
 
   flat_map_same(tree.nodes, node => token_of(node), preorder(root), parse => own_token(parse))

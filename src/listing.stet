@@ -40,6 +40,10 @@ pub proof fn listings_join(left: [Parse], right: [Parse]) {
   claim tokens_in(left + right) == tokens_in(left) + tokens_in(right)
 }
 
+pub proof fn each_leaf_is_a_token(listing: [Parse]) {
+  claim tokens_in(listing).size == listing.count(parse => parse is :leaf(_))
+}
+
 // What's left to list once the first parse has been.
 pub spec fn after_first(parses: [Parse]) -> [Parse] {
   if parses.size == 0 { [] } else { children_of(parses[0]) + parses[1..] }

@@ -112,9 +112,14 @@ pub spec fn leaves(parse: Parse) -> [Text] {
   }
 }
 
+// The tree has a node for each parse in it, in order, whose span is where that parse's leaves are.
 pub spec fn is_in_preorder(tree: Tree) -> Bool {
   parses = preorder(nested(tree, 0))
-  tree.nodes.size == parses.size and every at, parse in parses { nested(tree, at) == parse }
+  tree.nodes.size == parses.size and every at, node in tree.nodes {
+    nested(tree, at) == parses[at]
+      and node.span.start == parses[..at].count(parse => parse is :leaf(_))
+      and node.span.end == node.span.start + leaves(parses[at]).size
+  }
 }
 
 // A parse and all those inside it, each before its children.

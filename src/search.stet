@@ -95,6 +95,8 @@ fn Search.new(
   steps: Size,
   take forest: Forest,
 ) -> Search {
+  claim result.budget.steps_left == steps
+
   Search {
     bounds: measure(grammar, max_length),
     runs: SideTable.filled(grammar.parts, []),
