@@ -65,7 +65,10 @@ pub fn find(grammar: Grammar, max_length: Size, budget: Size) -> Outcome fails G
     all_clear_carries_over(searched, length + 1)
   }
 
+  // That an example is a shortest one is an all-clear too, for the lengths below it.
   proof if outcome is :ambiguous(example) { all_clear_carries_over(searched, example.tokens.size) }
+
+  // This is proved to pass. It stays as a second defense, which doesn't depend on the prover.
   if outcome is :ambiguous(example) and not is_genuine(grammar, example) {
     panic("the search made an example that isn't genuine")
   }

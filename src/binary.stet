@@ -102,9 +102,7 @@ pub fn binarize(grammar: Grammar) -> BinaryGrammar fails GrammarError {
 
   validate(grammar)
   var builder = Builder.new(grammar)
-  spec start = builder
   for position, rule in grammar.rules {
-    invariant builder.extends(start) and builder.is_before(position, 0)
     invariant every done in 0..position { builder.binary.has_rule(done, grammar.rules[done]) }
 
     builder.add_rule(PartId(position), rule)
@@ -158,7 +156,6 @@ fn Builder.add_rule(edit self, head: PartId, rule: Rule) {
   claim @extends(old self) and @binary.has_rule(Int(head), rule) and @is_before(Int(head) + 1, 0)
 
   for alternative, symbols in rule.alternatives {
-    invariant @extends(old self) and @is_before(Int(head), alternative)
     invariant every done in 0..alternative {
       @binary.has_alternative(Int(head), done, rule.alternatives[done])
     }

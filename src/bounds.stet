@@ -3,7 +3,7 @@
 // within the maximum length, and how to extend any phrase to a shortest complete input.
 //
 // Both are shortest-path searches, so their time depends only on the size of the grammar.
-import ./binary { BinaryGrammar, PartId, Production, ProductionId, Side, Use }
+import ./binary { BinaryGrammar, PartId, Production, ProductionId, Use }
 
 part proofs/bounds
 
@@ -62,7 +62,6 @@ fn shortest_phrases(grammar: BinaryGrammar, max_length: Size) -> (List<Shortest>
   var found = List<Shortest>(), offers = Heap<Shortest>()
   for part: PartId, kind in grammar.parts {
     invariant is_heap(offers.items(), is_shorter)
-    invariant every offer in offers.items() { offer.is_reached(grammar, lengths, max_length) }
     invariant every at in 0..Int(part) {
       leaf_is_covered(grammar, lengths, offers.items(), at, max_length)
     }
@@ -198,11 +197,7 @@ fn productions_by_head(grammar: BinaryGrammar) -> SideTable<PartId, List<Product
   claim lists_heads(grammar, result, grammar.productions.size)
 
   var by_head = SideTable<PartId, List<ProductionId>>.filled(grammar.parts, [])
-  for id: ProductionId, production in grammar.productions {
-    invariant lists_heads(grammar, by_head, Int(id))
-
-    by_head[production.head].push(id)
-  }
+  for id: ProductionId, production in grammar.productions { by_head[production.head].push(id) }
 
   by_head
 }

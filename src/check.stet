@@ -8,8 +8,8 @@ import ./listing {
   each_has_its_tokens, listing_of,
 }
 import ./meaning {
-  Parse, applies, follows, is_parse_of, leaves, nested, nested_children, shows_ambiguity,
-  shows_fork, covers, preorder, stands_for,
+  Parse, follows, is_parse_of, leaves, nested, nested_children, shows_ambiguity, shows_fork, covers,
+  preorder, stands_for,
 }
 import ./parting { children_start_together, is_well_made }
 

@@ -12,8 +12,8 @@ import ./layout {
 }
 import ./listing {
   are_listed_at, child_position, children_are_in_order, children_of,
-  listed_parses_have_their_tokens, listed_parses_split, listing_has_the_leaves, listing_of,
-  listing_starts, listings_join, own_token, tokens_before,
+  listed_parses_have_their_tokens, listing_has_the_leaves, listing_of, listing_starts,
+  listings_join, own_token, tokens_before,
 }
 import ./meaning { Parse, leaves, preorder }
 import ./reading_back { parse_of }

@@ -65,8 +65,6 @@ pub fn validate(grammar: Grammar) fails GrammarError {
 
   var names = Set<Str>()
   for position, rule in grammar.rules {
-    invariant has_distinct_names(grammar, position)
-    invariant every i in 0..position { names.has(grammar.rules[i].name) }
     invariant every name in names {
       any i in 0..position { grammar.rules[i].name == name }
     }

@@ -76,11 +76,9 @@ pub proof fn next_child_is_laid_out(
   } by {
     if at < parent { no_child_is_shared(root, at, j, parent, k) }
     if at > parent { no_child_is_shared(root, parent, k, at, j) }
-    if at == parent { children_are_in_order(listing, at, min(j, k), max(j, k)) }
   }
 
   if k > 0 { children_are_in_order(listing, parent, k - 1, k) }
-  prove before[parent].children.size == k
 }
 
 pub proof fn all_is_laid_out(tree: Tree, root: Parse) {
@@ -135,6 +133,8 @@ proof fn children_read_back(tree: Tree, root: Parse, at: Int, count: Int) {
   if count > 0 {
     children_read_back(tree, root, at, count - 1)
     child_is_listed(root, at, count - 1)
+
+    // The induction goes from the end of the list, since each child comes after its parent.
     node_reads_back(tree, root, tree.nodes[at].children[count - 1])
   }
 }
@@ -150,7 +150,6 @@ pub proof fn children_tile(tree: Tree, root: Parse, at: Int) {
   prove every k in 0..node.children.size { has_child_in_place(tree, root, at, k) } by {
     if k > 0 { child_is_listed(root, at, k - 1) }
     child_is_listed(root, at, k)
-    child_is_listed(root, at, k + 1)
   }
 }
 

@@ -55,8 +55,6 @@ pub proof fn listing_starts(parses: [Parse]) {
   claim listing_of(parses) == [parses[0]] + listing_of(after_first(parses))
   claim leaves_of(parses) == own_token(parses[0]) + leaves_of(after_first(parses))
 
-  prove parses == [parses[0]] + parses[1..]
-
   listings_join([parses[0]], parses[1..])
   listings_join(children_of(parses[0]), parses[1..])
 }
@@ -68,7 +66,6 @@ pub proof fn listing_has_the_leaves(parses: [Parse]) {
   if parses.size > 0 {
     listing_starts(parses)
     listing_has_the_leaves(after_first(parses))
-    listings_join([parses[0]], listing_of(after_first(parses)))
   }
 }
 
@@ -81,11 +78,7 @@ pub proof fn each_is_listed_whole(parses: [Parse], at: Int) {
   claim are_listed_at(listing, at + 1, children_of(listing[at]))
 
   listing_starts(parses)
-  if at > 0 {
-    each_is_listed_whole(after_first(parses), at - 1)
-  } else {
-    listings_join(children_of(parses[0]), parses[1..])
-  }
+  if at > 0 { each_is_listed_whole(after_first(parses), at - 1) }
 }
 
 pub proof fn each_follows(grammar: Grammar, parses: [Parse], at: Int) {
@@ -95,14 +88,6 @@ pub proof fn each_follows(grammar: Grammar, parses: [Parse], at: Int) {
 
   listing_starts(parses)
   if at > 0 { each_follows(grammar, after_first(parses), at - 1) }
-}
-
-pub proof fn listed_parses_split(listing: [Parse], at: Int, left: [Parse], right: [Parse]) {
-  require are_listed_at(listing, at, left + right)
-  claim are_listed_at(listing, at, left)
-    and are_listed_at(listing, at + listing_of(left).size, right)
-
-  listings_join(left, right)
 }
 
 pub proof fn listed_parses_have_their_tokens(listing: [Parse], at: Int, parses: [Parse]) {
@@ -117,10 +102,7 @@ pub proof fn listed_parses_have_their_tokens(listing: [Parse], at: Int, parses: 
 
   next = at + listing_of(parses).size
   listing_has_the_leaves(parses)
-  prove listing[..next] == listing[..at] + listing_of(parses)
-  listings_join(listing[..at], listing_of(parses))
   prove listing == listing[..next] + listing[next..]
-  listings_join(listing[..next], listing[next..])
 }
 
 pub proof fn children_are_in_order(listing: [Parse], at: Int, k: Int, later: Int) {
@@ -131,11 +113,6 @@ pub proof fn children_are_in_order(listing: [Parse], at: Int, k: Int, later: Int
   claim if k < later {
     child_position(listing, at, k) < child_position(listing, at, later)
   }
-
-  children = children_of(listing[at])
-  if k < later { listing_starts(children[k..later]) }
-  prove children[..later] == children[..k] + children[k..later]
-  listings_join(children[..k], children[k..later])
 }
 
 pub proof fn child_is_listed(root: Parse, at: Int, k: Int) {
@@ -153,10 +130,7 @@ pub proof fn child_is_listed(root: Parse, at: Int, k: Int) {
 
   prove listing_of([root]) == listing
   each_is_listed_whole([root], at)
-  prove children == children[..k] + children[k..]
-  listed_parses_split(listing, at + 1, children[..k], children[k..])
   listed_parses_have_their_tokens(listing, at + 1, children[..k])
-  if k < children.size { listing_starts(children[k..]) }
 }
 
 // A parse that's listed between another and its k-th child is inside an earlier child.
@@ -181,9 +155,7 @@ pub proof fn each_has_its_tokens(root: Parse, at: Int) {
 
   claim covers(listing[at], leaves(root), start, start + leaves(listing[at]).size)
 
-  prove listing_of([root]) == listing
   each_is_listed_whole([root], at)
-  listing_starts([listing[at]])
   listing_has_the_leaves([root])
   listed_parses_have_their_tokens(listing, at, [listing[at]])
 }

@@ -80,7 +80,6 @@ pub proof fn parses_stay_in_step(grammar: Grammar, one: Parse, other: Parse) {
   require parse_one_input(grammar, one, other)
   claim stay_in_step(one, other)
 
-  prove listing_of([one]) == preorder(one) and listing_of([other]) == preorder(other)
   prove every at in 0..=preorder(one).size {
     if agree_before(preorder(one), preorder(other), at) {
       if at == preorder(one).size {
@@ -115,8 +114,6 @@ proof fn listings_stay_in_step(grammar: Grammar, ones: [Parse], others: [Parse],
     if at > 0 {
       children_are_alike(grammar, ones[0], others[0])
       listings_stay_in_step(grammar, after_first(ones), after_first(others), at - 1)
-      prove first[..at] == [ones[0]] + listing_of(after_first(ones))[..at - 1]
-      prove second[..at] == [others[0]] + listing_of(after_first(others))[..at - 1]
       listings_join([ones[0]], listing_of(after_first(ones))[..at - 1])
       listings_join([others[0]], listing_of(after_first(others))[..at - 1])
     }
@@ -168,8 +165,6 @@ pub proof fn children_start_together(grammar: Grammar, one: Parse, other: Parse,
 
   claim child_position(first, at, k) == child_position(second, at, k)
 
-  prove listing_of([one]) == first and listing_of([other]) == second
-  prove make_same_choice(first[at], second[at])
   each_follows(grammar, [one], at)
   each_follows(grammar, [other], at)
   children_are_alike(grammar, first[at], second[at])

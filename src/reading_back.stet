@@ -2,7 +2,7 @@
 // reads back as parses of that grammar, and no two read back alike.
 import ./binary { BinaryGrammar, PartId }
 import ./derivation { Derivation, derives, spelling }
-import ./meaning { Parse, applies, follows, is_parse_of, leaves }
+import ./meaning { Parse, follows, is_parse_of, leaves }
 import ./translation { parses_of, spells_its_leaves, stand_for }
 
 // The parse that a rule's derivation stands for.
@@ -40,10 +40,6 @@ proof fn follows_the_source(binary: BinaryGrammar, part: PartId, derivation: Der
   if derivation is :join(join) {
     follows_the_source(binary, binary.productions[join.production].left, join.left)
     follows_the_source(binary, binary.productions[join.production].right, join.right)
-    prove if binary.parts[part] is :rule(_) {
-      parses_of(binary, derivation) is [:branch(branch)]
-        and applies(binary.source.rules[Int(part)], branch)
-    }
   }
 }
 
@@ -61,8 +57,6 @@ proof fn reads_back_uniquely(
   if one is :join(first) and other is :join(second) {
     prove first.production == second.production
     production = binary.productions[first.production]
-    follows_the_source(binary, production.left, first.left)
-    follows_the_source(binary, production.left, second.left)
     reads_back_uniquely(binary, production.left, first.left, second.left)
     reads_back_uniquely(binary, production.right, first.right, second.right)
   }

@@ -8,7 +8,7 @@
 // - when the first phrase of some total is built, every shorter input has at most one parse, and
 // - the first clash, in its shortest context, is a shortest ambiguous input.
 import ./binary { BinaryGrammar, PartId, ProductionId, Use }
-import ./bounds { Bounds, inside, least_total, measure, outside }
+import ./bounds { Bounds, inside, measure, outside }
 import ./budget { Budget, OutOfBudget }
 import ./derivation {
   Derivation, derives, derives_once_below, joined, leaf_derivation, part_of, spelling,
@@ -233,8 +233,6 @@ fn Search.publish(edit self, part: PartId, run: Phrases) fails OutOfBudget {
   @runs[part].push(run)
   proof new_run_is_in_order(before, self, part, run)
   for at in 0..@bounds.uses[part].size {
-    invariant @allowance() <= (old self).allowance()
-    invariant @has_ordered_jobs()
     invariant every job: Job {
       @jobs.items().count_of(job)
         == before.jobs.items().count_of(job)
@@ -314,8 +312,6 @@ fn Search.find_clash(edit self, part: PartId, phrases: Phrases) -> Clash? fails 
   claim @budget.steps_left <= (old @budget).steps_left
 
   for phrase in phrases.first..phrases.first + phrases.count {
-    invariant @has_checked(phrase)
-
     if @record(part, phrase) is some(known) {
       return Clash { part, first: phrases.only(known), second: phrases.only(phrase) }
     }

@@ -1,11 +1,9 @@
 // Why an all-clear for a binary grammar is one for the author's grammar too: each parse has a
 // derivation with the same tokens, from which that parse can be read back.
-import ./binary { BinaryGrammar, PartId, Production, ProductionId, splits }
+import ./binary { BinaryGrammar, PartId, Production, ProductionId }
 import ./derivation { Derivation, derives, derives_once_below, joined, spelling }
 import ./grammar { Symbol }
-import ./meaning {
-  Branch, Parse, applies, follows, is_clear_below, is_parse_of, leaves, stands_for,
-}
+import ./meaning { Branch, Parse, follows, is_clear_below, is_parse_of, leaves, stands_for }
 
 pub proof fn all_clear_carries_over(binary: BinaryGrammar, length: Int) {
   require binary.is_complete(), derives_once_below(binary, length)
@@ -22,8 +20,6 @@ pub proof fn all_clear_carries_over(binary: BinaryGrammar, length: Int) {
   } by {
     parses_are_equal(binary, length, one, other)
   }
-
-  unfold is_clear_below(binary.source, length)
 }
 
 proof fn parses_are_equal(binary: BinaryGrammar, length: Int, one: Parse, other: Parse) {
@@ -39,8 +35,6 @@ proof fn parses_are_equal(binary: BinaryGrammar, length: Int, one: Parse, other:
   spells_its_leaves(binary, binary.start, first)
   spells_its_leaves(binary, binary.start, second)
   spellings_are_unique(binary, spelling(first), spelling(second), leaves(one))
-  unfold derives_once_below(binary, length)
-  prove first == second
 }
 
 // The parses of the symbols that a derivation's part stands for.
@@ -134,18 +128,6 @@ proof fn some_production_fits(binary: BinaryGrammar, part: PartId, parses: [Pars
   require binary.parts[part] is :rule(_) | :prefix,
     every parse in parses { follows(binary.source, parse) }
   claim any production in binary.productions { fits(binary, production, part, parses) }
-
-  if parses is [:branch(branch)] {
-    prove follows(binary.source, parses[0])
-    if binary.source.rules.find_where(rule => applies(rule, branch)) is some(at) {
-      prove at == Int(part)
-      prove binary.has_alternative(
-        at,
-        branch.alternative,
-        binary.source.rules[at].alternatives[branch.alternative],
-      )
-    }
-  }
 }
 
 pub spec fn spells(binary: BinaryGrammar, tokens: [PartId], texts: [Text]) -> Bool {
@@ -165,11 +147,6 @@ pub proof fn spells_its_leaves(binary: BinaryGrammar, part: PartId, derivation: 
   if derivation is :join(join) {
     spells_its_leaves(binary, binary.productions[join.production].left, join.left)
     spells_its_leaves(binary, binary.productions[join.production].right, join.right)
-    flat_map_join(
-      parses_of(binary, join.left),
-      parses_of(binary, join.right),
-      parse => leaves(parse),
-    )
   }
 }
 
@@ -181,6 +158,4 @@ proof fn spellings_are_unique(
 ) {
   require binary.is_complete(), spells(binary, one, texts), spells(binary, other, texts)
   claim one == other
-
-  prove every k in 0..one.size { one[k] == other[k] }
 }

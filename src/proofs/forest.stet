@@ -112,7 +112,6 @@ proof fn fingerprints_join(multiplier: u64, left: [PartId], right: [PartId]) {
   if right.last() is some(last) {
     rest = right[..right.size - 1]
     fingerprints_join(multiplier, left, rest)
-    prove (left + right)[..left.size + rest.size] == left + rest
     wrapping_distributes(
       fingerprint_of(multiplier, left),
       scale_of(multiplier, rest.size),
@@ -128,10 +127,7 @@ proof fn scales_multiply(multiplier: u64, left: Int, right: Int) {
   claim scale_of(multiplier, left + right)
     == scale_of(multiplier, left) *% scale_of(multiplier, right)
 
-  if right > 0 {
-    scales_multiply(multiplier, left, right - 1)
-    wrapping_distributes(scale_of(multiplier, left), scale_of(multiplier, right - 1), 0, multiplier)
-  }
+  if right > 0 { scales_multiply(multiplier, left, right - 1) }
 }
 
 proof fn wrapping_distributes(a: u64, b: u64, c: u64, factor: u64) {

@@ -107,16 +107,6 @@ proof fn new_run_has_its_jobs(before: Search, after: Search, part: PartId, run: 
     if after.use_that_schedules(job, part) is some(own) {
       after.bounds.uses[part].count_of(own) == 1
     }
-  } by {
-    prove least_total(
-      after.grammar.productions[job.production],
-      after.bounds.lengths,
-      after.bounds.contexts,
-    ) <= after.max_length
-  }
-
-  prove every job: Job {
-    before.is_due(job) == (after.is_due(job) and after.use_that_schedules(job, part) is none)
   }
 }
 

@@ -207,8 +207,10 @@ proof fn was_built(state: Search, total: Int, part: PartId, derivation: Derivati
 
   if derivation is :join(join) {
     production = state.grammar.productions[join.production]
-    is_no_shorter(state, production.left, join.left)
+
+    // The right half's context needs no more room than the left half takes, and the reverse.
     is_no_shorter(state, production.right, join.right)
+    is_no_shorter(state, production.left, join.left)
     was_built(state, total, production.left, join.left)
     was_built(state, total, production.right, join.right)
     if state.forest.derivations.find_where(each => each == join.left) is some(left)

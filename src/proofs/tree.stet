@@ -90,13 +90,11 @@ proof fn awaited_parses_split(
   claim are_the_rest(below + [whole.past(left, right), whole.with_only(left)], root, whole.position)
 
   listings_join(left, right)
-  listed_parses_split(preorder(root), whole.position, left, right)
   children_are_in_order(
     preorder(root),
     whole.parent else 0,
     whole.first_child,
     whole.first_child + left.size,
   )
-  prove whole.with_only(left).is_in(root) and whole.past(left, right).is_in(root)
   prove are_the_rest(below + [whole.past(left, right)], root, whole.with_only(left).end())
 }
