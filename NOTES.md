@@ -6,11 +6,12 @@
 
 ## Rules that must always hold
 1. An example is real: both trees follow my grammar from its start rule, they have exactly the example's tokens, and they differ.
-2. The rule that's named is where the trees part: it covers the same tokens in both, in two different ways.
+2. The rule that's named is where the trees first part: it covers the same tokens in both, in two different ways.
 3. No input that's shorter than the example has two trees.
 4. When I'm told that there's no ambiguity up to some length, there is none, however early the budget ran out.
 5. A rule that can't take part in a complete parse never causes a report.
 6. The search stays within my maximum length and my budget, and ends on any grammar, even one with cycles.
+7. A search doesn't panic, unless my grammar has billions of symbols.
 
 ## Other rules
 - A token and a rule may have the same name, and are still different symbols.

@@ -68,12 +68,33 @@ A step is about the work of building one string for a rule, or for the start of 
 Ten million steps take one to three seconds and up to about 1 GB. They finish JSON's grammar up to 15 tokens, and expressions with 15 levels of precedence up to 12. The number of strings usually grows exponentially with their length, so use one token for a whole class, such as `"digit"`, where you can.
 
 ## What's proved, checked and tested
-**Checked on every call:** an example's two trees follow the grammar from its start rule, have exactly its tokens, and differ, and its fork is a rule that covers the same tokens in two ways. It's proved that `find` returns no example that breaks this (src/meaning.stet has the definitions). A slip in the search would be a panic, and not a false report. That the search finds examples at all, and doesn't panic, is only tested.
+**Proved,** for every grammar, maximum length and budget. The claims are on `find`, and src/meaning.stet defines their terms.
+- An all-clear is true: no input within the lengths that are called finished has two trees. `:none_up_to` has the maximum length, and `:out_of_budget` has less.
+- An example's two trees follow the grammar from its start rule, have exactly its tokens, and differ. So a rule that's in no complete parse never causes a report.
+- An example is within the maximum length, and no shorter input has two trees.
+- Its fork is a rule that covers the same tokens in two ways, and the trees make the same choice at every node before it. The nodes are in preorder, and each one's span is where its tokens are.
+- A grammar is refused exactly when it has one of the faults above.
+- Every search ends. It can't panic, unless the grammar has billions of symbols. That doesn't cover running out of memory, which a large enough budget allows.
 
-**Proved:** every search ends, on any grammar. `:none_up_to` has the maximum length, and `:out_of_budget` has less. The step counter refuses to go over its budget. That the search charges all its work to that counter is only tested, and its time and memory are only measured.
+**Proved of the search's parts:** until it finds a clash, it pays a step before it joins each string, and before it queues each job. Each node of a tree costs a step too, and the counter refuses to go over its budget.
+
+**Also checked on every call:** an example's trees and fork, by a checker that shares no code with the search. It's proved to pass.
 
 **Only tested:**
-- No shorter example exists, no example is longer than the maximum, and the lengths that are called finished have no ambiguity. These are compared with a model that counts every input's trees, on thousands of small grammars, and on random ones at budgets from zero up.
-- Rules that are in no complete parse don't change the outcome or its cost.
-- The fork is the first one, the nodes are in preorder, faulty grammars are refused, and the text shows what the example holds.
+- A reasonable budget is enough for an answer. The claims on `find` would allow it to run out every time. Its answers are compared with two models: one on thousands of small grammars, and one on grammars of up to 24 rules and 12 tokens, with examples of every length up to 20.
+- What a whole search costs, against counts made by hand and by test/costs.stet. Its time and memory are only measured.
+- Rules that are in no complete parse don't change the cost, or which example is reported.
+- Which fault an error names, and the text of errors and outcomes. Showing an `Example` that you built yourself can panic, if its positions are out of range.
 - Grammars of 100,000 rules, and ones whose shortest inputs or trees are exponentially large (test/large.stet).
+
+`stet add` reports calls of `panic` and unproved guards in this package, because it counts them without proving any claims. The claims rule them all out, apart from the huge grammar and the text of an `Example`. To confirm that in your own project, run `stet prove deps`.
+
+### How the proof goes
+| Step | Where |
+|-|-|
+| The grammar is rewritten so that each production joins two parts, and the parses of the two match one to one | src/proofs/binary.stet, src/translation.stet, src/reading_back.stet |
+| Each part's shortest phrase and shortest context are right | src/proofs/bounds.stet |
+| Every derivation that fits the finished lengths is built, exactly once | src/proofs/search.stet, src/proofs/jobs.stet |
+| Two with the same tokens are noticed, however their fingerprints collide | src/proofs/forest.stet, src/proofs/seen.stet |
+| They're written out as trees, which stay in step until the fork | src/proofs/tree.stet, src/listing.stet, src/layout.stet, src/parting.stet |
+| The checker accepts those, and accepts only real examples | src/proofs/acceptance.stet, src/proofs/check.stet |
