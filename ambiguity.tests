@@ -79,6 +79,15 @@ test "a search that runs out says which lengths it finished" {
   expect find(grammar_of("S = a S | b S |"), 30, 1000) == :out_of_budget(8)
 }
 
+test "a one-token example is found cheaply, whether rules come before or after their uses" {
+  names = List.filled_by(1000, i => "K{i}").join(" | ")
+  keywords = List.filled_by(1000, i => "K{i} = k{i}").join("; ")
+  var grammar = grammar_of("S = Word | Word Word | k{each(0, 999)}; Word = {names}; {keywords}")
+  if each(false, true) { grammar.rules.reverse() }
+
+  expect find(grammar, 20, 20_000) is :ambiguous(example) and example.tokens.size == 1
+}
+
 test "a faulty grammar is refused" {
   expect find(grammar_of("S = a | a | T"), 5, plenty) fails :undefined_rule(_)
 }
