@@ -1,5 +1,5 @@
 import random
-import ../tests/grammars { random_grammar }
+import ../tests/grammars { random_grammar, random_notation }
 import ./binary { binarize }
 import ./notation { grammar_of }
 
@@ -36,4 +36,18 @@ test "a search never holds more strings and jobs than it has paid for" {
 
   strings = state.forest.fingerprints.size - state.grammar.parts.count(part => part.is_leaf())
   expect strings + state.jobs.size <= steps - state.budget.steps_left
+}
+
+// Every pair of runs gets a job, so a run that's split makes the cost grow with its square.
+test "a part has one run for each length that's finished" (seed: u64) {
+  var rng = random.new(seed)
+  grammar = if each(true, false) { random_grammar(edit rng) } else { random_notation(edit rng) }
+  var state = Search.new(binarize(grammar), 24, 5000, Forest.new())
+  _ = state.run() catch OutOfBudget(_) {}
+
+  for part, runs in state.runs {
+    context = state.bounds.contexts[part] else continue
+    lengths = runs.map(run => run.length).filter(length => context.length + length < state.total)
+    expect Set.of(lengths).size == lengths.size
+  }
 }

@@ -1,5 +1,5 @@
 // Compares the search with a model on grammars of a realistic size, whose clashes lie deep.
-import ambiguity { Grammar, find }
+import ambiguity { Grammar, Outcome, find }
 import random
 import ./grammars { random_grammar, random_notation }
 import ./languages { Survey, survey }
@@ -57,4 +57,28 @@ test "it agrees with the model on notations whose examples have every length up 
 
   expect every length in 1..=20 { lengths.has(length) }
   expect cleared_deep > 200
+}
+
+test "the order of rules and alternatives doesn't change how far a budget goes" (seed: u64) {
+  set_time_limit(120s)
+  var rng = random.new(seed)
+  grammar = random_notation(edit rng)
+  var shuffled = copy grammar
+  rng.shuffle(edit shuffled.rules)
+  for edit rule in shuffled.rules { rng.shuffle(edit rule.alternatives) }
+
+  // They may meet different examples first, so only the lengths that they clear are compared.
+  var budget: Size = 0
+  while budget < 5000 {
+    expect cleared(find(shuffled, 24, budget)) == cleared(find(grammar, 24, budget))
+    budget += 1 + budget / 8
+  }
+}
+
+fn cleared(outcome: Outcome) -> Size? {
+  match outcome {
+    :ambiguous(example) => Size.of(example.tokens.size - 1)
+    :none_up_to(length) => length
+    :out_of_budget(finished) => finished
+  }
 }
