@@ -18,6 +18,7 @@ import ./forest { Forest, Phrase, Phrases, product_has_pair, product_of }
 import ./layout { layout_reads_back }
 import ./outcome { Outcome }
 import ./parting { is_well_made, parses_stay_in_step }
+import ./priority { Priorities, prioritize }
 import ./reading_back { clash_carries_over, parse_of }
 
 part proofs/search, proofs/jobs, proofs/seen
@@ -28,6 +29,7 @@ type Job {
   total: Size,
   length: Size,
   head: PartId,
+  priority: Size,
   production: ProductionId,
   left: Size,
   right: Size,
@@ -39,6 +41,7 @@ type Clash { part: PartId, first: Phrases, second: Phrases }
 type Search {
   grammar: BinaryGrammar,
   bounds: Bounds,
+  priorities: Priorities,
   max_length: Size,
   budget: Budget,
   forest: Forest,
@@ -56,6 +59,7 @@ type Search {
   claim @total <= @max_length and every job in @jobs.items() { job.total <= @max_length }
   claim derives_once_below(@grammar, @total)
   claim @bounds.describe(@grammar, @max_length) and @runs.size == @grammar.parts.size
+  claim @priorities.size == @grammar.parts.size
 
 // The strings and jobs that have been made, plus the steps that are left. This doesn't grow, even
 // in a call that runs out, so each of them is paid for before it's made.
@@ -97,8 +101,10 @@ fn Search.new(
 ) -> Search {
   claim result.budget.steps_left == steps
 
+  bounds = measure(grammar, max_length)
   Search {
-    bounds: measure(grammar, max_length),
+    priorities: prioritize(grammar, bounds),
+    bounds,
     runs: SideTable.filled(grammar.parts, []),
     grammar,
     max_length,
@@ -272,6 +278,7 @@ fn Search.schedule(edit self, part: PartId, use: Use) fails OutOfBudget {
   @budget.spend(1)
   run = @runs[part].size - 1
   head = @grammar.productions[use.production].head
+  priority = @priorities[head]
   around = @bounds.context_of(head).length
   beside = @grammar.sibling(use)
   for other, sibling in @runs[beside] {
@@ -290,17 +297,26 @@ fn Search.schedule(edit self, part: PartId, use: Use) fails OutOfBudget {
     if use.side == :left and beside == part and other == run { break }
     @budget.spend(1)
     (left, right) = if use.side == :left { (run, other) } else { (other, run) }
-    job = Job { total: around + length, length, head, production: use.production, left, right }
+    job = Job {
+      total: around + length,
+      length,
+      head,
+      priority,
+      production: use.production,
+      left,
+      right,
+    }
+
     @jobs.push(job, is_sooner)
   }
 }
 
-// Only the order of totals affects whether the answer is right. Later parts go first because rules
-// tend to use the ones below them, and then fewer runs are split. The rest settles ties.
+// Only the order of totals affects whether the answer is right. Lengths and priorities put all the
+// jobs of one part and length in a row, so that they share a run. The rest settles ties.
 fn is_sooner(a: Job, b: Job) -> Bool { a.rank() < b.rank() }
 
 fn Job.rank(self) -> (Size, Size, Int, ProductionId, Size, Size) {
-  (@total, @length, -Int(@head), @production, @left, @right)
+  (@total, @length, -@priority, @production, @left, @right)
 }
 
 // Records new phrases, and stops at the first whose tokens the part already has.

@@ -11,6 +11,7 @@ spec fn Search.is_due(self, job: Job) -> Bool {
   left = @runs_of(production.left).get(job.left) else return false
   right = @runs_of(production.right).get(job.right) else return false
   job.head == production.head
+    and job.priority == @priorities[job.head]
     and job.length == left.length + right.length
     and job.total == outside(@bounds.contexts, job.head) + job.length
     and job.total <= @max_length
@@ -162,6 +163,7 @@ proof fn pair_was_joined(state: Search, total: Int, id: ProductionId, left: Int,
       total: outside(state.bounds.contexts, production.head) + length,
       length,
       head: production.head,
+      priority: state.priorities[production.head],
       production: id,
       left: i,
       right: j,

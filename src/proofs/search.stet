@@ -118,6 +118,7 @@ spec fn Search.are_fillers(self, fillers: Map<PartId, Phrases>) -> Bool {
 spec fn Search.has_inputs_of(self, before: Search) -> Bool {
   identical(@grammar, before.grammar)
     and identical(@bounds, before.bounds)
+    and identical(@priorities, before.priorities)
     and @max_length == before.max_length
 }
 
