@@ -88,6 +88,17 @@ test "a one-token example is found cheaply, whether rules come before or after t
   expect find(grammar, 20, 20_000) is :ambiguous(example) and example.tokens.size == 1
 }
 
+test "a small budget doesn't pay for a thousand copies of a long token or name" {
+  doubling = List.filled_by(10, i => "R{i} = R{i + 1} R{i + 1}").join("; ")
+  expect find(grammar_of("{doubling}; R10 = A | A; A = a"), 1024, 20_000) is :ambiguous(_)
+
+  (name_size, token_size) = each((10_000, 1), (1, 10_000))
+  (name, token) = ("A".repeat(name_size), "a".repeat(token_size))
+  grammar = grammar_of("{doubling}; R10 = {name} | {name}; {name} = {token}")
+  ran_out = find(grammar, 1024, 20_000) == :out_of_budget(1023)
+  expect ran_out
+}
+
 test "a faulty grammar is refused" {
   expect find(grammar_of("S = a | a | T"), 5, plenty) fails :undefined_rule(_)
 }
