@@ -7,7 +7,7 @@ import ./src/check { is_genuine }
 import ./src/example as examples
 import ./src/grammar as grammars
 import ./src/meaning {
-  has_no_earlier_fork, is_clear_below, is_in_preorder, shows_ambiguity, shows_fork,
+  fits_budget, has_no_earlier_fork, is_clear_below, is_in_preorder, shows_ambiguity, shows_fork,
 }
 import ./src/outcome as outcomes
 import ./src/search { search }
@@ -57,6 +57,9 @@ pub fn find(grammar: Grammar, max_length: Size, budget: Size) -> Outcome fails G
   claim if succeeds and result is :ambiguous(example) {
     is_in_preorder(example.first) and is_in_preorder(example.second)
   }
+
+  // The budget limits an example's memory, however long the grammar's names and tokens are.
+  claim if succeeds and result is :ambiguous(example) { fits_budget(example, budget) }
 
   binary = binarize(grammar)
   spec searched = binary

@@ -15,7 +15,7 @@ import ./listing {
   listed_parses_have_their_tokens, listing_has_the_leaves, listing_of, listing_starts,
   listings_join, own_token, tokens_before,
 }
-import ./meaning { Parse, leaves, preorder }
+import ./meaning { Parse, bytes_of_text, leaves, preorder }
 import ./reading_back { parse_of }
 import ./translation { parses_of, spells_its_leaves }
 
@@ -198,7 +198,8 @@ pub fn Forest.tree(self, grammar: BinaryGrammar, phrase: Phrase, edit budget: Bu
   proved require grammar.parts[grammar.start] is :rule(_), leaves(root).size <= 1 << 56
   claim if succeeds { lays_out(result, root) }
   claim if succeeds {
-    result.nodes.size <= (old budget).steps_left - budget.steps_left
+    spent = (old budget).steps_left - budget.steps_left
+    result.nodes.size <= spent and bytes_of_text(result.nodes) <= 32 * spent
   }
 
   var nodes = List<Node>(), reached: Size = 0
@@ -217,6 +218,7 @@ pub fn Forest.tree(self, grammar: BinaryGrammar, phrase: Phrase, edit budget: Bu
     invariant are_the_rest(awaited, root, nodes.size) and is_laid_out_so_far(nodes, root)
     invariant reached == tokens_before(preorder(root), nodes.size)
     invariant nodes.size <= (old budget).steps_left - budget.steps_left
+    invariant bytes_of_text(nodes) <= 32 * ((old budget).steps_left - budget.steps_left)
     decreases budget.steps_left
 
     spec var top = awaited[awaited.size - 1]

@@ -1,6 +1,6 @@
 // What it means for a grammar to be ambiguous or clear, in a textbook's terms. These definitions
 // are only for claims, and are never compiled.
-import ./example { Example, Tree }
+import ./example { Example, Node, Tree }
 import ./grammar { Grammar, Rule, Symbol }
 
 // A parse tree as a nested value, with no positions or spans.
@@ -52,6 +52,18 @@ pub spec fn has_no_earlier_fork(example: Example) -> Bool {
   every at in 0..example.fork.node {
     make_same_choice(nested(example.first, at), nested(example.second, at))
   }
+}
+
+// The two trees have at most a node, and 32 bytes of names and tokens, for each step.
+pub spec fn fits_budget(example: Example, steps: Int) -> Bool {
+  example.first.nodes.size + example.second.nodes.size <= steps
+    and bytes_of_text(example.first.nodes) + bytes_of_text(example.second.nodes) <= 32 * steps
+}
+
+pub spec fn bytes_of_text(nodes: [Node]) -> Int {
+  nodes.sum(node => match node.symbol {
+    :token(text) | :rule(text) => text.size
+  })
 }
 
 // They're one token, or one alternative of one rule with the tokens divided alike.

@@ -16,6 +16,7 @@ import ./derivation {
 import ./example { Example, first_fork }
 import ./forest { Forest, Phrase, Phrases, product_has_pair, product_of }
 import ./layout { layout_reads_back }
+import ./meaning { fits_budget }
 import ./outcome { Outcome }
 import ./parting { is_well_made, parses_stay_in_step }
 import ./priority { Priorities, prioritize }
@@ -79,6 +80,7 @@ pub fn search(
     example.tokens.size <= max_length
       and derives_once_below(grammar, example.tokens.size)
       and is_well_made(grammar.source, example)
+      and fits_budget(example, steps)
   }
 
   claim if result is :none_up_to(length) {
@@ -117,7 +119,9 @@ fn Search.run(edit self) -> Outcome fails OutOfBudget {
   proved require @grammar.is_complete(), @is_new()
   claim if succeeds { result is not :out_of_budget(_) }
   claim if succeeds and result is :ambiguous(example) {
-    example.tokens.size == @total and is_well_made(@grammar.source, example)
+    example.tokens.size == @total
+      and is_well_made(@grammar.source, example)
+      and fits_budget(example, old @budget.steps_left)
   }
 
   claim if succeeds and result is :none_up_to(length) {
@@ -133,6 +137,7 @@ fn Search.publish_leaves(edit self) fails OutOfBudget {
   proved require @is_new()
   claim if succeeds { @is_between_jobs(none) }
   claim @allowance() <= (old self).allowance() + @grammar.parts.size
+  claim @budget.steps_left <= (old @budget).steps_left
 
   for position in 0..@grammar.parts.size {
     invariant @allowance() <= (old self).allowance() + position
@@ -153,6 +158,7 @@ fn Search.first_clash(edit self) -> Clash? fails OutOfBudget {
   claim if succeeds and result is some(clash) { @is_clash(clash) }
   claim if succeeds and result is none { derives_once_below(@grammar, @max_length + 1) }
   claim @allowance() <= (old self).allowance()
+  claim @budget.steps_left <= (old @budget).steps_left
 
   // Jobs in a row that make phrases of one part and length share a run, which saves later jobs.
   var earlier: Phrases? = none
@@ -368,7 +374,9 @@ fn Search.record(edit self, part: PartId, phrase: Phrase) -> Phrase? fails OutOf
 fn Search.example_of(edit self, clash: Clash) -> Example fails OutOfBudget {
   proved require @grammar.is_complete(), @is_clash(clash)
   claim if succeeds {
-    result.tokens.size == @total and is_well_made(@grammar.source, result)
+    result.tokens.size == @total
+      and is_well_made(@grammar.source, result)
+      and fits_budget(result, old @budget.steps_left)
   }
 
   complete = @complete(clash)
@@ -393,6 +401,7 @@ fn Search.example_of(edit self, clash: Clash) -> Example fails OutOfBudget {
 // Extends both phrases of a clash to a complete input, by their part's shortest context.
 fn Search.complete(edit self, clash: Clash) -> Clash fails OutOfBudget {
   proved require @is_clash(clash)
+  claim @budget.steps_left <= (old @budget).steps_left
   claim if succeeds {
     @is_clash(result) and result.part == @grammar.start and result.first.length == @total
   }
