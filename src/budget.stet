@@ -1,6 +1,9 @@
 // Counts the work that a search may still do. Each loop whose length isn't bounded by the size of
 // the grammar pays here first, which limits both time and memory.
 
+// About as much memory as a step of the search uses.
+const bytes_per_step = 32
+
 pub data OutOfBudget {}
 
 pub type Budget { pub readonly steps_left: Size }
@@ -22,4 +25,9 @@ pub fn Budget.spend_product(edit self, a: Size, b: Size) fails OutOfBudget {
 
   steps = Size.of(a.checked_mul(b) else fail OutOfBudget {}) else fail OutOfBudget {}
   @spend(steps)
+}
+
+// Pays for a copy of a name or a token. A short one is covered by the step for its node.
+pub fn Budget.spend_on_text(edit self, text: Str) fails OutOfBudget {
+  @spend(text.size / bytes_per_step)
 }

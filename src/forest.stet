@@ -234,6 +234,10 @@ pub fn Forest.tree(self, grammar: BinaryGrammar, phrase: Phrase, edit budget: Bu
     // A prefix has no node, so what it joins belongs to its own parent.
     var owner = parent
     if node_for(grammar, origin, span) is some(node) {
+      match node.symbol {
+        :token(text) | :rule(text) => budget.spend_on_text(text)
+      }
+
       spec before = nodes
       owner = add_node(edit nodes, parent, node)
       proof awaited_node_opens(root, top)
