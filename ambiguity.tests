@@ -99,6 +99,13 @@ test "a small budget doesn't pay for a thousand copies of a long token or name" 
   expect ran_out
 }
 
+test "256 long strings that look alike are cleared in a few steps each" {
+  // A0 and B0 are the two Thue-Morse strings of 1,024 tokens.
+  halves = List.filled_by(10, i => "A{i} = A{i + 1} B{i + 1}; B{i} = B{i + 1} A{i + 1}").join("; ")
+  grammar = grammar_of("S = X X X X X X X X; X = A0 | B0; {halves}; A10 = a; B10 = b")
+  expect find(grammar, 10_000, 1000) == :none_up_to(10_000)
+}
+
 test "a faulty grammar is refused" {
   expect find(grammar_of("S = a | a | T"), 5, plenty) fails :undefined_rule(_)
 }
