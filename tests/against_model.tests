@@ -1,6 +1,6 @@
 import ambiguity { Grammar, Outcome, Rule, Symbol, find }
 import random
-import ./grammars { random_grammar }
+import ./grammars { random_grammar, random_substitutions }
 import ./model { shortest_ambiguous }
 
 const plenty = 1_000_000
@@ -92,4 +92,13 @@ test "rules that are in no complete parse change nothing, and cost nothing" (see
 
   budget = each(0, 10, 30, 100, plenty)
   expect find(cluttered, 8, budget) == find(grammar, 8, budget)
+}
+
+test "different strings are told apart at no cost, however long and regular they are" (seed: u64) {
+  var rng = random.new(seed)
+  grammar = random_substitutions(edit rng, depth: rng.below(57))
+
+  // Each alternative has two uses, a job and a string.
+  budget = 4 * grammar.rules.sum(rule => rule.alternatives.size)
+  expect find(grammar, 1 << 56, budget) == :none_up_to(1 << 56)
 }

@@ -73,3 +73,23 @@ fn special_case(edit rng: Rng, rules: [Rule], name: Str, depth: Int) -> List<Sym
     :token(_) => [symbol]
   })
 }
+
+// Has two inputs of 2^depth tokens. At each level, A and B are different pairs of the next level's
+// A and B, so the inputs differ, but in a regular pattern.
+pub fn random_substitutions(edit rng: Rng, depth: Size) -> Grammar {
+  var rules: List<Rule> = [
+    Rule { name: "S", alternatives: [[:rule("A0")], [:rule("B0")]] },
+    Rule { name: "A{depth}", alternatives: [[:token("a")]] },
+    Rule { name: "B{depth}", alternatives: [[:token("b")]] },
+  ]
+
+  for level in 0..depth {
+    (a, b) = (Symbol.rule("A{level + 1}"), Symbol.rule("B{level + 1}"))
+    var pairs: List<List<Symbol>> = [[a, a], [a, b], [b, a], [b, b]]
+    rng.shuffle(edit pairs)
+    rules.push(Rule { name: "A{level}", alternatives: [pairs[0]] })
+    rules.push(Rule { name: "B{level}", alternatives: [pairs[1]] })
+  }
+
+  Grammar { start: "S", rules }
+}
