@@ -17,6 +17,7 @@ import ./listing {
 }
 import ./meaning { Parse, bytes_of_text, leaves, preorder }
 import ./reading_back { parse_of }
+import ./residue { Residue, plus, times, times_associates, times_distributes }
 import ./translation { parses_of, spells_its_leaves }
 
 part proofs/forest, proofs/tree
@@ -33,7 +34,7 @@ pub data Phrases {
   count: Count,
   length: Size,
   // The forest's multiplier to the power of `length`.
-  scale: u64,
+  scale: Residue,
 }
 
 // Returns one run for these phrases and the ones that were added right after them.
@@ -56,9 +57,9 @@ type Join { production: ProductionId, left: Phrase, right: Phrase }
 // A fingerprint is a polynomial in `multiplier`, with a term for each token. Equal strings have
 // equal fingerprints, but different strings can too.
 pub type Forest {
-  multiplier: u64,
+  multiplier: Residue,
   blocks: List<Block>,
-  pub readonly fingerprints: List<u64>,
+  pub readonly fingerprints: List<Residue>,
   // What each phrase stands for.
   pub readonly derivations: ProofOnly<List<Derivation>>,
 }
@@ -68,7 +69,8 @@ pub type Forest {
   claim are_consecutive(@blocks, @fingerprints.size)
   claim every block in @blocks { block.explains(@derivations) }
 
-pub fn Forest.new(multiplier: u64 = 0x9e37_79b9_7f4a_7c15) -> Forest {
+// The default is a primitive root, so no two lengths have the same scale.
+pub fn Forest.new(multiplier: Residue = 0x13c6_ef37_2fe9_4f8e) -> Forest {
   Forest { multiplier, blocks: [], fingerprints: [], derivations: proof_only([]) }
 }
 
@@ -87,7 +89,7 @@ pub fn Forest.add_leaf(edit self, grammar: BinaryGrammar, leaf: PartId) -> Phras
     scale: if is_token { @multiplier } else { 1 },
   }
 
-  @fingerprints.push(if is_token { u64(Int(leaf)) *% @multiplier } else { 0 })
+  @fingerprints.push(if is_token { times(u64(Int(leaf)), @multiplier) } else { 0 })
   @blocks.push(Block { phrases, source: :leaf(leaf) })
   @derivations = proof_only(@derivations + [leaf_derivation(grammar, leaf)])
   phrases
@@ -112,14 +114,14 @@ pub fn Forest.add_product(
     first: @fingerprints.size,
     count: left.count * right.count,
     length: left.length + right.length,
-    scale: left.scale *% right.scale,
+    scale: times(left.scale, right.scale),
   }
 
   for start in left.first..left.first + left.count {
     invariant @fingerprints.size == phrases.first + (start - left.first) * right.count
     invariant are_fingerprints(@multiplier, @fingerprints, before.derivations + made)
 
-    shifted = @fingerprints[start] *% right.scale
+    shifted = times(@fingerprints[start], right.scale)
     for end in right.first..right.first + right.count {
       invariant @fingerprints.size
         == phrases.first + (start - left.first) * right.count + (end - right.first)
@@ -137,7 +139,7 @@ pub fn Forest.add_product(
         spelling(@derivations[start]),
         spelling(@derivations[end]),
       )
-      @fingerprints.push(shifted +% @fingerprints[end])
+      @fingerprints.push(plus(shifted, @fingerprints[end]))
     }
   }
 

@@ -117,11 +117,11 @@ fn try_exponential_grammars() {
   try_grammar("a huge example", doubling + ["R50 = a | a"], "finished {(1 << 50) - 1}")
   try_grammar("a huge tree of no tokens", doubling + ["R50 = |"], "finished -1")
 
-  // These two Thue-Morse strings differ, but any 64-bit polynomial gives them one fingerprint.
+  // These two Thue-Morse strings differ, but a polynomial modulo 2^64 can't tell them apart.
   halves = List.filled_by(12, i => ["A{i} = A{i + 1} B{i + 1}", "B{i} = B{i + 1} A{i + 1}"])
   thue_morse: List<Text> = ["S = A0 | B0", "A12 = a", "B12 = b"]
   try_grammar(
-    "colliding fingerprints",
+    "strings that look alike",
     thue_morse + halves.flat_map(pair => [pair[0], pair[1]]),
     "clear",
   )

@@ -86,50 +86,54 @@ spec fn Forest.stacked_spelling(self, stack: [Phrase]) -> [PartId] {
   spelling(derivation) + @stacked_spelling(stack[..stack.size - 1])
 }
 
-spec fn fingerprint_of(multiplier: u64, tokens: [PartId]) -> u64 {
+spec fn fingerprint_of(multiplier: Residue, tokens: [PartId]) -> Residue {
   last = tokens.last() else return 0
-  fingerprint_of(multiplier, tokens[..tokens.size - 1]) *% multiplier
-    +% u64(Int(last)) *% multiplier
+  plus(
+    times(fingerprint_of(multiplier, tokens[..tokens.size - 1]), multiplier),
+    times(u64(Int(last)), multiplier),
+  )
 }
 
-spec fn scale_of(multiplier: u64, length: Int) -> u64 {
-  if length <= 0 { 1 } else { scale_of(multiplier, length - 1) *% multiplier }
+spec fn scale_of(multiplier: Residue, length: Int) -> Residue {
+  if length <= 0 { 1 } else { times(scale_of(multiplier, length - 1), multiplier) }
 }
 
-spec fn are_fingerprints(multiplier: u64, fingerprints: [u64], derivations: [Derivation]) -> Bool {
+spec fn are_fingerprints(
+  multiplier: Residue,
+  fingerprints: [Residue],
+  derivations: [Derivation],
+) -> Bool {
   fingerprints.size <= derivations.size and every at, fingerprint in fingerprints {
     fingerprint == fingerprint_of(multiplier, spelling(derivations[at]))
   }
 }
 
 // A string's fingerprint doesn't depend on where it was joined.
-proof fn fingerprints_join(multiplier: u64, left: [PartId], right: [PartId]) {
+proof fn fingerprints_join(multiplier: Residue, left: [PartId], right: [PartId]) {
   decreases right.size
-  claim fingerprint_of(multiplier, left + right)
-    == fingerprint_of(multiplier, left) *% scale_of(multiplier, right.size)
-      +% fingerprint_of(multiplier, right)
+  claim fingerprint_of(multiplier, left + right) == plus(
+    times(fingerprint_of(multiplier, left), scale_of(multiplier, right.size)),
+    fingerprint_of(multiplier, right),
+  )
 
   if right.last() is some(last) {
     rest = right[..right.size - 1]
+    start = fingerprint_of(multiplier, left)
+    scale = scale_of(multiplier, rest.size)
     fingerprints_join(multiplier, left, rest)
-    wrapping_distributes(
-      fingerprint_of(multiplier, left),
-      scale_of(multiplier, rest.size),
-      fingerprint_of(multiplier, rest),
-      multiplier,
-    )
+    times_distributes(times(start, scale), fingerprint_of(multiplier, rest), multiplier)
+    times_associates(start, scale, multiplier)
   }
 }
 
-proof fn scales_multiply(multiplier: u64, left: Int, right: Int) {
+proof fn scales_multiply(multiplier: Residue, left: Int, right: Int) {
   require left >= 0, right >= 0
   decreases right
   claim scale_of(multiplier, left + right)
-    == scale_of(multiplier, left) *% scale_of(multiplier, right)
+    == times(scale_of(multiplier, left), scale_of(multiplier, right))
 
-  if right > 0 { scales_multiply(multiplier, left, right - 1) }
-}
-
-proof fn wrapping_distributes(a: u64, b: u64, c: u64, factor: u64) {
-  claim (a *% b +% c) *% factor == a *% (b *% factor) +% c *% factor
+  if right > 0 {
+    scales_multiply(multiplier, left, right - 1)
+    times_associates(scale_of(multiplier, left), scale_of(multiplier, right - 1), multiplier)
+  }
 }
