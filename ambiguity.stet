@@ -34,6 +34,7 @@ pub fn find(grammar: Grammar, max_length: Size, budget: Size) -> Outcome fails G
   claim terminates
   claim never panics except [grammar_is_too_large]
   claim succeeds == grammars.is_valid(grammar)
+  claim if fails GrammarError(error) { grammars.has_fault(grammar, error) }
 
   // An all-clear is true, however early the budget ran out.
   claim if succeeds and result is :none_up_to(length) {

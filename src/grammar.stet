@@ -39,6 +39,25 @@ pub spec fn is_valid(grammar: Grammar) -> Bool {
     }
 }
 
+// The grammar has the mistake that the error describes, in the rule that it names.
+pub spec fn has_fault(grammar: Grammar, error: GrammarError) -> Bool {
+  match error {
+    :undefined_start(name) => name == grammar.start and not defines(grammar, name)
+    :undefined_rule(use) =>
+      mentions(grammar, use.used_in, :rule(use.name)) and not defines(grammar, use.name)
+    :duplicate_rule(name) => any j, rule in grammar.rules {
+      rule.name == name and any i in 0..j { grammar.rules[i].name == name }
+    }
+    :empty_token(name) => mentions(grammar, name, :token(""))
+  }
+}
+
+spec fn mentions(grammar: Grammar, name: Str, symbol: Symbol) -> Bool {
+  any rule in grammar.rules {
+    rule.name == name and any symbols in rule.alternatives { symbols.has(symbol) }
+  }
+}
+
 // No two of the first `count` rules have one name.
 spec fn has_distinct_names(grammar: Grammar, count: Int) -> Bool {
   every j in 0..min(count, grammar.rules.size) {
@@ -61,6 +80,7 @@ pub spec fn is_valid_symbol(grammar: Grammar, symbol: Symbol) -> Bool {
 // all-clear.
 pub fn validate(grammar: Grammar) fails GrammarError {
   claim succeeds == is_valid(grammar)
+  claim if fails GrammarError(error) { has_fault(grammar, error) }
   claim never panics
 
   var names = Set<Str>()
