@@ -7,7 +7,8 @@ import ./src/check { is_genuine }
 import ./src/example as examples
 import ./src/grammar as grammars
 import ./src/meaning {
-  fits_budget, has_no_earlier_fork, is_clear_below, is_in_preorder, shows_ambiguity, shows_fork,
+  fits_budget, has_bare_tokens, has_fork, has_no_earlier_fork, is_clear_below, is_in_preorder,
+  shows_ambiguity, shows_fork,
 }
 import ./src/outcome as outcomes
 import ./src/search { search }
@@ -57,6 +58,14 @@ pub fn find(grammar: Grammar, max_length: Size, budget: Size) -> Outcome fails G
 
   claim if succeeds and result is :ambiguous(example) {
     is_in_preorder(example.first) and is_in_preorder(example.second)
+  }
+
+  claim if succeeds and result is :ambiguous(example) {
+    has_fork(example.first, example.fork) and has_fork(example.second, example.fork)
+  }
+
+  claim if succeeds and result is :ambiguous(example) {
+    has_bare_tokens(example.first) and has_bare_tokens(example.second)
   }
 
   // The budget limits an example's memory, however long the grammar's names and tokens are.

@@ -1,6 +1,6 @@
 // What it means for a grammar to be ambiguous or clear, in a textbook's terms. These definitions
 // are only for claims, and are never compiled.
-import ./example { Example, Node, Tree }
+import ./example { Example, Fork, Node, Tree }
 import ./grammar { Grammar, Rule, Symbol }
 
 // A parse tree as a nested value, with no positions or spans.
@@ -45,6 +45,13 @@ pub spec fn shows_fork(example: Example) -> Bool {
       or any k in 0..min(one.children.size, other.children.size) {
         leaves(one.children[k]).size != leaves(other.children[k]).size
       })
+}
+
+// The fork's span is its own node's, and not another place where the input has the same tokens.
+pub spec fn has_fork(tree: Tree, fork: Fork) -> Bool {
+  tree.nodes.get(fork.node) is some(node)
+    and node.symbol == :rule(fork.rule)
+    and node.span == fork.span
 }
 
 // The trees make the same choice at each node before the fork.
@@ -131,6 +138,13 @@ pub spec fn is_in_preorder(tree: Tree) -> Bool {
     nested(tree, at) == parses[at]
       and node.span.start == parses[..at].count(parse => parse is :leaf(_))
       and node.span.end == node.span.start + leaves(parses[at]).size
+  }
+}
+
+// No token's node has an alternative or children, which `nested` wouldn't show.
+pub spec fn has_bare_tokens(tree: Tree) -> Bool {
+  every node in tree.nodes {
+    if node.symbol is :token(_) { node.alternative is none and node.children.is_empty() }
   }
 }
 
