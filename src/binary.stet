@@ -158,13 +158,7 @@ fn Builder.add_rule(edit self, head: PartId, rule: Rule) {
   proved require every symbols in rule.alternatives { are_defined(@rules, symbols) }
   claim @extends(old self) and @binary.has_rule(Int(head), rule) and @is_before(Int(head) + 1, 0)
 
-  for alternative, symbols in rule.alternatives {
-    invariant every done in 0..alternative {
-      @binary.has_alternative(Int(head), done, rule.alternatives[done])
-    }
-
-    @add_alternative(head, alternative, symbols)
-  }
+  for alternative, symbols in rule.alternatives { @add_alternative(head, alternative, symbols) }
 }
 
 fn Builder.add_alternative(edit self, head: PartId, alternative: Size, symbols: [Symbol]) {

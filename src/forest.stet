@@ -17,7 +17,7 @@ import ./listing {
 }
 import ./meaning { Parse, bytes_of_text, leaves, preorder }
 import ./reading_back { parse_of }
-import ./residue { Residue, plus, times, times_associates, times_distributes }
+import ./residue { Residue, plus, times }
 import ./translation { parses_of, spells_its_leaves }
 
 part proofs/forest, proofs/tree

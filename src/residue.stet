@@ -8,11 +8,3 @@ pub type Residue = u64 where it < prime
 pub fn plus(a: Residue, b: Residue) -> Residue { (a + b) % prime }
 
 pub fn times(a: Residue, b: Residue) -> Residue { u64(i128(a) * i128(b) % prime) }
-
-pub proof fn times_associates(a: Residue, b: Residue, c: Residue) {
-  claim times(times(a, b), c) == times(a, times(b, c))
-}
-
-pub proof fn times_distributes(a: Residue, b: Residue, factor: Residue) {
-  claim times(plus(a, b), factor) == plus(times(a, factor), times(b, factor))
-}

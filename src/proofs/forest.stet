@@ -118,11 +118,7 @@ proof fn fingerprints_join(multiplier: Residue, left: [PartId], right: [PartId])
 
   if right.last() is some(last) {
     rest = right[..right.size - 1]
-    start = fingerprint_of(multiplier, left)
-    scale = scale_of(multiplier, rest.size)
     fingerprints_join(multiplier, left, rest)
-    times_distributes(times(start, scale), fingerprint_of(multiplier, rest), multiplier)
-    times_associates(start, scale, multiplier)
   }
 }
 
@@ -132,8 +128,5 @@ proof fn scales_multiply(multiplier: Residue, left: Int, right: Int) {
   claim scale_of(multiplier, left + right)
     == times(scale_of(multiplier, left), scale_of(multiplier, right))
 
-  if right > 0 {
-    scales_multiply(multiplier, left, right - 1)
-    times_associates(scale_of(multiplier, left), scale_of(multiplier, right - 1), multiplier)
-  }
+  if right > 0 { scales_multiply(multiplier, left, right - 1) }
 }

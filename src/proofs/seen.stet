@@ -52,12 +52,6 @@ spec fn Search.has_no_rival_before(self, phrase: Int, slot: u64) -> Bool {
 proof fn new_phrases_keep_checks(before: Search, after: Search) {
   require after.adds_phrases(before), before.has_checked(before.phrase_count())
   claim after.has_checked(before.phrase_count())
-
-  prove every phrase in 0..before.phrase_count() {
-    every slot: u64 {
-      if before.is_seen_at(phrase, slot) { after.is_seen_at(phrase, slot) }
-    }
-  }
 }
 
 // A rival would have the same fingerprint, so the probe would have met it before a gap.
