@@ -29,5 +29,7 @@ pub fn Budget.spend_product(edit self, a: Size, b: Size) fails OutOfBudget {
 
 // Pays for a copy of a name or a token. A short one is covered by the step for its node.
 pub fn Budget.spend_on_text(edit self, text: Str) fails OutOfBudget {
+  claim @steps_left <= old @steps_left
+
   @spend(text.size / bytes_per_step)
 }
