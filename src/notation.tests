@@ -1,4 +1,5 @@
-// Short ways for tests to write grammars and trees.
+// Short ways for tests to write grammars, declarations and trees.
+import ./declarations { Declarations, Grouping, Level, NearestPair }
 import ./example { Node, Span, Tree }
 import ./grammar { Grammar, Rule, Symbol }
 
@@ -17,6 +18,23 @@ fn rule_of(text: Str) -> Rule {
 
 fn symbol_of(word: Str) -> Symbol {
   if word[0] is 'A'..='Z' { :rule(word) } else { :token(word) }
+}
+
+// Reads levels and pairs such as "E left 0 1; E neither 2; If pair 0 1".
+pub fn declarations_of(text: Str) -> Declarations {
+  var declarations = Declarations {}
+  for line in text.split(';') {
+    words = line.words().list()
+    [rule, kind, ..] = words else continue
+    numbers = words[2..].map(word => word.to_int() else panic("alternatives are numbers"))
+    if Grouping.from_name(kind) is some(grouping) {
+      declarations.levels.push(Level { rule, alternatives: numbers, grouping })
+    } else {
+      declarations.pairs.push(NearestPair { rule, short: numbers[0], long: numbers[1] })
+    }
+  }
+
+  declarations
 }
 
 // Reads a tree such as "S:0 ( a S:1 ( ) b )", where each number is an alternative.
