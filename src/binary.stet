@@ -16,8 +16,11 @@ pub type Part =
   | nothing
   | token(Text)
   | rule(Text)
-  // The first two or more symbols of an alternative.
-  | prefix
+  // It has two or more symbols.
+  | prefix(Prefix)
+
+// The first `size` symbols of an alternative. `rule` is a position in the author's grammar.
+pub data Prefix { rule: Size, alternative: Size, size: Size }
 
 pub type PartId = index of BinaryGrammar.parts
 pub type ProductionId = index of BinaryGrammar.productions
@@ -40,10 +43,10 @@ pub type BinaryGrammar {
     Int(production.left) < @parts.size
       and Int(production.right) < @parts.size
       and Int(production.head) < @parts.size
-      and @parts[Int(production.head)] is :rule(_) | :prefix
+      and @parts[Int(production.head)] is :rule(_) | :prefix(_)
   }
   claim every at, part in @parts {
-    if part is :prefix {
+    if part is :prefix(_) {
       any production in @productions {
         Int(production.head) == at
           and splits(@symbols, production.left, production.right, @symbols[at])
@@ -175,7 +178,8 @@ fn Builder.add_alternative(edit self, head: PartId, alternative: Size, symbols: 
     invariant @extends(old self) and splits(@binary.symbols, left, right, symbols[..at])
     invariant @is_before(Int(head), alternative)
 
-    left = if at < 2 { right } else { @add_prefix(left, right, alternative) }
+    prefix = Prefix { rule: Int(head), alternative, size: at }
+    left = if at < 2 { right } else { @add_prefix(left, right, prefix) }
     right = @part_of(symbol)
   }
 
@@ -183,7 +187,7 @@ fn Builder.add_alternative(edit self, head: PartId, alternative: Size, symbols: 
   @binary.productions.push(Production { head, left, right, alternative })
 }
 
-fn Builder.add_prefix(edit self, left: PartId, right: PartId, alternative: Size) -> PartId {
+fn Builder.add_prefix(edit self, left: PartId, right: PartId, prefix: Prefix) -> PartId {
   spec symbols = (old @binary).symbols[Int(left)] + (old @binary).symbols[Int(right)]
 
   proved require @binary.has_part(left)
@@ -195,8 +199,8 @@ fn Builder.add_prefix(edit self, left: PartId, right: PartId, alternative: Size)
   if max(@binary.parts.size, @binary.productions.size) == max_ids { grammar_is_too_large() }
   head = PartId(@binary.parts.size)
   @binary.symbols = proof_only(@binary.symbols + [symbols])
-  @binary.parts.push(:prefix)
-  @binary.productions.push(Production { head, left, right, alternative })
+  @binary.parts.push(:prefix(prefix))
+  @binary.productions.push(Production { head, left, right, alternative: prefix.alternative })
   head
 }
 

@@ -14,7 +14,7 @@ fn BinaryGrammar.label(self, id: PartId) -> Text {
     :nothing => "-"
     :token(text) => "'{text}'"
     :rule(name) => name
-    :prefix => "P{Int(id)}"
+    :prefix(_) => "P{Int(id)}"
   }
 }
 
@@ -26,6 +26,14 @@ test "a long alternative is split into prefixes, and a token is one part whereve
   grammar = grammar_of("S = a a T a; T = a")
   expect productions_of(grammar) == ["P4:0 = 'a' 'a'", "P5:0 = P4 T", "S:0 = P5 'a'", "T:0 = - 'a'"]
   expect binarize(grammar).parts.count(part => part is :token(_)) == 1
+}
+
+test "a prefix says which alternative it starts" {
+  parts = binarize(grammar_of("S = T; T = a | a b c d")).parts
+  expect parts.filter(part => part is :prefix(_)) == [
+    Part.prefix(Prefix { rule: 1, alternative: 1, size: 2 }),
+    Part.prefix(Prefix { rule: 1, alternative: 1, size: 3 }),
+  ]
 }
 
 test "the start needn't be the first rule, and a token may have a rule's name" {

@@ -111,7 +111,7 @@ proof fn reads_back(binary: BinaryGrammar, part: PartId, parses: [Parse]) {
   claim derives(binary, part, derivation_of(binary, part, parses))
   claim parses_of(binary, derivation_of(binary, part, parses)) == parses
 
-  if binary.parts[part] is :rule(_) | :prefix {
+  if binary.parts[part] is :rule(_) | :prefix(_) {
     some_production_fits(binary, part, parses)
     if binary.productions.find_where(each => fits(binary, each, part, parses)) is some(at) {
       body = body_of(parses)
@@ -125,7 +125,7 @@ proof fn reads_back(binary: BinaryGrammar, part: PartId, parses: [Parse]) {
 
 proof fn some_production_fits(binary: BinaryGrammar, part: PartId, parses: [Parse]) {
   require binary.is_complete(), binary.has_part(part), stand_for(parses, binary.symbols[Int(part)])
-  require binary.parts[part] is :rule(_) | :prefix,
+  require binary.parts[part] is :rule(_) | :prefix(_),
     every parse in parses { follows(binary.source, parse) }
   claim any production in binary.productions { fits(binary, production, part, parses) }
 }

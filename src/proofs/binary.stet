@@ -54,7 +54,7 @@ spec fn body_of(
   production: Production,
 ) -> [Symbol]? {
   head = Int(production.head)
-  if parts.get(head) == :prefix { return by_part.get(head) }
+  if parts.get(head) is some(:prefix(_)) { return by_part.get(head) }
   (try source.rules.get(head)).alternatives.get(production.alternative)
 }
 
@@ -63,7 +63,7 @@ spec fn Part.can_stand_for(self, symbols: [Symbol]) -> Bool {
     :nothing => symbols.size == 0
     :token(text) => symbols.size == 1 and symbols[0] == :token(text)
     :rule(name) => symbols.size == 1 and symbols[0] == :rule(name)
-    :prefix => symbols.size >= 2
+    :prefix(_) => symbols.size >= 2
   }
 }
 
@@ -79,7 +79,7 @@ spec fn Builder.extends(self, earlier: Builder) -> Bool {
 // Only the alternatives that come before this one have been added.
 spec fn Builder.is_before(self, head: Int, alternative: Int) -> Bool {
   every production in @binary.productions {
-    @binary.parts[production.head] is :prefix
+    @binary.parts[production.head] is :prefix(_)
       or Int(production.head) < head
       or (Int(production.head) == head and production.alternative < alternative)
   }

@@ -1,0 +1,103 @@
+// Turns declarations into limits that each node passes down to its children. A tree stands just if
+// the limits that reach each of its nodes allow that node's alternative.
+import ./binary { Prefix }
+import ./declarations { Declarations, Grouping, Level, NearestPair, Shape, shape_of }
+import ./grammar { Grammar, rule_positions }
+
+// What the nodes above a node ask of it. The default asks nothing.
+pub data Limits {
+  // The least rank that a level in its left run may have, and the same for its right run.
+  left_run: Size = 0,
+  right_run: Size = 0,
+  // It ends this prefix of a long, so it can't use a short that's paired with that long there.
+  ends: Prefix? = none,
+}
+
+// `rank` is the number of its rule's levels that are looser.
+type Precedence { rank: Size, grouping: Grouping }
+
+// The least rank that may be in the run that faces a node from its child on this side.
+fn Precedence.least_rank_on(self, side: Grouping) -> Size {
+  if @grouping == side { @rank } else { @rank + 1 }
+}
+
+// The declarations, by the positions of their rules, so that no lookup has to read a name.
+pub type Rulebook {
+  shapes: List<List<Shape>>,
+  precedences: Map<(Size, Int), Precedence>,
+  // The shorts that are paired with each prefix of a long.
+  shorts: Map<Prefix, Set<Int>>,
+}
+
+// The grammar and the declarations have to be valid.
+pub fn Rulebook.new(grammar: Grammar, declarations: Declarations) -> Rulebook {
+  positions = rule_positions(grammar)
+  Rulebook {
+    shapes: grammar.rules.map(rule => rule.alternatives.map(each => shape_of(rule.name, each))),
+    precedences: precedences_of(grammar, positions, declarations.levels),
+    shorts: shorts_of(grammar, positions, declarations.pairs),
+  }
+}
+
+fn precedences_of(
+  grammar: Grammar,
+  positions: Map<Text, Size>,
+  levels: [Level],
+) -> Map<(Size, Int), Precedence> {
+  var precedences = Map<(Size, Int), Precedence>()
+  var ranks: List<Size> = List.filled(grammar.rules.size, 0)
+  for level in levels {
+    rule = positions[level.rule]
+    precedence = Precedence { rank: ranks[rule], grouping: level.grouping }
+    for alternative in level.alternatives { precedences[(rule, alternative)] = precedence }
+    ranks[rule] += 1
+  }
+
+  precedences
+}
+
+fn shorts_of(
+  grammar: Grammar,
+  positions: Map<Text, Size>,
+  pairs: [NearestPair],
+) -> Map<Prefix, Set<Int>> {
+  var shorts = Map<Prefix, Set<Int>>()
+  for pair in pairs {
+    rule = positions[pair.rule]
+    size = grammar.rules[rule].alternatives[pair.short].size
+    shorts.get_or_insert(Prefix { rule, alternative: pair.long, size }, Set()).add(pair.short)
+  }
+
+  shorts
+}
+
+// Whether a node that has these limits may use this alternative.
+pub fn Rulebook.allows(self, limits: Limits, rule: Size, alternative: Size) -> Bool {
+  if limits.ends is some(long) and long.rule == rule and @shorts.get(long) is some(shorts) {
+    if shorts.has(alternative) { return false }
+  }
+
+  precedence = @precedences.get((rule, alternative)) else return true
+  shape = @shapes[rule][alternative]
+  not (shape.is_left_open and precedence.rank < limits.left_run)
+    and not (shape.is_right_open and precedence.rank < limits.right_run)
+}
+
+// Returns the limits that a node passes to the child at the end of this prefix of its alternative.
+pub fn Rulebook.pass_down(self, limits: Limits, prefix: Prefix) -> Limits {
+  shape = @shapes[prefix.rule][prefix.alternative]
+  precedence = @precedences.get((prefix.rule, prefix.alternative))
+  is_last = prefix.size == shape.size
+
+  // A short never ends where its long does, so a child has only one of these to keep.
+  ends: Prefix? = if is_last { limits.ends } else if @shorts.has(prefix) { prefix } else { none }
+  if prefix.size == 1 and shape.is_left_open {
+    right_run = if precedence is some(own) { own.least_rank_on(:left) } else { 0 }
+    Limits { left_run: limits.left_run, right_run, ends }
+  } else if is_last and shape.is_right_open {
+    left_run = if precedence is some(own) { own.least_rank_on(:right) } else { 0 }
+    Limits { left_run, right_run: limits.right_run, ends }
+  } else {
+    Limits { ends }
+  }
+}
