@@ -3,14 +3,18 @@
 pub module
 
 import ./src/binary { binarize, grammar_is_too_large }
+import ./src/budget { Budget, OutOfBudget }
 import ./src/check { is_genuine }
+import ./src/declarations as declared
 import ./src/example as examples
 import ./src/grammar as grammars
+import ./src/limits { Rulebook }
 import ./src/meaning {
   fits_budget, has_bare_tokens, has_fork, has_no_earlier_fork, is_clear_below, is_in_preorder,
   shows_ambiguity, shows_fork,
 }
 import ./src/outcome as outcomes
+import ./src/restriction { restrict }
 import ./src/search { search }
 import ./src/translation { all_clear_carries_over }
 
@@ -19,6 +23,13 @@ pub type Rule = grammars.Rule
 pub type Symbol = grammars.Symbol
 pub type GrammarError = grammars.GrammarError
 pub type Reference = grammars.Reference
+
+pub type Declarations = declared.Declarations
+pub type Level = declared.Level
+pub type Grouping = declared.Grouping
+pub type NearestPair = declared.NearestPair
+pub type DeclarationError = declared.DeclarationError
+pub type Alternative = declared.Alternative
 
 pub type Outcome = outcomes.Outcome
 pub type Example = examples.Example
@@ -81,10 +92,35 @@ pub fn find(grammar: Grammar, max_length: Size, budget: Size) -> Outcome fails G
   // That an example is a shortest one is an all-clear too, for the lengths below it.
   proof if outcome is :ambiguous(example) { all_clear_carries_over(searched, example.tokens.size) }
 
-  // This is proved to pass. It stays as a second defense, which doesn't depend on the prover.
+  confirm(grammar, outcome)
+  outcome
+}
+
+// Does the same for the trees that *stand*, which are those that the declarations don't rule out.
+// Reading the declarations isn't counted, but all other work that they cause is.
+pub fn find_with(
+  grammar: Grammar,
+  declarations: Declarations,
+  max_length: Size,
+  budget: Size,
+) -> Outcome fails GrammarError | DeclarationError {
+  binary = binarize(grammar)
+  declared.validate_declarations(grammar, declarations)
+
+  var counter = Budget.new(budget)
+  rulebook = Rulebook.new(grammar, declarations)
+  restricted = restrict(binary, rulebook, max_length, edit counter) catch OutOfBudget(_) {
+    return :out_of_budget(none)
+  }
+
+  outcome = search(restricted, max_length, counter.steps_left)
+  confirm(grammar, outcome)
+  outcome
+}
+
+// This is proved to pass. It stays as a second defense, which doesn't depend on the prover.
+fn confirm(grammar: Grammar, outcome: Outcome) {
   if outcome is :ambiguous(example) and not is_genuine(grammar, example) {
     panic("the search made an example that isn't genuine")
   }
-
-  outcome
 }

@@ -10,7 +10,7 @@ import ./grammar {
 part proofs/binary
 
 // An id has 32 bits.
-const max_ids = (1 << 32) - 1
+pub const max_ids = (1 << 32) - 1
 
 pub type Part =
   | nothing
@@ -96,6 +96,22 @@ pub fn BinaryGrammar.sibling(self, use: Use) -> PartId {
   match use.side {
     :left => @productions[use.production].right
     :right => @productions[use.production].left
+  }
+}
+
+// Returns a grammar that has a copy of each of these parts, and these productions of the copies.
+// The start has to keep its position.
+pub fn BinaryGrammar.rebuilt(
+  self,
+  copied: [PartId],
+  take productions: List<Production>,
+) -> BinaryGrammar {
+  BinaryGrammar {
+    parts: copied.map(part => @parts[part]),
+    productions,
+    start: @start,
+    source: @source,
+    symbols: proof_only(copied.map(part => @symbols[Int(part)])),
   }
 }
 

@@ -36,14 +36,21 @@ pub fn measure(grammar: BinaryGrammar, max_length: Size) -> Bounds {
 
   (shortest, lengths) = shortest_phrases(grammar, max_length)
   contexts = shortest_contexts(grammar, lengths, max_length)
-  is_used = grammar.productions.map(production => {
-    around = contexts[production.head] else return false
-    left = lengths[production.left] else return false
-    right = lengths[production.right] else return false
-    around.length + left + right <= max_length
-  })
+  is_wanted = grammar.productions.map(each => is_used(each, lengths, contexts, max_length))
+  Bounds { shortest, lengths, contexts, uses: uses_where(grammar, is_wanted) }
+}
 
-  Bounds { shortest, lengths, contexts, uses: uses_where(grammar, is_used) }
+// Whether a production is in some complete parse within the maximum length.
+pub fn is_used(
+  production: Production,
+  lengths: Lengths,
+  contexts: Contexts,
+  max_length: Size,
+) -> Bool {
+  around = contexts[production.head] else return false
+  left = lengths[production.left] else return false
+  right = lengths[production.right] else return false
+  around.length + left + right <= max_length
 }
 
 // The part has to be in some complete parse.
@@ -193,7 +200,7 @@ fn shortest_contexts(grammar: BinaryGrammar, lengths: Lengths, max_length: Size)
   contexts
 }
 
-fn productions_by_head(grammar: BinaryGrammar) -> SideTable<PartId, List<ProductionId>> {
+pub fn productions_by_head(grammar: BinaryGrammar) -> SideTable<PartId, List<ProductionId>> {
   claim lists_heads(grammar, result, grammar.productions.size)
 
   var by_head = SideTable<PartId, List<ProductionId>>.filled(grammar.parts, [])

@@ -101,3 +101,15 @@ pub fn Rulebook.pass_down(self, limits: Limits, prefix: Prefix) -> Limits {
     Limits { ends }
   }
 }
+
+// Keeps only what a node passes down to a prefix that stops before its last child. Nodes that
+// differ in the rest can then share that prefix.
+pub fn Rulebook.narrow_to(self, limits: Limits, prefix: Prefix) -> Limits {
+  is_left_open = @shapes[prefix.rule][prefix.alternative].is_left_open
+  Limits { left_run: if is_left_open { limits.left_run } else { 0 } }
+}
+
+// Returns the prefix that has all of an alternative's symbols.
+pub fn Rulebook.whole(self, rule: Size, alternative: Size) -> Prefix {
+  Prefix { rule, alternative, size: @shapes[rule][alternative].size }
+}
