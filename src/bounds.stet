@@ -200,7 +200,7 @@ fn shortest_contexts(grammar: BinaryGrammar, lengths: Lengths, max_length: Size)
   contexts
 }
 
-pub fn productions_by_head(grammar: BinaryGrammar) -> SideTable<PartId, List<ProductionId>> {
+fn productions_by_head(grammar: BinaryGrammar) -> SideTable<PartId, List<ProductionId>> {
   claim lists_heads(grammar, result, grammar.productions.size)
 
   var by_head = SideTable<PartId, List<ProductionId>>.filled(grammar.parts, [])

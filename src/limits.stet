@@ -85,6 +85,8 @@ pub fn Rulebook.allows(self, limits: Limits, rule: Size, alternative: Size) -> B
 
 // Returns the limits that a node passes to the child at the end of this prefix of its alternative.
 pub fn Rulebook.pass_down(self, limits: Limits, prefix: Prefix) -> Limits {
+  require prefix.rule < @shapes.size, prefix.alternative < @shapes[prefix.rule].size
+
   shape = @shapes[prefix.rule][prefix.alternative]
   precedence = @precedences.get((prefix.rule, prefix.alternative))
   is_last = prefix.size == shape.size

@@ -1,10 +1,16 @@
+import ./declarations { validate_declarations }
+import ./grammar { validate }
 import ./notation { declarations_of, grammar_of }
 
 // Follows a path of (alternative, child) down from a root of the first rule, and returns the
 // alternatives of that rule that are allowed at its end.
 fn allowed_at(text: Str, declared: Str, path: [(Size, Size)]) -> List<Int> {
   grammar = grammar_of(text)
-  rulebook = Rulebook.new(grammar, declarations_of(declared))
+  declarations = declarations_of(declared)
+  validate(grammar)
+  validate_declarations(grammar, declarations)
+
+  rulebook = Rulebook.new(grammar, declarations)
   var limits = Limits {}
   for (alternative, child) in path {
     limits = rulebook.pass_down(limits, Prefix { rule: 0, alternative, size: child + 1 })

@@ -5,7 +5,7 @@
 // those allow. A version keeps its rule's name and its alternatives' numbers, so its trees are
 // written out in the author's terms.
 import ./binary { BinaryGrammar, PartId, Prefix, Production, ProductionId, Side, max_ids }
-import ./bounds { is_used, measure, productions_by_head }
+import ./bounds { is_used, measure }
 import ./budget { Budget, OutOfBudget }
 import ./limits { Limits, Rulebook }
 
@@ -33,8 +33,7 @@ pub fn restrict(
 type Draft {
   original: BinaryGrammar,
   rulebook: Rulebook,
-  // These two are about the original's productions.
-  is_wanted: List<Bool>,
+  // The original's productions that are in some complete parse.
   by_head: SideTable<PartId, List<ProductionId>>,
   // The new grammar's parts. It starts with the original's, as the versions that have no limits.
   versions: List<Version>,
@@ -47,17 +46,17 @@ type Draft {
 // Planning each of the original's productions once is part of reading the grammar, so it's free.
 fn Draft.new(take original: BinaryGrammar, take rulebook: Rulebook, max_length: Size) -> Draft {
   bounds = measure(original, max_length)
-  is_wanted =
-    original.productions.map(each => is_used(each, bounds.lengths, bounds.contexts, max_length))
-
+  var by_head = SideTable<PartId, List<ProductionId>>.filled(original.parts, [])
   var plans = List<Plan>()
   for origin: ProductionId, production in original.productions {
-    if is_wanted[Int(origin)] { plans.push(Plan { head: production.head, origin }) }
+    if not is_used(production, bounds.lengths, bounds.contexts, max_length) { continue }
+    by_head[production.head].push(origin)
+    plans.push(Plan { head: production.head, origin })
   }
 
   versions =
     List.filled_by(original.parts.size, at => Version { part: PartId(at), limits: Limits {} })
-  Draft { by_head: productions_by_head(original), original, rulebook, is_wanted, versions, plans }
+  Draft { original, rulebook, by_head, versions, plans }
 }
 
 // Carries out the next plan.
@@ -94,8 +93,7 @@ fn Draft.add_version(edit self, version: Version, edit budget: Budget) -> PartId
 // Returns the original's productions that a version keeps.
 fn Draft.origins_for(self, version: Version) -> List<ProductionId> {
   @by_head[version.part].filter(id => {
-    @is_wanted[Int(id)]
-      and is_allowed(@original, @rulebook, version.limits, @original.productions[id])
+    is_allowed(@original, @rulebook, version.limits, @original.productions[id])
   })
 }
 

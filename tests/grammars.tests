@@ -1,5 +1,5 @@
-// Makes grammars at random.
-import ambiguity { Grammar, Rule, Symbol }
+// Makes grammars and declarations at random.
+import ambiguity { Declarations, Grammar, Grouping, Level, NearestPair, Rule, Symbol }
 import random { Rng }
 
 // Has up to four rules over the tokens a and b. Empty and one-symbol alternatives are kept rare,
@@ -92,4 +92,82 @@ pub fn random_substitutions(edit rng: Rng, depth: Size) -> Grammar {
   }
 
   Grammar { start: "S", rules }
+}
+
+// Has up to three rules of infix, prefix and postfix operators, some of which go on from others.
+// Most operators have a token of their own, so that declarations can settle them.
+pub fn random_operators(edit rng: Rng) -> Grammar {
+  names = List.filled_by(1 + rng.below(3), number => "R{number}")
+  var rules = List<Rule>()
+  for name in names {
+    own = Symbol.rule(name)
+    var alternatives: List<List<Symbol>> = [[:token("n")]]
+    for _ in 0..1 + rng.below(4) {
+      sign = Symbol.token("o{rng.below(30)}")
+      other = Symbol.rule(names[rng.below(names.size)])
+      earlier = alternatives[rng.below(alternatives.size)]
+      alternatives.push(match rng.below(14) {
+        0..=2 => [own, sign, own]
+        3..=4 => [sign, own]
+        5 => [own, sign]
+        6 => [sign, other]
+        7 => [own, sign, other]
+        8 => if rng.below(2) == 0 { [own, other] } else { [other] }
+        9 => earlier + [sign]
+        else => earlier + [sign, other]
+      })
+    }
+
+    rng.shuffle(edit alternatives)
+    rules.push(Rule { name, alternatives })
+  }
+
+  Grammar { start: names[rng.below(names.size)], rules }
+}
+
+// Declares most of what can be declared, with the levels of different rules mixed together.
+pub fn random_declarations(edit rng: Rng, grammar: Grammar) -> Declarations {
+  var declarations = Declarations {}
+  for rule in grammar.rules {
+    var levels = List.filled_by(1 + rng.below(4), _ => Level {
+      rule: rule.name,
+      alternatives: [],
+      grouping: Grouping.all[rng.below(3)],
+    })
+
+    for number, symbols in rule.alternatives {
+      own = Symbol.rule(rule.name)
+      is_open = symbols.size >= 2 and (symbols.first() == own or symbols.last() == own)
+      if is_open and rng.below(8) > 0 { levels[rng.below(levels.size)].alternatives.push(number) }
+
+      for long, longer in rule.alternatives {
+        goes_on = symbols.size < longer.size and longer[..symbols.size] == symbols
+        if goes_on and symbols.last() is some(:rule(_)) and rng.below(5) > 0 {
+          declarations.pairs.push(NearestPair { rule: rule.name, short: number, long })
+        }
+      }
+    }
+
+    declarations.levels.append(levels)
+  }
+
+  rng.shuffle(edit declarations.levels)
+  declarations
+}
+
+// Returns an input that the grammar derives, or none if the choices run on for too long.
+pub fn random_input(edit rng: Rng, grammar: Grammar) -> List<Text>? {
+  var tokens = List<Text>(), pending: List<Symbol> = [:rule(grammar.start)]
+  for _ in 0..20 {
+    next = pending.pop() else return tokens
+    match next {
+      :token(text) => tokens.push(text)
+      :rule(name) => {
+        rule = grammar.rules.first_where(each => each.name == name) else panic("it's defined")
+        pending.append(rule.alternatives[rng.below(rule.alternatives.size)].reversed())
+      }
+    }
+  }
+
+  none
 }
