@@ -1,6 +1,6 @@
 // Searches large and awkward grammars with a built program, and prints how long each one took.
 // Where the budget runs out, the length that's expected is worked out from what a step pays for.
-import ambiguity { Grammar, Outcome, Rule, Symbol }
+import ambiguity { Declarations, Grammar, Level, NearestPair, Outcome, Rule, Symbol }
 import ./costs { affordable_length }
 
 const no_maximum: Size = 1 << 56
@@ -32,8 +32,17 @@ fn summary(outcome: Outcome) -> Text {
 
 fn try_grammar(title: Str, lines: [Text], expected: Str) {
   grammar = grammar_of(lines)
+  try_search(title, expected, () => ambiguity.find(grammar, no_maximum, budget))
+}
+
+fn try_declared(title: Str, lines: [Text], declarations: Declarations, expected: Str) {
+  grammar = grammar_of(lines)
+  try_search(title, expected, () => ambiguity.find_with(grammar, declarations, 12, budget))
+}
+
+fn try_search<E>(title: Str, expected: Str, search: fn() -> Outcome fails E) {
   start = Clock.monotonic()
-  outcome = ambiguity.find(grammar, no_maximum, budget)
+  outcome = search()
   elapsed = Clock.monotonic() - start
   shown = "{outcome}"
   Console.print("{title}: {summary(outcome)}, in {elapsed.ms()} ms, shown in {shown.size} bytes")
@@ -127,8 +136,53 @@ fn try_exponential_grammars() {
   )
 }
 
+// Each operator is on a level of its own.
+fn try_levels(title: Str, rule: Str, count: Size, expected: Str) {
+  operators = List.filled_by(count, i => "{rule} o{i} {rule}").join(" | ")
+  levels = List.filled_by(count, i => Level { rule, alternatives: [i], grouping: :left })
+  try_declared(title, ["{rule} = {operators} | ( {rule} ) | n"], Declarations { levels }, expected)
+}
+
+// Each keyword has a pair of its own, whose short ends in R0.
+fn try_pairs(title: Str, count: Size, below: [Text], expected: Str) {
+  statements = List.filled_by(count, i => "k{i} R0 | k{i} R0 else").join(" | ")
+  pairs = List.filled_by(count, i => NearestPair { rule: "S", short: 2 * i, long: 2 * i + 1 })
+  try_declared(title, ["S = {statements}"] + below, Declarations { pairs }, expected)
+}
+
+fn try_large_declarations() {
+  try_levels("15 declared levels", "E", 15, "clear")
+  try_levels("2,000 declared levels", "E", 2000, "finished -1")
+
+  // These have about 10,000 versions of the rule, and each has a copy of its name.
+  try_levels("100 declared levels", "E", 100, "finished 8")
+  try_levels("100 levels of a long name", "E".repeat(many), 100, "finished -1")
+
+  chain = List.filled_by(many, i => "R{i} = R{i + 1}") + ["R{many} = x | x"]
+  try_pairs("a pair above a deep chain", 1, chain, "2 tokens, parting at R{many}")
+  try_pairs("many pairs above a deep chain", many, chain, "finished -1")
+  try_pairs("many pairs", many, ["R0 = x"], "clear")
+
+  // Comparing each pair's symbols would take a billion steps.
+  short = "{"w ".repeat(1000)} S"
+  alternatives = List.filled(1000, short) + List.filled(1000, "{short} else")
+  pairs = List.filled_by(1000 * 1000, i => NearestPair {
+    rule: "S",
+    short: i / 1000,
+    long: 1000 + i % 1000,
+  })
+
+  try_declared(
+    "a million long pairs",
+    ["S = {alternatives.join(" | ")} | x"],
+    Declarations { pairs },
+    "clear",
+  )
+}
+
 fn main() {
   try_realistic_grammars()
   try_large_grammars()
   try_exponential_grammars()
+  try_large_declarations()
 }
