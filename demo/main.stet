@@ -1,5 +1,5 @@
-// Finds the "dangling else" in a small language, and then checks a repair.
-import ambiguity { Grammar, Rule, Symbol }
+// Finds the "dangling else" in a small language, and then checks two ways to settle it.
+import ambiguity { Declarations, Grammar, NearestPair, Rule, Symbol }
 
 fn language(take alternatives: List<List<Symbol>>) -> Grammar {
   Grammar {
@@ -11,8 +11,8 @@ fn language(take alternatives: List<List<Symbol>>) -> Grammar {
   }
 }
 
-fn review(grammar: Grammar) {
-  outcome = ambiguity.find(grammar, max_length: 20, budget: 1_000_000)
+fn review(grammar: Grammar, declarations: Declarations = Declarations {}) {
+  outcome = ambiguity.find_with(grammar, declarations, max_length: 20, budget: 1_000_000)
   Console.print(match outcome {
     :ambiguous(_) => "AMBIGUOUS"
     :none_up_to(_) => "CLEAR"
@@ -24,11 +24,15 @@ fn review(grammar: Grammar) {
 }
 
 fn main() {
-  review(language([
+  dangling = language([
     [:token("go")],
     [:token("if"), :rule("test"), :rule("statement")],
     [:token("if"), :rule("test"), :rule("statement"), :token("else"), :rule("statement")],
-  ]))
+  ])
+  review(dangling)
+
+  Console.print("\nWith each \"else\" given to the nearest \"if\":")
+  review(dangling, Declarations { pairs: [NearestPair { rule: "statement", short: 1, long: 2 }] })
 
   Console.print("\nWith an \"end\" to close each \"if\":")
   review(language([
