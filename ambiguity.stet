@@ -14,6 +14,7 @@ import ./src/meaning {
   shows_ambiguity, shows_fork,
 }
 import ./src/outcome as outcomes
+import ./src/reading_back { complete_is_faithful }
 import ./src/restriction { restrict }
 import ./src/search { search }
 import ./src/translation { all_clear_carries_over }
@@ -84,6 +85,7 @@ pub fn find(grammar: Grammar, max_length: Size, budget: Size) -> Outcome fails G
 
   binary = binarize(grammar)
   spec searched = binary
+  proof complete_is_faithful(searched)
   outcome = search(binary, max_length, budget)
   proof if outcome is :none_up_to(length) | :out_of_budget(some(length)) {
     all_clear_carries_over(searched, length + 1)

@@ -45,25 +45,6 @@ pub type BinaryGrammar {
       and Int(production.head) < @parts.size
       and @parts[Int(production.head)] is :rule(_) | :prefix(_)
   }
-  claim every at, part in @parts {
-    if part is :prefix(_) {
-      any production in @productions {
-        Int(production.head) == at
-          and splits(@symbols, production.left, production.right, @symbols[at])
-      }
-    }
-  }
-  claim every production in @productions {
-    body_of(@source, @parts, @symbols, production) is some(body)
-      and splits(@symbols, production.left, production.right, body)
-  }
-  claim every j, later in @productions {
-    every i in 0..j {
-      if @productions[i].head == later.head {
-        @parts[Int(later.head)] is :rule(_) and @productions[i].alternative != later.alternative
-      }
-    }
-  }
 
 pub spec fn BinaryGrammar.has_part(self, part: PartId) -> Bool { Int(part) < @parts.size }
 
@@ -106,6 +87,15 @@ pub fn BinaryGrammar.rebuilt(
   copied: [PartId],
   take productions: List<Production>,
 ) -> BinaryGrammar {
+  proved require Int(@start) < copied.size <= max_ids, productions.size <= max_ids
+  proved require every part in copied { @has_part(part) }
+  proved require every production in productions {
+    Int(production.left) < copied.size
+      and Int(production.right) < copied.size
+      and Int(production.head) < copied.size
+      and not @parts[copied[Int(production.head)]].is_leaf()
+  }
+
   BinaryGrammar {
     parts: copied.map(part => @parts[part]),
     productions,
@@ -139,6 +129,7 @@ type Builder {
   rules: Map<Text, Size>,
   tokens: Map<Text, PartId> = Map(),
 }
+  claim @binary.mirrors_source()
   claim @binary.parts.get(Int(@nothing)) == :nothing
   claim every name, at in @rules { @binary.parts.get(at) == :rule(name) }
   claim every text, id in @tokens { @binary.parts.get(Int(id)) == :token(text) }
@@ -193,6 +184,7 @@ fn Builder.add_alternative(edit self, head: PartId, alternative: Size, symbols: 
   for at, symbol in symbols {
     invariant @extends(old self) and splits(@binary.symbols, left, right, symbols[..at])
     invariant @is_before(Int(head), alternative)
+    invariant @binary.can_start(left, Int(head), alternative)
 
     prefix = Prefix { rule: Int(head), alternative, size: at }
     left = if at < 2 { right } else { @add_prefix(left, right, prefix) }
@@ -210,6 +202,8 @@ fn Builder.add_prefix(edit self, left: PartId, right: PartId, prefix: Prefix) ->
     and @binary.has_part(right)
     and symbols.size >= 2
     and splits(@binary.symbols, left, right, symbols)
+  proved require prefix.size == symbols.size,
+    @binary.can_start(left, prefix.rule, prefix.alternative)
   claim @extends(old self) and @binary.has_part(result) and @binary.symbols[Int(result)] == symbols
 
   if max(@binary.parts.size, @binary.productions.size) == max_ids { grammar_is_too_large() }

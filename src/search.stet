@@ -20,7 +20,7 @@ import ./meaning { fits_budget }
 import ./outcome { Outcome }
 import ./parting { is_well_made, parses_stay_in_step }
 import ./priority { Priorities, prioritize }
-import ./reading_back { clash_carries_over, parse_of }
+import ./reading_back { clash_is_ambiguity, has_derived_trees, is_faithful, parse_of }
 
 part proofs/search, proofs/jobs, proofs/seen
 
@@ -75,11 +75,12 @@ pub fn search(
   steps: Size,
   take forest: Forest = Forest.new(),
 ) -> Outcome {
-  proved require grammar.is_complete(), forest.derivations.size == 0
+  proved require is_faithful(grammar), forest.derivations.size == 0
   claim if result is :ambiguous(example) {
     example.tokens.size <= max_length
       and derives_once_below(grammar, example.tokens.size)
       and is_well_made(grammar.source, example)
+      and has_derived_trees(grammar, example)
       and fits_budget(example, steps)
   }
 
@@ -116,11 +117,12 @@ fn Search.new(
 }
 
 fn Search.run(edit self) -> Outcome fails OutOfBudget {
-  proved require @grammar.is_complete(), @is_new()
+  proved require is_faithful(@grammar), @is_new()
   claim if succeeds { result is not :out_of_budget(_) }
   claim if succeeds and result is :ambiguous(example) {
     example.tokens.size == @total
       and is_well_made(@grammar.source, example)
+      and has_derived_trees(@grammar, example)
       and fits_budget(example, old @budget.steps_left)
   }
 
@@ -372,17 +374,18 @@ fn Search.record(edit self, part: PartId, phrase: Phrase) -> Phrase? fails OutOf
 }
 
 fn Search.example_of(edit self, clash: Clash) -> Example fails OutOfBudget {
-  proved require @grammar.is_complete(), @is_clash(clash)
+  proved require is_faithful(@grammar), @is_clash(clash)
   claim if succeeds {
     result.tokens.size == @total
       and is_well_made(@grammar.source, result)
+      and has_derived_trees(@grammar, result)
       and fits_budget(result, old @budget.steps_left)
   }
 
   complete = @complete(clash)
   spec one = @forest.derivations[complete.first.first]
   spec other = @forest.derivations[complete.second.first]
-  proof clash_carries_over(@grammar, one, other)
+  proof clash_is_ambiguity(@grammar, one, other)
 
   first = @forest.tree(@grammar, complete.first.first, edit @budget)
   second = @forest.tree(@grammar, complete.second.first, edit @budget)

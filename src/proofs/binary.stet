@@ -4,6 +4,7 @@ part of binary
 // It has each of the author's rules and alternatives, and no rule or token has two parts.
 pub spec fn BinaryGrammar.is_complete(self) -> Bool {
   is_valid(@source)
+    and @mirrors_source()
     and @parts[@start] == :rule(@source.start)
     and (every at, rule in @source.rules {
       @parts.get(at) == :rule(rule.name) and @has_rule(at, rule)
@@ -13,6 +14,43 @@ pub spec fn BinaryGrammar.is_complete(self) -> Bool {
         if one == other and one is :rule(_) | :token(_) { i == j }
       }
     }
+}
+
+// Each production is a different alternative or prefix of the author's, and each prefix has one. A
+// grammar that has been rebuilt with copies of its parts isn't like that.
+pub spec fn BinaryGrammar.mirrors_source(self) -> Bool {
+  (every at, part in @parts {
+    if part is :prefix(_) {
+      any production in @productions {
+        Int(production.head) == at
+          and splits(@symbols, production.left, production.right, @symbols[at])
+      }
+    }
+  })
+    and (every production in @productions {
+      body_of(@source, @parts, @symbols, production) is some(body)
+        and splits(@symbols, production.left, production.right, body)
+    })
+    and (every j, later in @productions {
+      every i in 0..j {
+        if @productions[i].head == later.head {
+          @parts[Int(later.head)] is :rule(_) and @productions[i].alternative != later.alternative
+        }
+      }
+    })
+    and every production in @productions {
+      if @parts[production.head] is :prefix(prefix) {
+        @can_start(production.left, prefix.rule, prefix.alternative)
+      } else {
+        @can_start(production.left, Int(production.head), production.alternative)
+      }
+    }
+}
+
+// If the part is a prefix, it's one of this alternative.
+pub spec fn BinaryGrammar.can_start(self, part: PartId, rule: Int, alternative: Int) -> Bool {
+  some(:prefix(prefix)) = @parts.get(Int(part)) else return true
+  prefix.rule == rule and prefix.alternative == alternative
 }
 
 pub spec fn BinaryGrammar.has_rule(self, head: Int, rule: Rule) -> Bool {
@@ -63,7 +101,7 @@ spec fn Part.can_stand_for(self, symbols: [Symbol]) -> Bool {
     :nothing => symbols.size == 0
     :token(text) => symbols.size == 1 and symbols[0] == :token(text)
     :rule(name) => symbols.size == 1 and symbols[0] == :rule(name)
-    :prefix(_) => symbols.size >= 2
+    :prefix(prefix) => symbols.size >= 2 and symbols.size == prefix.size
   }
 }
 
