@@ -120,3 +120,21 @@ pub fn rule_positions(grammar: Grammar) -> Map<Text, Size> {
   for position, rule in grammar.rules { positions[rule.name] = position }
   positions
 }
+
+// It's -1 for a rule that isn't defined.
+pub spec fn position_of(grammar: Grammar, name: Str) -> Int {
+  claim -1 <= result < grammar.rules.size
+  claim if result >= 0 { grammar.rules[result].name == name } else { not defines(grammar, name) }
+
+  grammar.rules.find_where(rule => rule.name == name) else -1
+}
+
+pub spec fn are_positions(grammar: Grammar, positions: Map<Text, Size>) -> Bool {
+  (every rule in grammar.rules { positions.has(rule.name) })
+    and every name, position in positions { position == position_of(grammar, name) }
+}
+
+// The symbols of an alternative, if the grammar has it.
+pub spec fn symbols_of(grammar: Grammar, rule: Str, number: Int) -> [Symbol]? {
+  (try grammar.rules.get(position_of(grammar, rule))).alternatives.get(number)
+}

@@ -3,28 +3,97 @@
 import ./grammar { Symbol }
 
 // `nodes[a][n]` is where the first n symbols of alternative a lead in a trie.
-pub type Starts { nodes: List<List<Size>> }
+pub type Starts {
+  nodes: List<List<Size>>,
+  pub readonly alternatives: ProofOnly<List<List<Symbol>>>,
+  trie: ProofOnly<Trie>,
+}
+  claim @nodes.size == @alternatives.size
+    and every at, path in @nodes { is_path(@trie.spellings, path, @alternatives[at]) }
 
 pub fn Starts.of(alternatives: [List<Symbol>]) -> Starts {
+  claim result.alternatives == alternatives
+
   var trie = Trie {}, nodes = List<List<Size>>()
-  for symbols in alternatives { nodes.push(trie.add(symbols)) }
-  Starts { nodes }
+  for at, symbols in alternatives {
+    invariant nodes.size == at
+      and every done, path in nodes { is_path(trie.spellings, path, alternatives[done]) }
+
+    nodes.push(trie.add(symbols))
+  }
+
+  Starts { nodes, alternatives: proof_only(alternatives), trie: proof_only(trie) }
 }
 
 // Whether the two alternatives have the same first `size` symbols.
 pub fn Starts.are_alike(self, one: Size, other: Size, size: Size) -> Bool {
+  proved require one < @alternatives.size and size <= @alternatives[one].size
+  proved require other < @alternatives.size and size <= @alternatives[other].size
+  claim result == (@alternatives[one][..size] == @alternatives[other][..size])
+
   @nodes[one][size] == @nodes[other][size]
 }
 
 // The root is 0, and each edge leads to a node of its own.
-type Trie { edges: Map<(Size, Symbol), Size> = Map() }
+type Trie {
+  edges: Map<(Size, Symbol), Size> = Map(),
+  // The symbols that lead to each node.
+  spellings: ProofOnly<List<List<Symbol>>> = proof_only([[]]),
+}
+  claim @spellings.size == @edges.size + 1 and @spellings[0].size == 0
+  claim every at, edge in @edges.entry_list() {
+    edge.value == at + 1
+      and edge.key.0 <= at
+      and @spellings[at + 1] == @spellings[edge.key.0] + [edge.key.1]
+  }
+  claim every j in 0..@spellings.size {
+    every i in 0..j { @spellings[i] != @spellings[j] }
+  }
+
+spec fn is_path(spellings: [List<Symbol>], path: [Size], symbols: [Symbol]) -> Bool {
+  path.size == symbols.size + 1
+    and every size, node in path { node < spellings.size and spellings[node] == symbols[..size] }
+}
 
 // Returns the nodes on the symbols' path, from the root on.
 fn Trie.add(edit self, symbols: [Symbol]) -> List<Size> {
+  claim (old @spellings).is_prefix_of(@spellings) and is_path(@spellings, result, symbols)
+
   var path: List<Size> = [0]
   for at, symbol in symbols {
-    path.push(@edges.get_or_insert((path[at], symbol), @edges.size + 1))
+    invariant (old @spellings).is_prefix_of(@spellings) and is_path(@spellings, path, symbols[..at])
+
+    path.push(@follow(path[at], symbol))
   }
 
   path
+}
+
+// Adds the edge if it's new.
+fn Trie.follow(edit self, node: Size, symbol: Symbol) -> Size {
+  proved require node < @spellings.size
+  claim (old @spellings).is_prefix_of(@spellings)
+  claim result < @spellings.size and @spellings[result] == @spellings[node] + [symbol]
+
+  if @edges.get((node, symbol)) is some(next) { return next }
+
+  spec spelling = @spellings[node] + [symbol]
+  prove every other in 1..@spellings.size { @spellings[other] != spelling } by {
+    ends_alike(
+      @spellings[node],
+      symbol,
+      @spellings[@edges.entry_list()[other - 1].key.0],
+      @edges.entry_list()[other - 1].key.1,
+    )
+  }
+
+  @edges[(node, symbol)] = @edges.size + 1
+  @spellings = proof_only(@spellings + [spelling])
+  @edges.size
+}
+
+proof fn ends_alike(start: [Symbol], last: Symbol, other_start: [Symbol], other_last: Symbol) {
+  claim if start + [last] == other_start + [other_last] {
+    start == other_start and last == other_last
+  }
 }
