@@ -1,14 +1,25 @@
 // Turns declarations into limits that each node passes down to its children. A tree stands just if
 // the limits that reach each of its nodes allow that node's alternative.
 import ./binary { Prefix }
-import ./declarations { Declarations, Grouping, Level, NearestPair, Shape, shape_of }
-import ./grammar { Grammar, rule_positions }
+import ./declarations {
+  Declarations, Grouping, Level, NearestPair, Shape, fit_grammar, is_valid_pair, shape_of,
+}
+import ./grammar {
+  Grammar, are_positions, defines, is_valid, position_of, rule_positions, symbols_of,
+}
+import ./meaning { Branch, Parse, applies }
+import ./standing {
+  breaks_level, breaks_pair, has_looser, is_left_open, is_right_open, left_run, right_edge,
+  right_run, stands,
+}
+
+part proofs/limits
 
 // What the nodes above a node ask of it. The default asks nothing.
 pub data Limits {
   // The least rank that a level in its left run may have, and the same for its right run.
-  left_run: Size = 0,
-  right_run: Size = 0,
+  left_run: Int = 0,
+  right_run: Int = 0,
   // It ends this prefix of a long, so it can't use a short that's paired with that long there.
   ends: Prefix? = none,
 }
@@ -17,36 +28,58 @@ pub data Limits {
 type Precedence { rank: Size, grouping: Grouping }
 
 // The least rank that may be in the run that faces a node from its child on this side.
-fn Precedence.least_rank_on(self, side: Grouping) -> Size {
+fn Precedence.least_rank_on(self, side: Grouping) -> Int {
   if @grouping == side { @rank } else { @rank + 1 }
 }
+
+// By rule and alternative.
+type Precedences = Map<(Size, Int), Precedence>
+
+// The shorts that are paired with each prefix of a long.
+type Shorts = Map<Prefix, Set<Int>>
 
 // The declarations, by the positions of their rules, so that no lookup has to read a name.
 pub type Rulebook {
   shapes: List<List<Shape>>,
-  precedences: Map<(Size, Int), Precedence>,
-  // The shorts that are paired with each prefix of a long.
-  shorts: Map<Prefix, Set<Int>>,
+  precedences: Precedences,
+  shorts: Shorts,
+  pub readonly grammar: ProofOnly<Grammar>,
+  pub readonly declarations: ProofOnly<Declarations>,
 }
+  claim is_valid(@grammar) and fit_grammar(@grammar, @declarations)
+  claim are_shapes(@grammar, @shapes)
+  claim are_declared(@grammar, @declarations.levels, @precedences)
+  claim every level in @declarations.levels { has_level(@grammar, @precedences, level) }
+  claim are_shorts(@grammar, @declarations.pairs, @shorts)
 
-// The grammar and the declarations have to be valid.
 pub fn Rulebook.new(grammar: Grammar, declarations: Declarations) -> Rulebook {
+  proved require is_valid(grammar), fit_grammar(grammar, declarations)
+  claim result.grammar == grammar and result.declarations == declarations
+
   positions = rule_positions(grammar)
   Rulebook {
     shapes: grammar.rules.map(rule => rule.alternatives.map(each => shape_of(rule.name, each))),
     precedences: precedences_of(grammar, positions, declarations.levels),
     shorts: shorts_of(grammar, positions, declarations.pairs),
+    grammar: proof_only(grammar),
+    declarations: proof_only(declarations),
   }
 }
 
-fn precedences_of(
-  grammar: Grammar,
-  positions: Map<Text, Size>,
-  levels: [Level],
-) -> Map<(Size, Int), Precedence> {
-  var precedences = Map<(Size, Int), Precedence>()
+fn precedences_of(grammar: Grammar, positions: Map<Text, Size>, levels: [Level]) -> Precedences {
+  proved require are_positions(grammar, positions),
+    every level in levels { defines(grammar, level.rule) }
+  claim are_declared(grammar, levels, result)
+  claim every level in levels { has_level(grammar, result, level) }
+
+  var precedences = Precedences()
   var ranks: List<Size> = List.filled(grammar.rules.size, 0)
-  for level in levels {
+  for at, level in levels {
+    invariant ranks.size == grammar.rules.size
+    invariant every name, position in positions { ranks[position] == rank_of(levels, at, name) }
+    invariant are_declared(grammar, levels, precedences)
+    invariant every done in 0..at { has_level(grammar, precedences, levels[done]) }
+
     rule = positions[level.rule]
     precedence = Precedence { rank: ranks[rule], grouping: level.grouping }
     for alternative in level.alternatives { precedences[(rule, alternative)] = precedence }
@@ -56,13 +89,15 @@ fn precedences_of(
   precedences
 }
 
-fn shorts_of(
-  grammar: Grammar,
-  positions: Map<Text, Size>,
-  pairs: [NearestPair],
-) -> Map<Prefix, Set<Int>> {
-  var shorts = Map<Prefix, Set<Int>>()
-  for pair in pairs {
+fn shorts_of(grammar: Grammar, positions: Map<Text, Size>, pairs: [NearestPair]) -> Shorts {
+  proved require are_positions(grammar, positions),
+    every pair in pairs { is_valid_pair(grammar, pair) }
+  claim are_shorts(grammar, pairs, result)
+
+  var shorts = Shorts()
+  for at, pair in pairs {
+    invariant are_shorts(grammar, pairs[..at], shorts)
+
     rule = positions[pair.rule]
     size = grammar.rules[rule].alternatives[pair.short].size
     shorts.get_or_insert(Prefix { rule, alternative: pair.long, size }, Set()).add(pair.short)
