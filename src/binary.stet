@@ -202,7 +202,8 @@ fn Builder.add_prefix(edit self, left: PartId, right: PartId, prefix: Prefix) ->
     and @binary.has_part(right)
     and symbols.size >= 2
     and splits(@binary.symbols, left, right, symbols)
-  proved require prefix.size == symbols.size,
+  proved require prefix.is_in(@binary.source),
+    prefix.size == symbols.size,
     @binary.can_start(left, prefix.rule, prefix.alternative)
   claim @extends(old self) and @binary.has_part(result) and @binary.symbols[Int(result)] == symbols
 

@@ -4,6 +4,7 @@
 //
 // Both are shortest-path searches, so their time depends only on the size of the grammar.
 import ./binary { BinaryGrammar, PartId, Production, ProductionId, Use }
+import ./derivation { Derivation, derives, spelling }
 
 part proofs/bounds
 

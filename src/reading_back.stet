@@ -88,7 +88,7 @@ pub proof fn clash_carries_over(binary: BinaryGrammar, one: Derivation, other: D
   if first == second { reads_back_uniquely(binary, binary.start, one, other) }
 }
 
-proof fn follows_the_source(binary: BinaryGrammar, part: PartId, derivation: Derivation) {
+pub proof fn follows_the_source(binary: BinaryGrammar, part: PartId, derivation: Derivation) {
   require binary.is_complete(), derives(binary, part, derivation)
   claim binary.has_part(part)
     and stand_for(parses_of(binary, derivation), binary.symbols[Int(part)])

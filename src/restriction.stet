@@ -4,10 +4,20 @@
 // A part gets a *version* for each of the limits that can reach it, with just the productions that
 // those allow. A version keeps its rule's name and its alternatives' numbers, so its trees are
 // written out in the author's terms.
-import ./binary { BinaryGrammar, PartId, Prefix, Production, ProductionId, Side, max_ids }
-import ./bounds { is_used, measure }
+import ./binary { BinaryGrammar, Part, PartId, Prefix, Production, ProductionId, Side, max_ids }
+import ./bounds { Bounds, is_no_shorter, is_used, least_total, measure, outside }
 import ./budget { Budget, OutOfBudget }
-import ./limits { Limits, Rulebook }
+import ./derivation { Derivation, Joined, derives, spelling }
+import ./limits {
+  Limits, Rulebook, last_child_stands, leaf_stands, narrowing_loses_nothing, no_limits_ask_nothing,
+  node_stands,
+}
+import ./meaning { Branch, Parse }
+import ./reading_back { follows_the_source, parse_of }
+import ./standing { stands }
+import ./translation { parses_of, stand_for }
+
+part proofs/draft, proofs/permission
 
 // The search measures and indexes each part and production, which is this many steps' work.
 const steps_to_add = 4
@@ -24,17 +34,21 @@ pub fn restrict(
   max_length: Size,
   edit budget: Budget,
 ) -> BinaryGrammar fails OutOfBudget {
+  proved require are_of_one_source(original, rulebook)
+
   var draft = Draft.new(original, rulebook, max_length)
   while draft.productions.size < draft.plans.size { draft.add_production(edit budget) }
 
   draft.original.rebuilt(draft.versions.map(version => version.part), draft.productions)
 }
 
+type ByHead = SideTable<PartId, List<ProductionId>>
+
 type Draft {
   original: BinaryGrammar,
   rulebook: Rulebook,
   // The original's productions that are in some complete parse.
-  by_head: SideTable<PartId, List<ProductionId>>,
+  by_head: ByHead,
   // The new grammar's parts. It starts with the original's, as the versions that have no limits.
   versions: List<Version>,
   ids: Map<Version, PartId> = Map(),
@@ -42,18 +56,49 @@ type Draft {
   plans: List<Plan>,
   productions: List<Production> = [],
 }
+  claim are_of_one_source(@original, @rulebook) and are_by_head(@original, @by_head)
+  claim are_versions(@original, @versions)
+  claim every version, id in @ids { @versions.get(Int(id)) == version }
+  claim @productions.size <= @plans.size <= max_ids and are_distinct(@plans)
+  claim every plan: Plan {
+    @plans.has(plan) == is_due(@original, @rulebook, @by_head, @versions, plan)
+  }
+  claim every at, production in @productions {
+    @plans.get(at) is some(plan) and carries_out(@original, @rulebook, @versions, production, plan)
+  }
 
 // Planning each of the original's productions once is part of reading the grammar, so it's free.
 fn Draft.new(take original: BinaryGrammar, take rulebook: Rulebook, max_length: Size) -> Draft {
+  proved require are_of_one_source(original, rulebook)
+  claim identical(result.original, original) and identical(result.rulebook, rulebook)
+  claim lists_enough(original, result.by_head, max_length)
+
   bounds = measure(original, max_length)
-  var by_head = SideTable<PartId, List<ProductionId>>.filled(original.parts, [])
+  var by_head = ByHead.filled(original.parts, [])
   var plans = List<Plan>()
   for origin: ProductionId, production in original.productions {
+    invariant are_by_head(original, by_head) and are_distinct(plans) and plans.size <= Int(origin)
+    invariant lists_used(original, by_head, bounds, max_length, Int(origin))
+    invariant every plan in plans {
+      Int(plan.origin) < Int(origin)
+        and permits(original, rulebook, Limits {}, original.productions[plan.origin])
+    }
+
+    invariant every ids in by_head.items {
+      every id in ids { Int(id) < Int(origin) }
+    }
+
+    invariant every plan: Plan {
+      plans.has(plan) == (by_head.get(plan.head) is some(ids) and ids.has(plan.origin))
+    }
+
+    proof production_is_known(original, rulebook, origin)
     if not is_used(production, bounds.lengths, bounds.contexts, max_length) { continue }
     by_head[production.head].push(origin)
     plans.push(Plan { head: production.head, origin })
   }
 
+  proof used_is_enough(original, by_head, bounds, max_length)
   versions =
     List.filled_by(original.parts.size, at => Version { part: PartId(at), limits: Limits {} })
   Draft { original, rulebook, by_head, versions, plans }
@@ -61,7 +106,13 @@ fn Draft.new(take original: BinaryGrammar, take rulebook: Rulebook, max_length: 
 
 // Carries out the next plan.
 fn Draft.add_production(edit self, edit budget: Budget) fails OutOfBudget {
+  proved require @productions.size < @plans.size
+  claim if succeeds { @productions.size == old @productions.size + 1 }
+  claim budget.steps_left <= (old budget).steps_left
+
   plan = @plans[@productions.size]
+  prove @plans.has(plan)
+  proof production_is_known(@original, @rulebook, plan.origin)
   origin = @original.productions[plan.origin]
   limits = @versions[Int(plan.head)].limits
   left = @id_of(version_on(@original, @rulebook, limits, origin, :left), edit budget)
@@ -70,11 +121,20 @@ fn Draft.add_production(edit self, edit budget: Budget) fails OutOfBudget {
 }
 
 fn Draft.id_of(edit self, version: Version, edit budget: Budget) -> PartId fails OutOfBudget {
+  proved require @original.has_part(version.part)
+  proved require version.limits == (Limits {}) or not @original.parts[version.part].is_leaf()
+  claim @extends(old self) and budget.steps_left <= (old budget).steps_left
+  claim if succeeds { @versions.get(Int(result)) == version }
+
   if version.limits == (Limits {}) { return version.part }
   @ids.get(version) else @add_version(version, edit budget)
 }
 
 fn Draft.add_version(edit self, version: Version, edit budget: Budget) -> PartId fails OutOfBudget {
+  proved require @original.has_part(version.part) and not @original.parts[version.part].is_leaf()
+  claim @extends(old self) and budget.steps_left <= (old budget).steps_left
+  claim if succeeds { @versions.get(Int(result)) == version }
+
   budget.spend(@by_head[version.part].size)
   origins = @origins_for(version)
   budget.spend_product(steps_to_add, 1 + origins.size)
@@ -92,6 +152,23 @@ fn Draft.add_version(edit self, version: Version, edit budget: Budget) -> PartId
 
 // Returns the original's productions that a version keeps.
 fn Draft.origins_for(self, version: Version) -> List<ProductionId> {
+  proved require @original.has_part(version.part)
+  claim every id: ProductionId {
+    result.has(id)
+      == (@by_head[version.part].has(id)
+        and permits(@original, @rulebook, version.limits, @original.productions[id]))
+  }
+
+  claim every j in 0..result.size {
+    every i in 0..j { Int(result[i]) < Int(result[j]) }
+  }
+
+  prove every id in @by_head[version.part] {
+    is_known(@original, @rulebook, @original.productions[id])
+  } by {
+    production_is_known(@original, @rulebook, id)
+  }
+
   @by_head[version.part].filter(id => {
     is_allowed(@original, @rulebook, version.limits, @original.productions[id])
   })

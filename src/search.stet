@@ -8,7 +8,7 @@
 // - when the first phrase of some total is built, every shorter input has at most one parse, and
 // - the first clash, in its shortest context, is a shortest ambiguous input.
 import ./binary { BinaryGrammar, PartId, ProductionId, Use }
-import ./bounds { Bounds, inside, measure, outside }
+import ./bounds { Bounds, inside, is_no_shorter, measure, outside }
 import ./budget { Budget, OutOfBudget }
 import ./derivation {
   Derivation, derives, derives_once_below, joined, leaf_derivation, part_of, spelling,

@@ -20,8 +20,8 @@ pub spec fn BinaryGrammar.is_complete(self) -> Bool {
 // grammar that has been rebuilt with copies of its parts isn't like that.
 pub spec fn BinaryGrammar.mirrors_source(self) -> Bool {
   (every at, part in @parts {
-    if part is :prefix(_) {
-      any production in @productions {
+    if part is :prefix(prefix) {
+      prefix.is_in(@source) and any production in @productions {
         Int(production.head) == at
           and splits(@symbols, production.left, production.right, @symbols[at])
       }
@@ -45,6 +45,11 @@ pub spec fn BinaryGrammar.mirrors_source(self) -> Bool {
         @can_start(production.left, Int(production.head), production.alternative)
       }
     }
+}
+
+spec fn Prefix.is_in(self, grammar: Grammar) -> Bool {
+  rule = grammar.rules.get(@rule) else return false
+  rule.alternatives.get(@alternative) is some(symbols) and @size < symbols.size
 }
 
 // If the part is a prefix, it's one of this alternative.

@@ -230,3 +230,27 @@ spec fn lists_uses(grammar: BinaryGrammar, uses: Uses, is_wanted: [Bool]) -> Boo
       }
     }
 }
+
+// A derivation is no shorter than its part's shortest phrase.
+pub proof fn is_no_shorter(
+  grammar: BinaryGrammar,
+  bounds: Bounds,
+  max_length: Size,
+  part: PartId,
+  derivation: Derivation,
+) {
+  require bounds.describe(grammar, max_length)
+  require derives(grammar, part, derivation), spelling(derivation).size <= max_length
+  claim inside(bounds.lengths, part) <= spelling(derivation).size
+
+  if derivation is :join(join) {
+    is_no_shorter(grammar, bounds, max_length, grammar.productions[join.production].left, join.left)
+    is_no_shorter(
+      grammar,
+      bounds,
+      max_length,
+      grammar.productions[join.production].right,
+      join.right,
+    )
+  }
+}

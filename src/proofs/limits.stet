@@ -336,3 +336,32 @@ proof fn shorts_show_a_broken_pair(
 
   node_has_its_shape(rulebook, node, rule, alternative)
 }
+
+pub proof fn last_child_stands(
+  rulebook: Rulebook,
+  limits: Limits,
+  prefix: Prefix,
+  earlier: [Parse],
+  last: Parse,
+) {
+  require rulebook.has(prefix.rule, prefix.alternative), prefix.size == earlier.size + 1
+  claim rulebook.children_stand_within(limits, prefix.rule, prefix.alternative, earlier + [last])
+    == (rulebook.children_stand_within(limits, prefix.rule, prefix.alternative, earlier)
+      and rulebook.stands_within(rulebook.pass_down(limits, prefix), last))
+}
+
+pub proof fn narrowing_loses_nothing(
+  rulebook: Rulebook,
+  limits: Limits,
+  prefix: Prefix,
+  children: [Parse],
+) {
+  require rulebook.has(prefix.rule, prefix.alternative),
+    children.size < rulebook.whole(prefix.rule, prefix.alternative).size
+  claim rulebook.children_stand_within(
+    rulebook.narrow_to(limits, prefix),
+    prefix.rule,
+    prefix.alternative,
+    children,
+  ) == rulebook.children_stand_within(limits, prefix.rule, prefix.alternative, children)
+}

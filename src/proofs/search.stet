@@ -182,17 +182,6 @@ proof fn job_is_built(
   new_phrases_keep_checks(before, after)
 }
 
-// A derivation is no shorter than its part's shortest phrase.
-proof fn is_no_shorter(state: Search, part: PartId, derivation: Derivation) {
-  require derives(state.grammar, part, derivation), spelling(derivation).size <= state.max_length
-  claim inside(state.bounds.lengths, part) <= spelling(derivation).size
-
-  if derivation is :join(join) {
-    is_no_shorter(state, state.grammar.productions[join.production].left, join.left)
-    is_no_shorter(state, state.grammar.productions[join.production].right, join.right)
-  }
-}
-
 spec fn Search.has_finished_below(self, total: Int) -> Bool {
   @is_between_jobs(none)
     and total <= @max_length + 1
@@ -210,8 +199,8 @@ proof fn was_built(state: Search, total: Int, part: PartId, derivation: Derivati
     production = state.grammar.productions[join.production]
 
     // The right half's context needs no more room than the left half takes, and the reverse.
-    is_no_shorter(state, production.right, join.right)
-    is_no_shorter(state, production.left, join.left)
+    is_no_shorter(state.grammar, state.bounds, state.max_length, production.right, join.right)
+    is_no_shorter(state.grammar, state.bounds, state.max_length, production.left, join.left)
     was_built(state, total, production.left, join.left)
     was_built(state, total, production.right, join.right)
     if state.forest.derivations.find_where(each => each == join.left) is some(left)
@@ -231,7 +220,7 @@ proof fn all_clear(state: Search, total: Int) {
       state.forest.derivations.has(derivation)
     }
   } by {
-    is_no_shorter(state, start, derivation)
+    is_no_shorter(state.grammar, state.bounds, state.max_length, start, derivation)
     was_built(state, total, start, derivation)
   }
 
