@@ -15,8 +15,9 @@ import ./src/meaning {
 }
 import ./src/outcome as outcomes
 import ./src/reading_back { complete_is_faithful }
-import ./src/restriction { restrict }
+import ./src/restriction { all_clear_settles, restrict }
 import ./src/search { search }
+import ./src/standing { has_standing_trees, is_settled_below }
 import ./src/translation { all_clear_carries_over }
 
 pub type Grammar = grammars.Grammar
@@ -106,6 +107,43 @@ pub fn find_with(
   max_length: Size,
   budget: Size,
 ) -> Outcome fails GrammarError | DeclarationError {
+  claim terminates
+  claim never panics except [grammar_is_too_large]
+  claim succeeds == (grammars.is_valid(grammar) and declared.fit_grammar(grammar, declarations))
+  claim if fails GrammarError(error) { grammars.has_fault(grammar, error) }
+  claim if fails DeclarationError(error) {
+    grammars.is_valid(grammar) and declared.have_fault(grammar, declarations, error)
+  }
+
+  // The declarations hide only the trees that they rule out, however early the budget ran out.
+  claim if succeeds and result is :none_up_to(length) {
+    length == max_length and is_settled_below(grammar, declarations, length + 1)
+  }
+
+  claim if succeeds and result is :out_of_budget(some(length)) {
+    length < max_length and is_settled_below(grammar, declarations, length + 1)
+  }
+
+  // Both trees of an example stand, and no shorter input has two that do.
+  claim if succeeds and result is :ambiguous(example) {
+    has_standing_trees(grammar, declarations, example)
+      and example.tokens.size <= max_length
+      and is_settled_below(grammar, declarations, example.tokens.size)
+  }
+
+  // It's a real example of the author's own grammar, as one from `find` is.
+  claim if succeeds and result is :ambiguous(example) {
+    shows_ambiguity(grammar, example) and shows_fork(example) and has_no_earlier_fork(example)
+  }
+
+  claim if succeeds and result is :ambiguous(example) {
+    every tree in [example.first, example.second] {
+      is_in_preorder(tree) and has_fork(tree, example.fork) and has_bare_tokens(tree)
+    }
+  }
+
+  claim if succeeds and result is :ambiguous(example) { fits_budget(example, budget) }
+
   binary = binarize(grammar)
   declared.validate_declarations(grammar, declarations)
 
@@ -115,7 +153,16 @@ pub fn find_with(
     return :out_of_budget(none)
   }
 
+  spec searched = restricted
   outcome = search(restricted, max_length, counter.steps_left)
+  proof if outcome is :none_up_to(length) | :out_of_budget(some(length)) {
+    all_clear_settles(searched, declarations, max_length, length + 1)
+  }
+
+  proof if outcome is :ambiguous(example) {
+    all_clear_settles(searched, declarations, max_length, example.tokens.size)
+  }
+
   confirm(grammar, outcome)
   outcome
 }

@@ -7,17 +7,23 @@
 import ./binary { BinaryGrammar, Part, PartId, Prefix, Production, ProductionId, Side, max_ids }
 import ./bounds { Bounds, is_no_shorter, is_used, least_total, measure, outside }
 import ./budget { Budget, OutOfBudget }
-import ./derivation { Derivation, Joined, derives, spelling }
+import ./derivation { Derivation, Joined, derives, derives_once_below, joined, spelling }
 import ./limits {
   Limits, Rulebook, last_child_stands, leaf_stands, narrowing_loses_nothing, no_limits_ask_nothing,
   node_stands,
 }
-import ./meaning { Branch, Parse }
-import ./reading_back { follows_the_source, parse_of }
-import ./standing { stands }
-import ./translation { parses_of, stand_for }
+import ./meaning { Branch, Parse, is_parse_of, leaves }
+import ./reading_back {
+  are_clashing, clash_carries_over, follows_the_source, is_derived, is_faithful, parse_of,
+  read_back_as_ambiguity,
+}
+import ./standing { is_settled_below, stands }
+import ./translation {
+  derivation_of, parses_of, reads_back, spellings_are_unique, spells_its_leaves, stand_for,
+}
+import ./declarations { Declarations }
 
-part proofs/draft, proofs/permission
+part proofs/draft, proofs/permission, proofs/restriction
 
 // The search measures and indexes each part and production, which is this many steps' work.
 const steps_to_add = 4
@@ -27,6 +33,26 @@ data Version { part: PartId, limits: Limits }
 // The version `head` is to get a production that's modeled on `origin`.
 data Plan { head: PartId, origin: ProductionId }
 
+// It derives only standing parses, and all those within the maximum length. Each token is one part,
+// so two parses of one input are a clash.
+pub spec fn derives_what_stands(
+  grammar: BinaryGrammar,
+  declarations: Declarations,
+  max_length: Size,
+) -> Bool {
+  opaque
+  grammar.has_each_token_once()
+    and grammar.parts[grammar.start] is :rule(_)
+    and every parse: Parse {
+      if not stands(grammar.source, declarations, parse) {
+        not is_derived(grammar, parse)
+      } else if is_parse_of(grammar.source, leaves(parse), parse)
+          and leaves(parse).size <= max_length {
+        is_derived(grammar, parse)
+      }
+    }
+}
+
 // Leaves out what's in no complete parse within the maximum length, which then costs nothing.
 pub fn restrict(
   take original: BinaryGrammar,
@@ -34,12 +60,27 @@ pub fn restrict(
   max_length: Size,
   edit budget: Budget,
 ) -> BinaryGrammar fails OutOfBudget {
-  proved require are_of_one_source(original, rulebook)
+  proved require original.is_complete(), rulebook.grammar == original.source
+  claim if succeeds { result.source == original.source and is_faithful(result) }
+  claim if succeeds {
+    derives_what_stands(result, rulebook.declarations, max_length)
+  }
+
+  claim budget.steps_left <= (old budget).steps_left
 
   var draft = Draft.new(original, rulebook, max_length)
-  while draft.productions.size < draft.plans.size { draft.add_production(edit budget) }
+  while draft.productions.size < draft.plans.size {
+    decreases max_ids - draft.productions.size
 
-  draft.original.rebuilt(draft.versions.map(version => version.part), draft.productions)
+    draft.add_production(edit budget)
+  }
+
+  spec finished = draft
+  restricted =
+    draft.original.rebuilt(draft.versions.map(version => version.part), draft.productions)
+  proof draft_is_faithful(finished, restricted)
+  proof draft_derives_what_stands(finished, restricted, max_length)
+  restricted
 }
 
 type ByHead = SideTable<PartId, List<ProductionId>>
@@ -193,15 +234,15 @@ fn version_on(
   production: Production,
   side: Side,
 ) -> Version {
-  joined = joined_by(grammar, rulebook, production)
+  body = joined_by(grammar, rulebook, production)
   (part, size) = match side {
-    :left => (production.left, joined.size - 1)
-    :right => (production.right, joined.size)
+    :left => (production.left, body.size - 1)
+    :right => (production.right, body.size)
   }
 
   passed = match grammar.parts[part] {
     :nothing | :token(_) => Limits {}
-    :rule(_) => rulebook.pass_down(limits, Prefix { ..joined, size })
+    :rule(_) => rulebook.pass_down(limits, Prefix { ..body, size })
     :prefix(prefix) => rulebook.narrow_to(limits, prefix)
   }
 

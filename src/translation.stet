@@ -88,7 +88,7 @@ spec fn fits(binary: BinaryGrammar, production: Production, part: PartId, parses
     and stand_for(body[cut..], binary.symbols[Int(production.right)])
 }
 
-spec fn derivation_of(binary: BinaryGrammar, part: PartId, parses: [Parse]) -> Derivation {
+pub spec fn derivation_of(binary: BinaryGrammar, part: PartId, parses: [Parse]) -> Derivation {
   decreases (parses.sum(parse => node_count(parse)), parses.size)
 
   if parses.size == 0 { return :nothing(part) }
@@ -104,7 +104,7 @@ spec fn derivation_of(binary: BinaryGrammar, part: PartId, parses: [Parse]) -> D
   )
 }
 
-proof fn reads_back(binary: BinaryGrammar, part: PartId, parses: [Parse]) {
+pub proof fn reads_back(binary: BinaryGrammar, part: PartId, parses: [Parse]) {
   require binary.is_complete(), binary.has_part(part), stand_for(parses, binary.symbols[Int(part)])
   require every parse in parses { follows(binary.source, parse) }
   decreases (parses.sum(parse => node_count(parse)), parses.size)
@@ -150,12 +150,12 @@ pub proof fn spells_its_leaves(binary: BinaryGrammar, part: PartId, derivation: 
   }
 }
 
-proof fn spellings_are_unique(
+pub proof fn spellings_are_unique(
   binary: BinaryGrammar,
   one: [PartId],
   other: [PartId],
   texts: [Text],
 ) {
-  require binary.is_complete(), spells(binary, one, texts), spells(binary, other, texts)
+  require binary.has_each_token_once(), spells(binary, one, texts), spells(binary, other, texts)
   claim one == other
 }

@@ -16,6 +16,14 @@ pub spec fn BinaryGrammar.is_complete(self) -> Bool {
     }
 }
 
+pub spec fn BinaryGrammar.has_each_token_once(self) -> Bool {
+  every i, one in @parts {
+    every j, other in @parts {
+      if one == other and one is :token(_) { i == j }
+    }
+  }
+}
+
 // Each production is a different alternative or prefix of the author's, and each prefix has one. A
 // grammar that has been rebuilt with copies of its parts isn't like that.
 pub spec fn BinaryGrammar.mirrors_source(self) -> Bool {

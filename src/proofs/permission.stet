@@ -17,11 +17,11 @@ spec fn is_known(grammar: BinaryGrammar, rulebook: Rulebook, production: Product
     return false
   }
 
-  joined = joined_by(grammar, rulebook, production)
-  joined.size <= rulebook.whole(joined.rule, joined.alternative).size
-    and left.size == max(joined.size - 1, 0)
-    and right.size == min(joined.size, 1)
-    and grammar.can_start(production.left, joined.rule, joined.alternative)
+  body = joined_by(grammar, rulebook, production)
+  body.size <= rulebook.whole(body.rule, body.alternative).size
+    and left.size == max(body.size - 1, 0)
+    and right.size == min(body.size, 1)
+    and grammar.can_start(production.left, body.rule, body.alternative)
 }
 
 proof fn production_is_known(grammar: BinaryGrammar, rulebook: Rulebook, id: ProductionId) {
@@ -157,32 +157,32 @@ proof fn sides_stand(
   require stand_for(lefts, grammar.symbols[Int(production.left)]),
     stand_for(rights, grammar.symbols[Int(production.right)])
 
-  spec joined = joined_by(grammar, rulebook, production)
+  spec body = joined_by(grammar, rulebook, production)
   spec on_left = limits_on(grammar, rulebook, limits, production, :left)
   spec on_right = limits_on(grammar, rulebook, limits, production, :right)
 
-  claim rulebook.children_stand_within(limits, joined.rule, joined.alternative, lefts + rights)
+  claim rulebook.children_stand_within(limits, body.rule, body.alternative, lefts + rights)
     == (stand_within(rulebook, on_left, grammar.parts[production.left], lefts)
       and stand_within(rulebook, on_right, grammar.parts[production.right], rights))
 
   prove stand_within(rulebook, on_left, grammar.parts[production.left], lefts)
-      == rulebook.children_stand_within(limits, joined.rule, joined.alternative, lefts) by {
+      == rulebook.children_stand_within(limits, body.rule, body.alternative, lefts) by {
     if grammar.parts[production.left] is :prefix(prefix) {
       narrowing_loses_nothing(rulebook, limits, prefix, lefts)
     }
 
     if grammar.parts[production.left] is :token(_) {
       leaf_stands(rulebook, on_left, lefts[0])
-      leaf_stands(rulebook, rulebook.pass_down(limits, Prefix { ..joined, size: 1 }), lefts[0])
+      leaf_stands(rulebook, rulebook.pass_down(limits, Prefix { ..body, size: 1 }), lefts[0])
     }
   }
 
   if rights.first() is some(last) {
-    last_child_stands(rulebook, limits, joined, lefts, last)
+    last_child_stands(rulebook, limits, body, lefts, last)
     prove rights == [last]
     if last is :leaf(_) {
       leaf_stands(rulebook, on_right, last)
-      leaf_stands(rulebook, rulebook.pass_down(limits, joined), last)
+      leaf_stands(rulebook, rulebook.pass_down(limits, body), last)
     }
   }
 }
