@@ -142,11 +142,17 @@ pub fn Rulebook.pass_down(self, limits: Limits, prefix: Prefix) -> Limits {
 // Keeps only what a node passes down to a prefix that stops before its last child. Nodes that
 // differ in the rest can then share that prefix.
 pub fn Rulebook.narrow_to(self, limits: Limits, prefix: Prefix) -> Limits {
+  proved require @has(prefix.rule, prefix.alternative)
+  claim never panics
+
   is_left_open = @shapes[prefix.rule][prefix.alternative].is_left_open
   Limits { left_run: if is_left_open { limits.left_run } else { 0 } }
 }
 
 // Returns the prefix that has all of an alternative's symbols.
 pub fn Rulebook.whole(self, rule: Size, alternative: Size) -> Prefix {
+  proved require @has(rule, alternative)
+  claim never panics
+
   Prefix { rule, alternative, size: @shapes[rule][alternative].size }
 }

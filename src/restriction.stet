@@ -7,6 +7,7 @@
 import ./binary { BinaryGrammar, Part, PartId, Prefix, Production, ProductionId, Side, max_ids }
 import ./bounds { Bounds, is_no_shorter, is_used, least_total, measure, outside }
 import ./budget { Budget, OutOfBudget }
+import ./declarations { Declarations }
 import ./derivation { Derivation, Joined, derives, derives_once_below, joined, spelling }
 import ./limits {
   Limits, Rulebook, last_child_stands, leaf_stands, narrowing_loses_nothing, no_limits_ask_nothing,
@@ -21,7 +22,6 @@ import ./standing { is_settled_below, stands }
 import ./translation {
   derivation_of, parses_of, reads_back, spellings_are_unique, spells_its_leaves, stand_for,
 }
-import ./declarations { Declarations }
 
 part proofs/draft, proofs/permission, proofs/restriction
 
@@ -53,6 +53,11 @@ pub spec fn derives_what_stands(
     }
 }
 
+// A grammar's size in steps: four for a part or a production, and one for each 32 bytes of a name.
+spec fn weight(parts: [Part], productions: Int) -> Int {
+  parts.sum(part => if part is :rule(name) { 4 + name.size / 32 } else { 4 }) + 4 * productions
+}
+
 // Leaves out what's in no complete parse within the maximum length, which then costs nothing.
 pub fn restrict(
   take original: BinaryGrammar,
@@ -60,16 +65,24 @@ pub fn restrict(
   max_length: Size,
   edit budget: Budget,
 ) -> BinaryGrammar fails OutOfBudget {
+  spec allowance =
+    weight((old original).parts, (old original).productions.size) + (old budget).steps_left
+
   proved require original.is_complete(), rulebook.grammar == original.source
   claim if succeeds { result.source == original.source and is_faithful(result) }
   claim if succeeds {
     derives_what_stands(result, rulebook.declarations, max_length)
   }
 
+  // Whatever it adds to the grammar is paid for.
   claim budget.steps_left <= (old budget).steps_left
+  claim if succeeds {
+    weight(result.parts, result.productions.size) + budget.steps_left <= allowance
+  }
 
   var draft = Draft.new(original, rulebook, max_length)
   while draft.productions.size < draft.plans.size {
+    invariant draft.weight() + budget.steps_left <= allowance
     decreases max_ids - draft.productions.size
 
     draft.add_production(edit budget)
@@ -113,6 +126,7 @@ fn Draft.new(take original: BinaryGrammar, take rulebook: Rulebook, max_length: 
   proved require are_of_one_source(original, rulebook)
   claim identical(result.original, original) and identical(result.rulebook, rulebook)
   claim lists_enough(original, result.by_head, max_length)
+  claim result.parts() == original.parts and result.plans.size <= original.productions.size
 
   bounds = measure(original, max_length)
   var by_head = ByHead.filled(original.parts, [])
@@ -149,7 +163,7 @@ fn Draft.new(take original: BinaryGrammar, take rulebook: Rulebook, max_length: 
 fn Draft.add_production(edit self, edit budget: Budget) fails OutOfBudget {
   proved require @productions.size < @plans.size
   claim if succeeds { @productions.size == old @productions.size + 1 }
-  claim budget.steps_left <= (old budget).steps_left
+  claim @has_paid(old self, old budget, budget)
 
   plan = @plans[@productions.size]
   prove @plans.has(plan)
@@ -164,7 +178,7 @@ fn Draft.add_production(edit self, edit budget: Budget) fails OutOfBudget {
 fn Draft.id_of(edit self, version: Version, edit budget: Budget) -> PartId fails OutOfBudget {
   proved require @original.has_part(version.part)
   proved require version.limits == (Limits {}) or not @original.parts[version.part].is_leaf()
-  claim @extends(old self) and budget.steps_left <= (old budget).steps_left
+  claim @extends(old self) and @has_paid(old self, old budget, budget)
   claim if succeeds { @versions.get(Int(result)) == version }
 
   if version.limits == (Limits {}) { return version.part }
@@ -173,7 +187,7 @@ fn Draft.id_of(edit self, version: Version, edit budget: Budget) -> PartId fails
 
 fn Draft.add_version(edit self, version: Version, edit budget: Budget) -> PartId fails OutOfBudget {
   proved require @original.has_part(version.part) and not @original.parts[version.part].is_leaf()
-  claim @extends(old self) and budget.steps_left <= (old budget).steps_left
+  claim @extends(old self) and @has_paid(old self, old budget, budget)
   claim if succeeds { @versions.get(Int(result)) == version }
 
   budget.spend(@by_head[version.part].size)
@@ -222,6 +236,9 @@ fn is_allowed(
   limits: Limits,
   production: Production,
 ) -> Bool {
+  proved require is_known(grammar, rulebook, production)
+  claim never panics
+
   grammar.parts[production.head] is :prefix(_)
     or rulebook.allows(limits, Int(production.head), production.alternative)
 }
@@ -234,6 +251,9 @@ fn version_on(
   production: Production,
   side: Side,
 ) -> Version {
+  proved require is_known(grammar, rulebook, production)
+  claim never panics
+
   body = joined_by(grammar, rulebook, production)
   (part, size) = match side {
     :left => (production.left, body.size - 1)
@@ -251,6 +271,9 @@ fn version_on(
 
 // Returns the symbols that a production joins, which may be the whole of an alternative.
 fn joined_by(grammar: BinaryGrammar, rulebook: Rulebook, production: Production) -> Prefix {
+  proved require has_known_head(grammar, rulebook, production)
+  claim never panics
+
   if grammar.parts[production.head] is :prefix(prefix) { return prefix }
   rulebook.whole(Int(production.head), production.alternative)
 }

@@ -47,6 +47,28 @@ pub spec fn stands(grammar: Grammar, declarations: Declarations, parse: Parse) -
     and every child in node.children { stands(grammar, declarations, child) }
 }
 
+// Declarations can't hide a mistake elsewhere: a tree stands if none of its nodes has a level or is
+// a pair's long. So with nothing declared, every tree stands.
+pub proof fn undeclared_tree_stands(grammar: Grammar, declarations: Declarations, parse: Parse) {
+  require is_undeclared(declarations, parse)
+  claim stands(grammar, declarations, parse)
+
+  if parse is :branch(node) {
+    prove every child in node.children { stands(grammar, declarations, child) } by {
+      undeclared_tree_stands(grammar, declarations, child)
+    }
+  }
+}
+
+pub spec fn is_undeclared(declarations: Declarations, parse: Parse) -> Bool {
+  :branch(node) = parse else return true
+  (every level in declarations.levels { not level.lists(node.rule, node.alternative) })
+    and (every pair in declarations.pairs {
+      pair.rule != node.rule or pair.long != node.alternative
+    })
+    and every child in node.children { is_undeclared(declarations, child) }
+}
+
 pub spec fn breaks_level(levels: [Level], node: Branch) -> Bool {
   any own, level in levels {
     level.lists(node.rule, node.alternative)

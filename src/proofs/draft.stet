@@ -62,6 +62,17 @@ spec fn carries_out(
     and right.limits == limits_on(grammar, rulebook, head.limits, origin, :right)
 }
 
+spec fn Draft.parts(self) -> [Part] {
+  @versions.map(version => @original.parts.get(Int(version.part)) else Part.nothing)
+}
+
+spec fn Draft.weight(self) -> Int { weight(@parts(), @plans.size) }
+
+// This holds even after a call that runs out, so each addition is paid for before it's made.
+spec fn Draft.has_paid(self, earlier: Draft, before: Budget, after: Budget) -> Bool {
+  max(@weight() - earlier.weight(), 0) <= before.steps_left - after.steps_left
+}
+
 spec fn Draft.extends(self, earlier: Draft) -> Bool {
   earlier.versions.is_prefix_of(@versions) and earlier.plans.is_prefix_of(@plans)
 }

@@ -7,16 +7,17 @@ spec fn are_of_one_source(grammar: BinaryGrammar, rulebook: Rulebook) -> Bool {
 }
 
 // The rulebook has the alternative that the production is a piece of.
-spec fn is_known(grammar: BinaryGrammar, rulebook: Rulebook, production: Production) -> Bool {
+spec fn has_known_head(grammar: BinaryGrammar, rulebook: Rulebook, production: Production) -> Bool {
   head = grammar.parts.get(Int(production.head)) else return false
+  if head is :prefix(prefix) { return rulebook.has(prefix.rule, prefix.alternative) }
+  rulebook.has(Int(production.head), production.alternative)
+}
+
+// Its two sides also divide that piece as they should.
+spec fn is_known(grammar: BinaryGrammar, rulebook: Rulebook, production: Production) -> Bool {
+  if not has_known_head(grammar, rulebook, production) { return false }
   left = grammar.symbols.get(Int(production.left)) else return false
   right = grammar.symbols.get(Int(production.right)) else return false
-  if head is :prefix(prefix) {
-    if not rulebook.has(prefix.rule, prefix.alternative) { return false }
-  } else if not rulebook.has(Int(production.head), production.alternative) {
-    return false
-  }
-
   body = joined_by(grammar, rulebook, production)
   body.size <= rulebook.whole(body.rule, body.alternative).size
     and left.size == max(body.size - 1, 0)
