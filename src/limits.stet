@@ -75,7 +75,6 @@ fn precedences_of(grammar: Grammar, positions: Map<Text, Size>, levels: [Level])
   var precedences = Precedences()
   var ranks: List<Size> = List.filled(grammar.rules.size, 0)
   for at, level in levels {
-    invariant ranks.size == grammar.rules.size
     invariant every name, position in positions { ranks[position] == rank_of(levels, at, name) }
     invariant are_declared(grammar, levels, precedences)
     invariant every done in 0..at { has_level(grammar, precedences, levels[done]) }

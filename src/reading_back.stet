@@ -82,9 +82,6 @@ pub proof fn clash_carries_over(binary: BinaryGrammar, one: Derivation, other: D
   follows_the_source(binary, binary.start, other)
   spells_its_leaves(binary, binary.start, one)
   spells_its_leaves(binary, binary.start, other)
-  prove parses_of(binary, one) == [first] and parses_of(binary, other) == [second]
-  prove leaves(first).size == leaves(second).size
-    and every k in 0..leaves(first).size { leaves(first)[k] == leaves(second)[k] }
   if first == second { reads_back_uniquely(binary, binary.start, one, other) }
 }
 

@@ -9,19 +9,14 @@ import ./bounds { Bounds, is_no_shorter, is_used, least_total, measure, outside 
 import ./budget { Budget, OutOfBudget }
 import ./declarations { Declarations }
 import ./derivation { Derivation, Joined, derives, derives_once_below, joined, spelling }
-import ./limits {
-  Limits, Rulebook, last_child_stands, leaf_stands, narrowing_loses_nothing, no_limits_ask_nothing,
-  node_stands,
-}
+import ./limits { Limits, Rulebook, leaf_stands, narrowing_loses_nothing, node_stands }
 import ./meaning { Branch, Parse, is_parse_of, leaves }
 import ./reading_back {
   are_clashing, clash_carries_over, follows_the_source, is_derived, is_faithful, parse_of,
   read_back_as_ambiguity,
 }
 import ./standing { is_settled_below, stands }
-import ./translation {
-  derivation_of, parses_of, reads_back, spellings_are_unique, spells_its_leaves, stand_for,
-}
+import ./translation { derivation_of, parses_of, reads_back, spells_its_leaves, stand_for }
 
 part proofs/draft, proofs/permission, proofs/restriction
 
@@ -167,7 +162,6 @@ fn Draft.add_production(edit self, edit budget: Budget) fails OutOfBudget {
 
   plan = @plans[@productions.size]
   prove @plans.has(plan)
-  proof production_is_known(@original, @rulebook, plan.origin)
   origin = @original.productions[plan.origin]
   limits = @versions[Int(plan.head)].limits
   left = @id_of(version_on(@original, @rulebook, limits, origin, :left), edit budget)

@@ -15,12 +15,7 @@ pub fn Starts.of(alternatives: [List<Symbol>]) -> Starts {
   claim result.alternatives == alternatives
 
   var trie = Trie {}, nodes = List<List<Size>>()
-  for at, symbols in alternatives {
-    invariant nodes.size == at
-      and every done, path in nodes { is_path(trie.spellings, path, alternatives[done]) }
-
-    nodes.push(trie.add(symbols))
-  }
+  for symbols in alternatives { nodes.push(trie.add(symbols)) }
 
   Starts { nodes, alternatives: proof_only(alternatives), trie: proof_only(trie) }
 }
@@ -60,11 +55,7 @@ fn Trie.add(edit self, symbols: [Symbol]) -> List<Size> {
   claim (old @spellings).is_prefix_of(@spellings) and is_path(@spellings, result, symbols)
 
   var path: List<Size> = [0]
-  for at, symbol in symbols {
-    invariant (old @spellings).is_prefix_of(@spellings) and is_path(@spellings, path, symbols[..at])
-
-    path.push(@follow(path[at], symbol))
-  }
+  for at, symbol in symbols { path.push(@follow(path[at], symbol)) }
 
   path
 }
@@ -77,23 +68,7 @@ fn Trie.follow(edit self, node: Size, symbol: Symbol) -> Size {
 
   if @edges.get((node, symbol)) is some(next) { return next }
 
-  spec spelling = @spellings[node] + [symbol]
-  prove every other in 1..@spellings.size { @spellings[other] != spelling } by {
-    ends_alike(
-      @spellings[node],
-      symbol,
-      @spellings[@edges.entry_list()[other - 1].key.0],
-      @edges.entry_list()[other - 1].key.1,
-    )
-  }
-
   @edges[(node, symbol)] = @edges.size + 1
-  @spellings = proof_only(@spellings + [spelling])
+  @spellings = proof_only(@spellings + [@spellings[node] + [symbol]])
   @edges.size
-}
-
-proof fn ends_alike(start: [Symbol], last: Symbol, other_start: [Symbol], other_last: Symbol) {
-  claim if start + [last] == other_start + [other_last] {
-    start == other_start and last == other_last
-  }
 }

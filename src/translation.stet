@@ -150,12 +150,12 @@ pub proof fn spells_its_leaves(binary: BinaryGrammar, part: PartId, derivation: 
   }
 }
 
-pub proof fn spellings_are_unique(
+proof fn spellings_are_unique(
   binary: BinaryGrammar,
   one: [PartId],
   other: [PartId],
   texts: [Text],
 ) {
-  require binary.has_each_token_once(), spells(binary, one, texts), spells(binary, other, texts)
+  require binary.is_complete(), spells(binary, one, texts), spells(binary, other, texts)
   claim one == other
 }

@@ -142,6 +142,8 @@ proof fn short_derivation_is_listed(
 
   if derivation is :join(join) {
     production = grammar.productions[join.production]
+
+    // Each half's context needs no more room than the other half takes.
     is_no_shorter(grammar, bounds, max_length, production.left, join.left)
     is_no_shorter(grammar, bounds, max_length, production.right, join.right)
     short_derivation_is_listed(grammar, by_head, bounds, max_length, production.left, join.left)

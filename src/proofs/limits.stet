@@ -17,14 +17,6 @@ spec fn rank_of(levels: [Level], count: Int, rule: Str) -> Int {
   rank_of(levels, count - 1, rule) + if levels[count - 1].rule == rule { 1 } else { 0 }
 }
 
-proof fn ranks_rise(levels: [Level], looser: Int, tighter: Int) {
-  require 0 <= looser < tighter <= levels.size
-  decreases tighter
-  claim rank_of(levels, looser, levels[looser].rule) < rank_of(levels, tighter, levels[looser].rule)
-
-  if looser < tighter - 1 { ranks_rise(levels, looser, tighter - 1) }
-}
-
 // Each entry is that of a level that lists its alternative.
 spec fn are_declared(grammar: Grammar, levels: [Level], precedences: Precedences) -> Bool {
   every key, precedence in precedences {
@@ -115,11 +107,6 @@ pub spec fn Rulebook.is_use_of(self, node: Branch, rule: Size, alternative: Size
     and node.alternative == alternative
 }
 
-pub proof fn no_limits_ask_nothing(rulebook: Rulebook, parse: Parse) {
-  claim rulebook.stands_within(Limits {}, parse)
-    == stands(rulebook.grammar, rulebook.declarations, parse)
-}
-
 pub proof fn leaf_stands(rulebook: Rulebook, limits: Limits, parse: Parse) {
   require parse is :leaf(_)
   claim rulebook.stands_within(limits, parse)
@@ -138,7 +125,6 @@ pub proof fn node_stands(
     == (rulebook.allows(limits, rule, alternative)
       and rulebook.children_stand_within(limits, rule, alternative, node.children))
 
-  node_has_its_shape(rulebook, node, rule, alternative)
   if rulebook.stands_within(limits, :branch(node)) {
     prove every k, child in node.children {
       rulebook.stands_within(
@@ -185,8 +171,6 @@ proof fn limits_unfold(
       and not (last >= 0
         and limits.ends is some(long)
         and rulebook.ends_in_short(node.children[last], long)))
-
-  node_has_its_shape(rulebook, node, rule, alternative)
 }
 
 proof fn child_keeps_limits(
@@ -208,9 +192,7 @@ proof fn child_keeps_limits(
   )
 
   node_has_its_shape(rulebook, node, rule, alternative)
-  limits_unfold(rulebook, limits, node, rule, alternative)
   ranks_show_a_broken_level(rulebook, node)
-  shorts_show_a_broken_pair(rulebook, node, rule, alternative)
 }
 
 proof fn parent_keeps_limits(
@@ -273,8 +255,6 @@ proof fn ranks_show_a_looser_node(
       (at < own) == (rank_of(levels, at, level.rule) < precedence.rank)
         and (at > own) == (rank_of(levels, at, level.rule) > precedence.rank)
     }
-  } by {
-    if at != own { ranks_rise(levels, min(at, own), max(at, own)) }
   }
 
   prove every node in run {
@@ -335,19 +315,6 @@ proof fn shorts_show_a_broken_pair(
     }
 
   node_has_its_shape(rulebook, node, rule, alternative)
-}
-
-pub proof fn last_child_stands(
-  rulebook: Rulebook,
-  limits: Limits,
-  prefix: Prefix,
-  earlier: [Parse],
-  last: Parse,
-) {
-  require rulebook.has(prefix.rule, prefix.alternative), prefix.size == earlier.size + 1
-  claim rulebook.children_stand_within(limits, prefix.rule, prefix.alternative, earlier + [last])
-    == (rulebook.children_stand_within(limits, prefix.rule, prefix.alternative, earlier)
-      and rulebook.stands_within(rulebook.pass_down(limits, prefix), last))
 }
 
 pub proof fn narrowing_loses_nothing(

@@ -86,9 +86,7 @@ proof fn permitted_means_standing(
   claim is_permitted(grammar, rulebook, Limits {}, derivation)
     == stands(grammar.source, rulebook.declarations, parse_of(grammar, derivation))
 
-  follows_the_source(grammar, grammar.start, derivation)
   permitted_means_within(grammar, rulebook, Limits {}, grammar.start, derivation)
-  no_limits_ask_nothing(rulebook, parse_of(grammar, derivation))
 }
 
 proof fn permitted_means_within(
@@ -170,20 +168,6 @@ proof fn sides_stand(
       == rulebook.children_stand_within(limits, body.rule, body.alternative, lefts) by {
     if grammar.parts[production.left] is :prefix(prefix) {
       narrowing_loses_nothing(rulebook, limits, prefix, lefts)
-    }
-
-    if grammar.parts[production.left] is :token(_) {
-      leaf_stands(rulebook, on_left, lefts[0])
-      leaf_stands(rulebook, rulebook.pass_down(limits, Prefix { ..body, size: 1 }), lefts[0])
-    }
-  }
-
-  if rights.first() is some(last) {
-    last_child_stands(rulebook, limits, body, lefts, last)
-    prove rights == [last]
-    if last is :leaf(_) {
-      leaf_stands(rulebook, on_right, last)
-      leaf_stands(rulebook, rulebook.pass_down(limits, body), last)
     }
   }
 }

@@ -98,7 +98,6 @@ proof fn draft_is_faithful(draft: Draft, grammar: BinaryGrammar) {
   require draft.has_become(grammar)
   claim is_faithful(grammar)
 
-  prove draft.original.is_complete()
   prove every one: Derivation {
     every other: Derivation {
       if are_clashing(grammar, one, other) { read_back_as_ambiguity(grammar, one, other) }
@@ -151,13 +150,11 @@ proof fn standing_parse_is_derived(
 
   start = grammar.start
   origin = derivation_of(draft.original, start, [parse])
-  prove draft.original.is_complete()
   reads_back(draft.original, start, [parse])
   spells_its_leaves(draft.original, start, origin)
   permitted_means_standing(draft.original, draft.rulebook, origin)
   counterpart_derives(draft, grammar, start, origin)
   origin_is_permitted(draft, grammar, start, draft.counterpart(start, origin))
-  prove parse_of(grammar, draft.counterpart(start, origin)) == parse
 }
 
 pub proof fn all_clear_settles(
@@ -193,9 +190,6 @@ proof fn same_leaves_spell_alike(grammar: BinaryGrammar, one: Derivation, other:
 
   claim spelling(one) == spelling(other) and spelling(one).size == tokens.size
 
-  prove parses_of(grammar, one) == [parse_of(grammar, one)]
-    and parses_of(grammar, other) == [parse_of(grammar, other)]
   spells_its_leaves(grammar, grammar.start, one)
   spells_its_leaves(grammar, grammar.start, other)
-  spellings_are_unique(grammar, spelling(one), spelling(other), tokens)
 }
