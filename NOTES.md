@@ -22,3 +22,4 @@ A tree *stands* unless my declarations rule it out. If I declare nothing, every 
 - If a grammar or its declarations have several faults, only one is reported.
 - A faulty declaration is refused whatever the budget is, and even where no parse reaches its rule.
 - A level may list no alternatives, and a pair may be given twice. Neither rules anything more out.
+- Declarations that need over four billion versions of rules or alternatives are out of budget, however large the budget is.

@@ -44,14 +44,80 @@ Second tree:
     sum #1
       "n"
 ```
-`#0` is a rule's first alternative. demo/main.stet finds the "dangling else" and checks a repair. To build it, run `stet build demo/main.stet -o tmp/demo`.
+`#0` is a rule's first alternative. demo/main.stet finds the "dangling else", and settles it both by a declaration and by a repair. To build it, run `stet build demo/main.stet -o tmp/demo`.
 
 ## Grammars
 A rule has any number of alternatives, and `[]` is the empty one. Left recursion and cycles are fine. Two alternatives count as different even if they're written alike. A token is one unit, so `"a" "b"` and `"ab"` are different inputs.
 
 `find` fails with a `GrammarError` if a rule is undefined or defined twice, or a token is `""`.
 
+## Declarations
+If you settle a grammar by a table of precedence, pass that to `find_with`, and see what's still ambiguous. Declarations rule some trees out. The others *stand*, and the search is for a shortest input with two standing trees. An input that has none is no ambiguity.
+
+```stet
+import local/ambiguity { Declarations, Grammar, Level, NearestPair, Rule, Symbol }
+
+fn main() {
+  e = Symbol.rule("e")
+  rule = Rule {
+    name: "e",
+    alternatives: [
+      [:token("if"), :token("c"), e],
+      [:token("if"), :token("c"), e, :token("else"), e],
+      [e, :token("+"), e],
+      [e, :token("*"), e],
+      [:token("n")],
+    ],
+  }
+
+  declarations = Declarations {
+    // Loosest first.
+    levels: [
+      Level { rule: "e", alternatives: [0, 1], grouping: :right },
+      Level { rule: "e", alternatives: [2], grouping: :left },
+      Level { rule: "e", alternatives: [3], grouping: :left },
+    ],
+    // An "else" belongs to the nearest "if".
+    pairs: [NearestPair { rule: "e", short: 0, long: 1 }],
+  }
+
+  grammar = Grammar { start: "e", rules: [rule] }
+  outcome = ambiguity.find_with(grammar, declarations, max_length: 12, budget: 1_000_000)
+  Console.print("{outcome}")
+}
+```
+```text
+No input of up to 12 tokens has two parse trees.
+```
+
+### Levels
+A level names a rule, some of its alternatives, and a grouping: `:left`, `:right`, or `:neither` for none. A rule's levels are listed loosest first, and those of different rules are never compared.
+
+An alternative of two or more symbols is *left-open* if its first symbol is its own rule, and *right-open* if its last is. So is a node that uses it. A right-open node's *right run* is itself and its last child's right run, and any other node's is empty. A *left run* is the mirror of that. A tree is ruled out if it has a node with a level, and either of these holds:
+- The node is left-open, and its first child's right run has a node of a looser level, or of the same level unless that groups left.
+- The node is right-open, and its last child's left run has a node of a looser level, or of the same level unless that groups right.
+
+Nodes with no level rule nothing out, but runs pass through them.
+
+**Levels don't reach an operator that's written in another rule.** In `E = E + E | Negation | n; Negation = - E`, no level can settle `- n + n`. Write `- E` as an alternative of `E`.
+
+### Nearest pairs
+A pair names a rule and two of its alternatives. The `short` ends in a rule, and the `long` is the short with more symbols after it. Take a node of the long, and its child where the short would end. The tree is ruled out if that child uses the short, or its last child does, and so on down, through any rules. An alternative may be in several pairs, and in a level too.
+
+### Refusals
+`find_with` fails with a `GrammarError` as `find` does. If the grammar has no fault, it can fail with a `DeclarationError`:
+
+| The error | It means |
+|-|-|
+| `:unknown_rule(name)` | A declaration names a rule that doesn't exist. |
+| `:unknown_alternative(alternative)` | The same, for the alternative that has this `rule` and `number`. |
+| `:listed_twice(alternative)` | It's listed twice among the levels. |
+| `:not_open(alternative)` | It has a level, but is open on neither side. |
+| `:mismatched_pair(pair)` | The pair's short and long don't fit as above. |
+
 ## Outcomes
+`find_with` has the same outcomes and the same text, but counts only the trees that stand.
+
 | `find` returns | It means |
 |-|-|
 | `:ambiguous(example)` | `example.tokens` has the two trees `example.first` and `example.second`, and no shorter input has two. |
@@ -67,6 +133,8 @@ A step is about the work of building one string for a rule, or for the start of 
 
 Ten million steps take up to about three seconds and 1.5 GB. They finish JSON's grammar up to 15 tokens, and expressions with 15 levels of precedence up to 12. The number of strings usually grows exponentially with their length, so use one token for a whole class, such as `"digit"`, where you can.
 
+Reading declarations is free, and applying them takes steps. Before it searches, `find_with` makes a version of a rule for each restriction that can apply to it. If the budget runs out there, no length is finished. With n levels of infix operators in one rule, that takes about 2.5n³ steps, so ten million cover about 150 levels. Each pair needs a version of each rule that its short can end in. With nothing declared, `find_with` gives just what `find` does.
+
 ## What's proved, checked and tested
 **Proved,** for every grammar, maximum length and budget. The claims are on `find`, and src/meaning.stet defines their terms.
 - An all-clear is true: no input within the lengths that are called finished has two trees. `:none_up_to` has the maximum length, and `:out_of_budget` has less.
@@ -77,12 +145,20 @@ Ten million steps take up to about three seconds and 1.5 GB. They finish JSON's 
 - A grammar is refused exactly when it has one of the faults above. The error names a fault that it has, and the rule that has it.
 - Every search ends. It can't panic, unless the grammar has billions of symbols. That doesn't cover running out of memory, which a large enough budget allows.
 
-**Proved of the search's parts:** until it finds a clash, it pays a step before it joins each string, and before it queues each job. The counter refuses to go over its budget.
+**Proved of `find_with`,** for all declarations too. src/standing.stet defines which trees stand.
+- Both trees of an example stand, and no shorter input has two standing trees.
+- No input within the lengths that are called finished has two standing trees. A tree always stands if none of its nodes has a level or is a pair's long.
+- It refuses exactly when the grammar or a declaration has one of the faults above. The error names a fault that's there, and the grammar's comes first.
+- The rest is as for `find`: the lengths that it reports, that an example follows your own grammar, its fork and its size, and that the search ends without a panic.
 
-**Also checked on every call:** an example's trees and fork, by a checker that shares no code with the search. It's proved to pass.
+**Proved of the search's parts:** until it finds a clash, it pays a step before it joins each string, and before it queues each job. Each version of a rule is paid for, with its alternatives and its name. The counter refuses to go over its budget.
+
+**Also checked on every call:** an example's trees and fork, by a checker that shares no code with the search. It's proved to pass. It doesn't check again that they stand.
 
 **Only tested:**
 - A reasonable budget is enough for an answer. The claims on `find` would allow it to run out every time, or to report fewer lengths than it finished. Its answers are compared with two models: one on thousands of small grammars, and one on grammars of up to 24 rules and 12 tokens, with examples of every length up to 20.
+- The same goes for `find_with`. It's compared with a third model, which builds real trees and applies the definitions above, and with `find` where nothing is declared.
+- That the budget limits time and memory, however much is declared. Reading the declarations isn't proved to be quick. It's tried with 2,000 levels, a million pairs and a name of 100 KB (test/large.stet).
 - What a whole search costs, against counts made by hand and by test/costs.stet, and that the order of the rules doesn't change how far it gets. Its time and memory are only measured.
 - Telling different strings apart costs nothing. Two that share a 61-bit fingerprint are spelled out, which takes steps. That's rare by chance, but a grammar that's crafted for it could use up its budget.
 - Rules that are in no complete parse don't change which example is reported, or the cost, apart from which fingerprints happen to collide.
@@ -99,4 +175,6 @@ Ten million steps take up to about three seconds and 1.5 GB. They finish JSON's 
 | Every derivation that fits the finished lengths is built, exactly once | src/proofs/search.stet, src/proofs/jobs.stet |
 | Two with the same tokens are noticed, however their fingerprints collide | src/proofs/forest.stet, src/proofs/seen.stet |
 | They're written out as trees, which stay in step until the fork | src/proofs/tree.stet, src/listing.stet, src/layout.stet, src/parting.stet |
+| Passing limits down a tree rules out just what the declarations do | src/proofs/limits.stet, src/proofs/permission.stet |
+| The grammar of versions derives just the standing trees, each once, so the same search serves | src/proofs/draft.stet, src/proofs/restriction.stet |
 | The checker accepts those, and accepts only real examples | src/proofs/acceptance.stet, src/proofs/check.stet |
