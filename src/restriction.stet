@@ -76,11 +76,15 @@ pub fn restrict(
   }
 
   var draft = Draft.new(original, rulebook, max_length)
-  while draft.productions.size < draft.plans.size {
-    invariant draft.weight() + budget.steps_left <= allowance
-    decreases max_ids - draft.productions.size
+
+  // This count lets `stet add`, which proves no claims, see that the loop ends.
+  var done: Size = 0
+  while done < draft.plans.size {
+    invariant done == draft.productions.size and draft.weight() + budget.steps_left <= allowance
+    decreases (1 << 56) - done
 
     draft.add_production(edit budget)
+    done += 1
   }
 
   spec finished = draft
