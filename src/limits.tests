@@ -55,3 +55,8 @@ test statements_at {
   [(1, 1), (2, 1)] => [1, 2, 3, 4]
   [(1, 1), (3, 1)] => [0, 1, 2, 3, 4]
 }
+
+test "a short may end at the child that a left-open node has on its open side" {
+  expect allowed_at("E = E | E + E | E * E | n", "E left 1; E left 2; E pair 0 2", [(2, 0)])
+    == [2, 3]
+}
