@@ -1,4 +1,4 @@
-// Short ways for tests to write grammars, declarations and trees.
+// Short ways for tests to write grammars, declarations, groups and trees.
 import ./declarations { Declarations, Grouping, Level, NearestPair }
 import ./example { Node, Span, Tree }
 import ./grammar { Grammar, Rule, Symbol }
@@ -63,3 +63,6 @@ pub fn tree_of(text: Str) -> Tree {
 }
 
 pub fn tokens_of(text: Str) -> List<Text> { text.words().map(word => "{word}") }
+
+// Reads groups such as "+ -; id num".
+pub fn groups_of(text: Str) -> List<List<Text>> { text.split(';').map(tokens_of) }
