@@ -8,12 +8,15 @@ import ./src/check { is_genuine }
 import ./src/declarations as declared
 import ./src/example as examples
 import ./src/grammar as grammars
+import ./src/groups as grouped
+import ./src/likeness { alike_tokens }
 import ./src/limits { Rulebook }
 import ./src/meaning {
   fits_budget, has_bare_tokens, has_fork, has_no_earlier_fork, is_clear_below, is_in_preorder,
   shows_ambiguity, shows_fork,
 }
 import ./src/outcome as outcomes
+import ./src/passing_over { pass_over }
 import ./src/reading_back { complete_is_faithful }
 import ./src/restriction { all_clear_settles, restrict }
 import ./src/search { search }
@@ -32,6 +35,9 @@ pub type Grouping = declared.Grouping
 pub type NearestPair = declared.NearestPair
 pub type DeclarationError = declared.DeclarationError
 pub type Alternative = declared.Alternative
+
+pub type Group = grouped.Group
+pub type GroupError = grouped.GroupError
 
 pub type Outcome = outcomes.Outcome
 pub type Example = examples.Example
@@ -163,6 +169,41 @@ pub fn find_with(
     all_clear_settles(searched, declarations, max_length, example.tokens.size)
   }
 
+  confirm(grammar, outcome)
+  outcome
+}
+
+// Does the same, but saves work by letting the first token of each group stand in for the rest. A
+// token that isn't really like its first is still searched, so a group hides no ambiguity.
+pub fn find_grouped(
+  grammar: Grammar,
+  declarations: Declarations,
+  groups: [Group],
+  max_length: Size,
+  budget: Size,
+) -> Outcome fails GrammarError | DeclarationError | GroupError {
+  binary = binarize(grammar)
+  declared.validate_declarations(grammar, declarations)
+  grouped.validate_groups(grammar, groups)
+
+  var counter = Budget.new(budget)
+  rulebook = Rulebook.new(grammar, declarations)
+  alike = alike_tokens(
+    grammar,
+    binary,
+    rulebook,
+    groups,
+    max_length,
+    edit counter,
+  ) catch OutOfBudget(_) {
+    return :out_of_budget(none)
+  }
+
+  restricted = restrict(binary, rulebook, max_length, edit counter) catch OutOfBudget(_) {
+    return :out_of_budget(none)
+  }
+
+  outcome = search(pass_over(restricted, alike), max_length, counter.steps_left)
   confirm(grammar, outcome)
   outcome
 }
