@@ -93,7 +93,8 @@ pub fn find(grammar: Grammar, max_length: Size, budget: Size) -> Outcome fails G
   binary = binarize(grammar)
   spec searched = binary
   proof complete_is_faithful(searched)
-  outcome = search(binary, max_length, budget)
+  var counter = Budget.new(budget)
+  outcome = search(binary, max_length, edit counter)
   proof if outcome is :none_up_to(length) | :out_of_budget(some(length)) {
     all_clear_carries_over(searched, length + 1)
   }
@@ -160,7 +161,7 @@ pub fn find_with(
   }
 
   spec searched = restricted
-  outcome = search(restricted, max_length, counter.steps_left)
+  outcome = search(restricted, max_length, edit counter)
   proof if outcome is :none_up_to(length) | :out_of_budget(some(length)) {
     all_clear_settles(searched, declarations, max_length, length + 1)
   }
@@ -188,22 +189,22 @@ pub fn find_grouped(
 
   var counter = Budget.new(budget)
   rulebook = Rulebook.new(grammar, declarations)
-  alike = alike_tokens(
-    grammar,
-    binary,
-    rulebook,
-    groups,
-    max_length,
-    edit counter,
+  (alike, restricted) = (
+    alike_tokens(grammar, binary, rulebook, groups, max_length, edit counter),
+    restrict(binary, rulebook, max_length, edit counter),
   ) catch OutOfBudget(_) {
     return :out_of_budget(none)
   }
 
-  restricted = restrict(binary, rulebook, max_length, edit counter) catch OutOfBudget(_) {
-    return :out_of_budget(none)
+  var outcome = search(pass_over(restricted, alike), max_length, edit counter)
+
+  // A token that had to be searched may be in this example, though one as short can do without it.
+  rest = grouped.rest_of(groups)
+  if outcome is :ambiguous(example) and example.tokens.any(token => rest.has(token)) {
+    retried = search(pass_over(restricted, rest), example.tokens.size, edit counter)
+    if retried is :ambiguous(_) { outcome = retried }
   }
 
-  outcome = search(pass_over(restricted, alike), max_length, counter.steps_left)
   confirm(grammar, outcome)
   outcome
 }

@@ -80,3 +80,13 @@ fn tokens_in(grammar: Grammar) -> Set<Text> {
 
   tokens
 }
+
+// Returns the tokens that come after the first of their group.
+pub fn rest_of(groups: [Group]) -> Set<Text> {
+  var rest = Set<Text>()
+  for group in groups {
+    if not group.is_empty() { rest.extend(group[1..]) }
+  }
+
+  rest
+}

@@ -72,7 +72,7 @@ spec fn Search.allowance(self) -> Int {
 pub fn search(
   take grammar: BinaryGrammar,
   max_length: Size,
-  steps: Size,
+  edit budget: Budget,
   take forest: Forest = Forest.new(),
 ) -> Outcome {
   proved require is_faithful(grammar), forest.derivations.size == 0
@@ -81,7 +81,7 @@ pub fn search(
       and derives_once_below(grammar, example.tokens.size)
       and is_well_made(grammar.source, example)
       and has_derived_trees(grammar, example)
-      and fits_budget(example, steps)
+      and fits_budget(example, (old budget).steps_left)
   }
 
   claim if result is :none_up_to(length) {
@@ -92,8 +92,12 @@ pub fn search(
     length < max_length and derives_once_below(grammar, length + 1)
   }
 
-  var state = Search.new(grammar, max_length, steps, forest)
-  state.run() catch OutOfBudget(_) { :out_of_budget(Size.of(state.total - 1)) }
+  claim budget.steps_left <= (old budget).steps_left
+
+  var state = Search.new(grammar, max_length, budget.steps_left, forest)
+  outcome = state.run() catch OutOfBudget(_) { :out_of_budget(Size.of(state.total - 1)) }
+  budget = state.budget
+  outcome
 }
 
 fn Search.new(
@@ -119,6 +123,7 @@ fn Search.new(
 fn Search.run(edit self) -> Outcome fails OutOfBudget {
   proved require is_faithful(@grammar), @is_new()
   claim if succeeds { result is not :out_of_budget(_) }
+  claim @budget.steps_left <= (old @budget).steps_left
   claim if succeeds and result is :ambiguous(example) {
     example.tokens.size == @total
       and is_well_made(@grammar.source, example)
@@ -375,6 +380,7 @@ fn Search.record(edit self, part: PartId, phrase: Phrase) -> Phrase? fails OutOf
 
 fn Search.example_of(edit self, clash: Clash) -> Example fails OutOfBudget {
   proved require is_faithful(@grammar), @is_clash(clash)
+  claim @budget.steps_left <= (old @budget).steps_left
   claim if succeeds {
     result.tokens.size == @total
       and is_well_made(@grammar.source, result)

@@ -8,7 +8,8 @@ test "fingerprints that collide don't change the answer" (seed: u64) {
   var rng = random.new(seed)
   grammar = binarize(random_grammar(edit rng))
   colliding = Forest.new(multiplier: each(0, 1))
-  expect search(grammar, 6, 10_000_000, colliding) == search(grammar, 6, 10_000_000)
+  var one = Budget.new(10_000_000), other = Budget.new(10_000_000)
+  expect search(grammar, 6, edit one, colliding) == search(grammar, 6, edit other)
 }
 
 fn search_of(text: Str, max_length: Size, steps: Size) -> Search {
@@ -16,9 +17,9 @@ fn search_of(text: Str, max_length: Size, steps: Size) -> Search {
 }
 
 fn steps_to_clear(text: Str, max_length: Size) -> Int {
-  var state = search_of(text, max_length, 1000)
-  expect state.run() == :none_up_to(max_length)
-  1000 - state.budget.steps_left
+  var budget = Budget.new(1000)
+  expect search(binarize(grammar_of(text)), max_length, edit budget) == :none_up_to(max_length)
+  1000 - budget.steps_left
 }
 
 test "a search pays a step for each use that a run is offered to, each job and each string" {

@@ -109,6 +109,24 @@ test "a token that isn't like its first doesn't stop the others from saving work
   expect outcome_of(text, "", "1 0 2 3 4 5 6 7 8 9", 12) == :none_up_to(12)
 }
 
+test "an unlike token is left out of the example if a shortest one can do without it" {
+  text = each("E = E - E | E + E | n | ( - )", "E = E + E | E - E | n | ( - )")
+  expect example_in(text, "", "+ -", 9).tokens == tokens_of("n + n + n")
+}
+
+test "an example that has an unlike token is kept if the budget runs out before a better one" {
+  text = "S = b | b | a | a"
+  var inputs = List<Text>()
+  for budget in 0..100 {
+    if outcome_of(text, "", "a b", 9, budget) is :ambiguous(example) {
+      inputs.push(example.tokens.join(" "))
+    }
+  }
+
+  inputs.dedup()
+  expect inputs == ["b", "a"]
+}
+
 test "groups add nothing to the cost of applying levels" {
   grammar = grammar_of("E = E + E | E - E | E * E | E / E | n")
   declarations = declarations_of("E left 0 1; E left 2 3")
