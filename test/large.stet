@@ -1,6 +1,6 @@
 // Searches large and awkward grammars with a built program, and prints how long each one took.
 // Where the budget runs out, the length that's expected is worked out from what a step pays for.
-import ambiguity { Declarations, Grammar, Level, NearestPair, Outcome, Rule, Symbol }
+import ambiguity { Declarations, Grammar, Group, Level, NearestPair, Outcome, Rule, Symbol }
 import ./costs { affordable_length }
 
 const no_maximum: Size = 1 << 56
@@ -38,6 +38,21 @@ fn try_grammar(title: Str, lines: [Text], expected: Str) {
 fn try_declared(title: Str, lines: [Text], declarations: Declarations, expected: Str) {
   grammar = grammar_of(lines)
   try_search(title, expected, () => ambiguity.find_with(grammar, declarations, 12, budget))
+}
+
+fn try_grouped(
+  title: Str,
+  lines: [Text],
+  groups: [Group],
+  expected: Str,
+  declarations: Declarations = Declarations {},
+) {
+  grammar = grammar_of(lines)
+  try_search(
+    title,
+    expected,
+    () => ambiguity.find_grouped(grammar, declarations, groups, 12, budget),
+  )
 }
 
 fn try_search<E>(title: Str, expected: Str, search: fn() -> Outcome fails E) {
@@ -180,9 +195,47 @@ fn try_large_declarations() {
   )
 }
 
+fn try_large_groups() {
+  words = List.filled_by(many, i => "w{i}")
+  word = "W = {words.join(" | ")}"
+  try_grouped("a large group", ["S = W S |", word], [words], "clear")
+  try_grouped("one unlike token", ["S = W S | w1 end", word], [words], "clear")
+  try_grouped("many unlike tokens", ["S = W W | first", word], [["first"] + words], "finished 1")
+
+  pairs_of_words = words.chunks(2).map(pair => copy pair)
+  try_grouped("many groups", ["S = W S |", word], pairs_of_words, "finished 1")
+
+  // A copy of the first for each of the rest would take 10 GB.
+  first = "f".repeat(many)
+  try_grouped("a long first token", ["S = W S |", "{word} | {first}"], [[first] + words], "clear")
+
+  // Each token is only found to be unlike the first after the next one is.
+  links = List.filled_by(many - 2, i => "w{i + 1} w{i + 2}").join(" | ")
+  chain = "S = w0 w0 | {links} | w{many - 1}"
+  try_grouped("a chain of unlike tokens", [chain], [words], "finished -1")
+
+  // That takes 1,000 rounds, and each would compare a million pairs.
+  shorts = List.filled(1000, "k S").join(" | ")
+  longs = List.filled_by(1000, i => "k S w{i + 1} w{i + 2}").join(" | ")
+  pairs = List.filled_by(1000 * 1001, i => NearestPair {
+    rule: "S",
+    short: i / 1001,
+    long: 1000 + i % 1001,
+  })
+
+  try_grouped(
+    "a chain of unlike tokens in a million pairs",
+    ["S = {shorts} | {longs} | k S w0 w0 | w1001"],
+    [copy words[..1002]],
+    "finished -1",
+    Declarations { pairs },
+  )
+}
+
 fn main() {
   try_realistic_grammars()
   try_large_grammars()
   try_exponential_grammars()
   try_large_declarations()
+  try_large_groups()
 }
