@@ -58,12 +58,31 @@ pub fn validate_groups(grammar: Grammar, groups: [Group]) fails GroupError {
 
   known = tokens_in(grammar)
   var listed = Set<Str>()
-  for group in groups {
-    for token in group {
+  for at, group in groups {
+    invariant are_valid_before(grammar, groups, at, 0) and has_listed(listed, groups, at, 0)
+
+    for k, token in group {
+      invariant are_valid_before(grammar, groups, at, k) and has_listed(listed, groups, at, k)
+
       if not known.has(token) { fail :unknown_token(token) }
       if not listed.add(token) { fail :listed_twice(token) }
     }
   }
+}
+
+spec fn are_valid_before(grammar: Grammar, groups: [Group], at: Int, k: Int) -> Bool {
+  every i, group in groups {
+    every j, token in group {
+      if i < at or (i == at and j < k) {
+        has_token(grammar, token) and not is_grouped_before(groups, i, j, token)
+      }
+    }
+  }
+}
+
+// The set has just the tokens that are listed before that place.
+spec fn has_listed(listed: Set<Str>, groups: [Group], at: Int, k: Int) -> Bool {
+  every token: Text { listed.has(token) == is_grouped_before(groups, at, k, token) }
 }
 
 fn tokens_in(grammar: Grammar) -> Set<Text> {
