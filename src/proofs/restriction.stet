@@ -181,7 +181,7 @@ pub proof fn all_clear_settles(
   }
 }
 
-proof fn same_leaves_spell_alike(grammar: BinaryGrammar, one: Derivation, other: Derivation) {
+pub proof fn same_leaves_spell_alike(grammar: BinaryGrammar, one: Derivation, other: Derivation) {
   spec tokens = leaves(parse_of(grammar, one))
 
   require grammar.has_each_token_once(), grammar.parts[grammar.start] is :rule(_)
