@@ -16,7 +16,7 @@ import ./src/meaning {
   shows_ambiguity, shows_fork,
 }
 import ./src/outcome as outcomes
-import ./src/passing_over { pass_over }
+import ./src/passing_over { pass_over, reduced_all_clear_settles }
 import ./src/reading_back { complete_is_faithful }
 import ./src/restriction { all_clear_settles, restrict }
 import ./src/search { search }
@@ -183,6 +183,47 @@ pub fn find_grouped(
   max_length: Size,
   budget: Size,
 ) -> Outcome fails GrammarError | DeclarationError | GroupError {
+  spec is_declared = grammars.is_valid(grammar) and declared.fit_grammar(grammar, declarations)
+
+  claim terminates
+  claim never panics except [grammar_is_too_large]
+  claim succeeds == (is_declared and grouped.are_valid_groups(grammar, groups))
+  claim if fails GrammarError(error) { grammars.has_fault(grammar, error) }
+  claim if fails DeclarationError(error) {
+    grammars.is_valid(grammar) and declared.have_fault(grammar, declarations, error)
+  }
+
+  claim if fails GroupError(error) {
+    is_declared and grouped.groups_have_fault(grammar, groups, error)
+  }
+
+  // These speak of every input, so they hold even of those that have a token that's passed over.
+  claim if succeeds and result is :none_up_to(length) {
+    length == max_length and is_settled_below(grammar, declarations, length + 1)
+  }
+
+  claim if succeeds and result is :out_of_budget(some(length)) {
+    length < max_length and is_settled_below(grammar, declarations, length + 1)
+  }
+
+  claim if succeeds and result is :ambiguous(example) {
+    has_standing_trees(grammar, declarations, example)
+      and example.tokens.size <= max_length
+      and is_settled_below(grammar, declarations, example.tokens.size)
+  }
+
+  claim if succeeds and result is :ambiguous(example) {
+    shows_ambiguity(grammar, example) and shows_fork(example) and has_no_earlier_fork(example)
+  }
+
+  claim if succeeds and result is :ambiguous(example) {
+    every tree in [example.first, example.second] {
+      is_in_preorder(tree) and has_fork(tree, example.fork) and has_bare_tokens(tree)
+    }
+  }
+
+  claim if succeeds and result is :ambiguous(example) { fits_budget(example, budget) }
+
   binary = binarize(grammar)
   declared.validate_declarations(grammar, declarations)
   grouped.validate_groups(grammar, groups)
@@ -196,7 +237,18 @@ pub fn find_grouped(
     return :out_of_budget(none)
   }
 
-  var outcome = search(pass_over(restricted, alike), max_length, edit counter)
+  reduced = pass_over(restricted, alike)
+  spec searched = reduced
+  var outcome = search(reduced, max_length, edit counter)
+  proof if outcome is :none_up_to(length) | :out_of_budget(some(length)) {
+    reduced_all_clear_settles(searched, restricted, declarations, alike, max_length, length + 1)
+  }
+
+  proof if outcome is :ambiguous(example) {
+    reduced_all_clear_settles(
+      searched, restricted, declarations, alike, max_length, example.tokens.size,
+    )
+  }
 
   // A token that had to be searched may be in this example, though one as short can do without it.
   rest = grouped.rest_of(groups)

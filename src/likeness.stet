@@ -5,16 +5,28 @@
 // of the same rule that has their groups' firsts in their places, and that stands wherever the
 // original does. Swapping each for its twin then turns two standing trees of one input into two of
 // another, which is just as long and has none of those tokens.
-import ./binary { BinaryGrammar, Prefix }
-import ./bounds { is_used, measure }
+import ./binary { BinaryGrammar, PartId, Prefix, Production }
+import ./bounds { Bounds, is_no_shorter, is_used, least_total, measure, outside }
 import ./budget { Budget, OutOfBudget }
-import ./grammar { Grammar, Symbol }
+import ./declarations { Declarations }
+import ./derivation { Derivation, derives, spelling }
+import ./grammar { Grammar, Symbol, is_valid, position_of }
 import ./groups { Group, are_valid_groups }
-import ./limits { Rulebook }
+import ./limits {
+  Limits, Rulebook, differ_only_in_tokens, leaf_stands, no_limits_ask_nothing, node_stands,
+  twin_is_allowed,
+}
+import ./meaning { Branch, Parse, applies, follows, is_parse_of, leaves, stands_for }
+import ./standing { are_standing_rivals, avoids, is_settled_below, is_settled_without, stands }
+import ./translation { derivation_of, parses_of, reads_back, spells_its_leaves }
+
+part proofs/catalog, proofs/swapping
 
 // Comparing alternatives by their symbols' numbers never copies or reads a first token, which may
 // be far longer than those that it stands in for.
 type Numbering { symbols: List<Symbol> = [], numbers: Map<Symbol, Size> = Map() }
+  claim every number, symbol in @symbols { @numbers.get(symbol) == number }
+  claim every symbol, number in @numbers { @symbols.get(number) == symbol }
 
 // The number of the token that stands in for each that's to be passed over.
 type StandIns = Map<Size, Size>
@@ -22,10 +34,28 @@ type StandIns = Map<Size, Size>
 // How an alternative is written.
 data Pattern { rule: Size, symbols: List<Size> }
 
+// The numbers of the alternatives that are written each way.
+type Alternatives = Map<Pattern, List<Size>>
+
 type Catalog {
-  // The alternatives that are written each way, of those that are in some complete parse.
-  alternatives: Map<Pattern, List<Size>>,
+  // Just those that are in some complete parse.
+  alternatives: Alternatives,
   shorts: Set<(Size, Int)>,
+}
+
+// Up to the maximum length, clearing the inputs that have none of these tokens clears them all.
+pub spec fn hide_nothing(
+  grammar: Grammar,
+  declarations: Declarations,
+  tokens: Set<Text>,
+  max_length: Size,
+) -> Bool {
+  opaque
+  every length in 0..=max_length + 1 {
+    if is_settled_without(grammar, declarations, tokens, length) {
+      is_settled_below(grammar, declarations, length)
+    }
+  }
 }
 
 // Returns those of the groups' tokens that no shortest example needs. Comparing each alternative
@@ -38,9 +68,21 @@ pub fn alike_tokens(
   max_length: Size,
   edit budget: Budget,
 ) -> Set<Text> fails OutOfBudget {
+  proved require binary.is_complete(), binary.source == grammar, rulebook.grammar == grammar
+  proved require are_valid_groups(grammar, groups)
+  claim if succeeds {
+    hide_nothing(grammar, rulebook.declarations, result, max_length)
+  }
+
+  claim budget.steps_left <= (old budget).steps_left
+
   var numbering = Numbering {}
   var stand_ins = stand_ins_of(groups, edit numbering)
-  if stand_ins.is_empty() { return Set() }
+  proof firsts_are_not_passed_over(grammar, groups, numbering, stand_ins)
+  if stand_ins.is_empty() {
+    proof no_tokens_hide_nothing(grammar, rulebook.declarations, Set(), max_length)
+    return Set()
+  }
 
   catalog = Catalog {
     alternatives: used_alternatives(grammar, binary, max_length, edit numbering),
@@ -51,24 +93,42 @@ pub fn alike_tokens(
   patterns = catalog.alternatives.keys()
   simple = patterns.filter(pattern => not pattern.is_mixed(stand_ins))
   mixed = patterns.filter(pattern => pattern.is_mixed(stand_ins))
+  spec at_first = stand_ins
   _ = catalog.drop_unlike(rulebook, simple, edit stand_ins)
+  spec after_simple = stand_ins
 
   // Once one of its tokens is dropped, a mixed pattern needs a different twin for the others.
   while catalog.drop_unlike(rulebook, mixed, edit stand_ins) {
+    invariant is_part_of(stand_ins, after_simple)
     decreases budget.steps_left
 
     budget.spend(1)
     for pattern in mixed { catalog.pay_to_compare(rulebook, pattern, edit budget) }
   }
 
-  numbering.tokens_of(stand_ins)
+  prove every pattern in simple { catalog.is_twinned(rulebook, pattern, stand_ins) } by {
+    simple_pattern_stays_twinned(catalog, rulebook, pattern, at_first, stand_ins)
+  }
+
+  tokens = numbering.tokens_of(stand_ins)
+  proof twins_hide_nothing(Swap { catalog, rulebook, numbering, stand_ins }, tokens, max_length)
+  tokens
 }
 
 fn stand_ins_of(groups: [Group], edit numbering: Numbering) -> StandIns {
+  claim are_from_groups(groups, numbering, result)
+
   var stand_ins = StandIns()
   for group in groups {
+    invariant are_from_groups(groups, numbering, stand_ins)
+
     first = numbering.number(:token(group.first() else continue))
-    for token in group[1..] { stand_ins[numbering.number(:token(token))] = first }
+    for k in 1..group.size {
+      invariant are_from_groups(groups, numbering, stand_ins)
+      invariant numbering.symbols.get(first) == :token(group[0])
+
+      stand_ins[numbering.number(:token(group[k]))] = first
+    }
   }
 
   stand_ins
@@ -80,10 +140,18 @@ fn used_alternatives(
   binary: BinaryGrammar,
   max_length: Size,
   edit numbering: Numbering,
-) -> Map<Pattern, List<Size>> {
+) -> Alternatives {
+  proved require binary.is_complete(), binary.source == grammar
+  claim (old numbering).symbols.is_prefix_of(numbering.symbols)
+  claim are_written(grammar, numbering, result) and list_enough(grammar, result, max_length)
+
   bounds = measure(binary, max_length)
-  var alternatives = Map<Pattern, List<Size>>()
-  for production in binary.productions {
+  var alternatives = Alternatives()
+  for at, production in binary.productions {
+    invariant (old numbering).symbols.is_prefix_of(numbering.symbols)
+    invariant are_written(grammar, numbering, alternatives)
+    invariant list_used(binary, alternatives, bounds, max_length, at)
+
     if binary.parts[production.head] is not :rule(_) { continue }
     if not is_used(production, bounds.lengths, bounds.contexts, max_length) { continue }
     rule = Int(production.head)
@@ -91,6 +159,7 @@ fn used_alternatives(
     alternatives.get_or_insert(Pattern { rule, symbols }, []).push(production.alternative)
   }
 
+  proof used_is_enough(binary, alternatives, bounds, max_length)
   alternatives
 }
 
@@ -102,8 +171,22 @@ fn Catalog.drop_unlike(
   patterns: [Pattern],
   edit stand_ins: StandIns,
 ) -> Bool {
+  proved require @fits(rulebook), every pattern in patterns { @alternatives.has(pattern) }
+  claim is_part_of(stand_ins, old stand_ins)
+  claim every pattern in patterns {
+    @is_twinned(rulebook, pattern, old stand_ins) or (result and not pattern.has_any(stand_ins))
+  }
+
+  claim result or identical(stand_ins, old stand_ins)
+
   misfits = patterns.filter(pattern => not @has_twin(rulebook, pattern, stand_ins))
-  for pattern in misfits {
+  prove every pattern in patterns {
+    @is_twinned(rulebook, pattern, stand_ins) or misfits.has(pattern)
+  }
+
+  for at, pattern in misfits {
+    invariant every done in 0..at { not misfits[done].has_any(stand_ins) }
+
     for symbol in pattern.symbols { stand_ins.swap_remove(symbol) }
   }
 
@@ -112,12 +195,14 @@ fn Catalog.drop_unlike(
 
 // A pattern that has no token to pass over is its own twin.
 fn Catalog.has_twin(self, rulebook: Rulebook, pattern: Pattern, stand_ins: StandIns) -> Bool {
-  replaced = pattern.replaced(stand_ins)
-  if replaced == pattern { return true }
+  proved require @fits(rulebook), @alternatives.has(pattern)
+  claim if result { @is_twinned(rulebook, pattern, stand_ins) }
+
+  if not pattern.has_any(stand_ins) { return true }
 
   // Two that are written alike are ambiguous, but would have just one twin.
   [original] = @alternatives[pattern] else return false
-  twin = (@alternatives.get(replaced) else return false)[0]
+  twin = (@alternatives.get(pattern.replaced(stand_ins)) else return false)[0]
 
   // A long starts with its short's own tokens, so it can't be paired with the original too.
   not @shorts.has((pattern.rule, twin)) and rulebook.is_no_stricter(pattern.rule, twin, original)
@@ -125,6 +210,7 @@ fn Catalog.has_twin(self, rulebook: Rulebook, pattern: Pattern, stand_ins: Stand
 
 fn Catalog.pay_to_compare(self, rulebook: Rulebook, pattern: Pattern, edit budget: Budget)
     fails OutOfBudget {
+  proved require @fits(rulebook), @alternatives.has(pattern)
   claim budget.steps_left <= (old budget).steps_left
 
   budget.spend(pattern.symbols.size)
@@ -134,7 +220,13 @@ fn Catalog.pay_to_compare(self, rulebook: Rulebook, pattern: Pattern, edit budge
   }
 }
 
+fn Pattern.has_any(self, stand_ins: StandIns) -> Bool {
+  @symbols.any(symbol => stand_ins.has(symbol))
+}
+
 fn Pattern.replaced(self, stand_ins: StandIns) -> Pattern {
+  claim @becomes(result, stand_ins)
+
   Pattern { rule: @rule, symbols: @symbols.map(symbol => stand_ins.get(symbol) else symbol) }
 }
 
@@ -145,6 +237,8 @@ fn Pattern.is_mixed(self, stand_ins: StandIns) -> Bool {
 }
 
 fn Numbering.number(edit self, symbol: Symbol) -> Size {
+  claim (old @symbols).is_prefix_of(@symbols) and @symbols.get(result) == symbol
+
   if @numbers.get(symbol) is some(known) { return known }
 
   number = @symbols.size
@@ -154,6 +248,8 @@ fn Numbering.number(edit self, symbol: Symbol) -> Size {
 }
 
 fn Numbering.number_all(edit self, symbols: [Symbol]) -> List<Size> {
+  claim (old @symbols).is_prefix_of(@symbols) and @spells(result, symbols)
+
   var numbers = List<Size>()
   for symbol in symbols { numbers.push(@number(symbol)) }
 
@@ -161,6 +257,9 @@ fn Numbering.number_all(edit self, symbols: [Symbol]) -> List<Size> {
 }
 
 fn Numbering.tokens_of(self, stand_ins: StandIns) -> Set<Text> {
+  proved require @has_stand_ins(stand_ins)
+  claim @are_passed_over(result, stand_ins)
+
   var tokens = Set<Text>()
   for number, _ in stand_ins {
     if @symbols[number] is :token(text) { tokens.add(text) }

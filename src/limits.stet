@@ -5,7 +5,7 @@ import ./declarations {
   Declarations, Grouping, Level, NearestPair, Shape, fit_grammar, is_valid_pair, shape_of,
 }
 import ./grammar {
-  Grammar, are_positions, defines, is_valid, position_of, rule_positions, symbols_of,
+  Grammar, Symbol, are_positions, defines, is_valid, position_of, rule_positions, symbols_of,
 }
 import ./meaning { Branch, Parse, applies }
 import ./standing {
@@ -13,7 +13,7 @@ import ./standing {
   right_run, stands,
 }
 
-part proofs/limits
+part proofs/limits, proofs/replacing
 
 // What the nodes above a node ask of it. The default asks nothing.
 pub data Limits {
@@ -160,6 +160,7 @@ pub fn Rulebook.whole(self, rule: Size, alternative: Size) -> Prefix {
 // of. It takes a lookup for each symbol, and at most one more for each pair of the original's.
 pub fn Rulebook.is_no_stricter(self, rule: Size, twin: Size, original: Size) -> Bool {
   proved require @has(rule, twin)
+  claim if result { @asks_no_more_of(rule, twin, original) }
   claim never panics
 
   if @precedences.get((rule, twin)) is some(own) and @precedences.get((rule, original)) != own {
@@ -167,6 +168,8 @@ pub fn Rulebook.is_no_stricter(self, rule: Size, twin: Size, original: Size) -> 
   }
 
   for size in 0..@shapes[rule][twin].size {
+    invariant @pairs_no_more(rule, twin, original, size)
+
     shorts = @shorts.get(Prefix { rule, alternative: twin, size }) else continue
     others = @shorts.get(Prefix { rule, alternative: original, size }) else return false
     if not shorts.all(short => others.has(short)) { return false }
@@ -182,6 +185,8 @@ pub fn Rulebook.pair_count(self, prefix: Prefix) -> Size {
 
 // Returns the short of each pair, by rule and alternative.
 pub fn Rulebook.all_shorts(self) -> Set<(Size, Int)> {
+  claim @are_all_shorts(result)
+
   var all = Set<(Size, Int)>()
   for long, shorts in @shorts {
     for short in shorts { all.add((long.rule, short)) }

@@ -2,12 +2,13 @@
 import ./binary { BinaryGrammar, PartId, ProductionId, max_ids }
 import ./declarations { Declarations }
 import ./derivation { Derivation, derives, derives_once_below, joined, spelling }
+import ./likeness { hide_nothing }
 import ./meaning { Parse, leaves }
 import ./reading_back {
   are_clashing, clash_is_ambiguity, is_derived, is_faithful, parse_of, read_back_as_ambiguity,
 }
 import ./restriction { derives_what_stands, same_leaves_spell_alike }
-import ./standing { avoids, is_settled_without }
+import ./standing { avoids, is_settled_below, is_settled_without }
 import ./translation { parses_of, spells_its_leaves }
 
 part proofs/passing_over

@@ -150,7 +150,7 @@ proof fn reduced_passes_over(
   }
 }
 
-pub proof fn all_clear_settles_without(
+pub proof fn reduced_all_clear_settles(
   reduced: BinaryGrammar,
   grammar: BinaryGrammar,
   declarations: Declarations,
@@ -160,8 +160,9 @@ pub proof fn all_clear_settles_without(
 ) {
   require derives_what_stands(grammar, declarations, max_length)
   require passes_over(reduced, grammar, tokens)
-  require derives_once_below(reduced, length), length <= max_length + 1
-  claim is_settled_without(grammar.source, declarations, tokens, length)
+  require hide_nothing(grammar.source, declarations, tokens, max_length)
+  require derives_once_below(reduced, length), 0 <= length <= max_length + 1
+  claim is_settled_below(grammar.source, declarations, length)
 
   prove every one: Derivation {
     every other: Derivation {
@@ -175,4 +176,6 @@ pub proof fn all_clear_settles_without(
   } by {
     same_leaves_spell_alike(reduced, one, other)
   }
+
+  prove is_settled_without(grammar.source, declarations, tokens, length)
 }
