@@ -5,18 +5,15 @@
 // of the same rule that has their groups' firsts in their places, and that stands wherever the
 // original does. Swapping each for its twin then turns two standing trees of one input into two of
 // another, which is just as long and has none of those tokens.
-import ./binary { BinaryGrammar, PartId, Prefix, Production }
+import ./binary { BinaryGrammar, PartId, Prefix }
 import ./bounds { Bounds, is_no_shorter, is_used, least_total, measure, outside }
 import ./budget { Budget, OutOfBudget }
 import ./declarations { Declarations }
 import ./derivation { Derivation, derives, spelling }
-import ./grammar { Grammar, Symbol, is_valid, position_of }
+import ./grammar { Grammar, Symbol, position_of }
 import ./groups { Group, are_valid_groups }
-import ./limits {
-  Limits, Rulebook, differ_only_in_tokens, leaf_stands, no_limits_ask_nothing, node_stands,
-  twin_is_allowed,
-}
-import ./meaning { Branch, Parse, applies, follows, is_parse_of, leaves, stands_for }
+import ./limits { Limits, Rulebook, node_stands, twin_is_allowed }
+import ./meaning { Branch, Parse, applies, follows, is_parse_of, leaves }
 import ./standing { are_standing_rivals, avoids, is_settled_below, is_settled_without, stands }
 import ./translation { derivation_of, parses_of, reads_back, spells_its_leaves }
 
@@ -58,7 +55,7 @@ pub spec fn hide_nothing(
   }
 }
 
-// Returns those of the groups' tokens that no shortest example needs. Comparing each alternative
+// Returns those of the groups' tokens that the search can pass over. Comparing each alternative
 // once is part of reading the grammar, so it's free.
 pub fn alike_tokens(
   grammar: Grammar,
@@ -123,18 +120,14 @@ fn stand_ins_of(groups: [Group], edit numbering: Numbering) -> StandIns {
     invariant are_from_groups(groups, numbering, stand_ins)
 
     first = numbering.number(:token(group.first() else continue))
-    for k in 1..group.size {
-      invariant are_from_groups(groups, numbering, stand_ins)
-      invariant numbering.symbols.get(first) == :token(group[0])
-
-      stand_ins[numbering.number(:token(group[k]))] = first
-    }
+    for token in group[1..] { stand_ins[numbering.number(:token(token))] = first }
   }
 
   stand_ins
 }
 
-// The others are left out so that they can't make a token unlike its first.
+// An alternative that's in no complete parse is left out, so that it can't make a token unlike its
+// first.
 fn used_alternatives(
   grammar: Grammar,
   binary: BinaryGrammar,

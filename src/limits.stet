@@ -168,8 +168,6 @@ pub fn Rulebook.is_no_stricter(self, rule: Size, twin: Size, original: Size) -> 
   }
 
   for size in 0..@shapes[rule][twin].size {
-    invariant @pairs_no_more(rule, twin, original, size)
-
     shorts = @shorts.get(Prefix { rule, alternative: twin, size }) else continue
     others = @shorts.get(Prefix { rule, alternative: original, size }) else return false
     if not shorts.all(short => others.has(short)) { return false }

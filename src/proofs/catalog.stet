@@ -94,10 +94,6 @@ proof fn simple_pattern_stays_twinned(
   require not pattern.is_mixed(before), is_part_of(after, before)
   require catalog.is_twinned(rulebook, pattern, before) or not pattern.has_any(after)
   claim catalog.is_twinned(rulebook, pattern, after)
-
-  prove if pattern.has_any(after) {
-    every symbol in pattern.symbols { after.get(symbol) == before.get(symbol) }
-  }
 }
 
 spec fn lists(alternatives: Alternatives, rule: Int, number: Int) -> Bool {
@@ -185,6 +181,8 @@ proof fn short_derivation_is_covered(
   if derivation is :join(join) {
     production = binary.productions[join.production]
     (left, right) = (production.left, production.right)
+
+    // Each half's context needs no more room than the other half takes.
     is_no_shorter(binary, bounds, max_length, left, join.left)
     is_no_shorter(binary, bounds, max_length, right, join.right)
     short_derivation_is_covered(binary, alternatives, bounds, max_length, left, join.left)

@@ -132,7 +132,6 @@ proof fn reduced_passes_over(
   claim passes_over(reduced, grammar, tokens)
 
   start = grammar.start
-  prove grammar.parts[start] is :rule(_)
   prove every derivation: Derivation {
     if derives(reduced, start, derivation) { is_derived(grammar, parse_of(reduced, derivation)) }
   } by {

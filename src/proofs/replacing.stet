@@ -43,12 +43,6 @@ pub spec fn Rulebook.are_no_tighter(self, loose: Limits, tight: Limits) -> Bool 
     }
 }
 
-pub proof fn no_limits_ask_nothing(rulebook: Rulebook, parse: Parse) {
-  claim rulebook.stands_within(Limits {}, parse)
-    == stands(rulebook.grammar, rulebook.declarations, parse)
-  claim rulebook.are_no_tighter(Limits {}, Limits {})
-}
-
 pub proof fn twin_is_allowed(
   rulebook: Rulebook,
   loose: Limits,
@@ -78,7 +72,7 @@ pub proof fn twin_is_allowed(
   prove rulebook.shapes[rule][twin] == rulebook.shapes[rule][original]
 }
 
-pub spec fn differ_only_in_tokens(one: [Symbol], other: [Symbol]) -> Bool {
+spec fn differ_only_in_tokens(one: [Symbol], other: [Symbol]) -> Bool {
   one.size == other.size and every k in 0..one.size {
     one[k] == other[k] or (one[k] is :token(_) and other[k] is :token(_))
   }

@@ -166,7 +166,6 @@ proof fn swapped_stands(swap: Swap, loose: Limits, tight: Limits, parse: Parse) 
   claim follows(rulebook.grammar, swap.parse(parse))
   claim rulebook.stands_within(loose, swap.parse(parse))
 
-  if parse is :leaf(_) { leaf_stands(rulebook, loose, swap.parse(parse)) }
   if parse is :branch(node) and swap.parse(parse) is :branch(swapped) {
     rule = position_of(rulebook.grammar, node.rule)
     swapped_node_is_a_use(swap, node, swapped)
@@ -242,8 +241,6 @@ proof fn swapped_is_a_standing_parse(swap: Swap, tokens: Set<Text>, parse: Parse
   claim is_parse_of(grammar, leaves(parse).map(text => swap.token(text)), swapped)
   claim stands(grammar, swap.rulebook.declarations, swapped) and avoids(swapped, tokens)
 
-  no_limits_ask_nothing(swap.rulebook, parse)
-  no_limits_ask_nothing(swap.rulebook, swapped)
   swapped_stands(swap, Limits {}, Limits {}, parse)
   swapped_has_stand_ins(swap, parse)
   prove every text: Text { not tokens.has(swap.token(text)) }
@@ -272,7 +269,6 @@ proof fn twins_hide_nothing(swap: Swap, tokens: Set<Text>, max_length: Size) {
     } by {
       swapped_is_a_standing_parse(swap, tokens, one)
       swapped_is_a_standing_parse(swap, tokens, other)
-      prove are_standing_rivals(grammar, declarations, swap.parse(one), swap.parse(other))
       swapped_rivals_differ(swap, one, other)
     }
   }
