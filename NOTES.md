@@ -26,4 +26,4 @@ A tree *stands* unless my declarations rule it out. If I declare nothing, every 
 - Declarations that need over four billion versions of rules or alternatives are out of budget, however large the budget is.
 - A faulty group is refused whatever the budget is, even if it has only one token.
 - A group may name a token that no parse reaches.
-- If the budget runs out while a shortest example is being sought that has only the groups' firsts, the one that was already found is reported.
+- A larger budget can change which example is reported, but only if a grouped token isn't like its first.

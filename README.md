@@ -115,8 +115,52 @@ A pair names a rule and two of its alternatives. The `short` ends in a rule, and
 | `:not_open(alternative)` | It has a level, but is open on neither side. |
 | `:mismatched_pair(pair)` | The pair's short and long don't fit as above. |
 
+## Groups
+Ten digits, or four comparison operators, multiply the inputs and use up the budget. Pass such tokens to `find_grouped` as a group, and its first stands in for the rest. The search passes over the alternatives that have any of the rest, so an example is written with the first.
+
+```stet
+import local/ambiguity { Declarations, Grammar, Group, Rule }
+
+fn main() {
+  digits: Group = ["0", "1", "2", "3", "4", "5", "6", "7", "8", "9"]
+  rules = [
+    Rule {
+      name: "number",
+      alternatives: [[:rule("digits")], [:rule("digits"), :token("."), :rule("digits")]],
+    },
+    Rule { name: "digits", alternatives: [[:rule("digit")], [:rule("digits"), :rule("digit")]] },
+    Rule { name: "digit", alternatives: digits.map(digit => [:token(digit)]) },
+  ]
+
+  grammar = Grammar { start: "number", rules }
+  outcome =
+    ambiguity.find_grouped(grammar, Declarations {}, [digits], max_length: 30, budget: 1_000_000)
+  Console.print("{outcome}")
+}
+```
+```text
+No input of up to 30 tokens has two parse trees.
+```
+Without the group, that budget finishes 5 tokens. Levels and pairs go in the `Declarations`, as for `find_with`. A group of one token, or of none, changes nothing.
+
+**A group never hides an ambiguity.** A token is passed over only if it's really like its first. That means that each alternative that has it has a *twin* in the same rule:
+- The twin has the same symbols, but with their firsts in place of all the tokens that are passed over.
+- It has the same level, or none. It isn't the short of a pair, and any short that it's paired with is paired with the original too.
+- The original isn't written twice in its rule.
+
+Alternatives that are in no complete parse within the maximum length need no twin. If any other lacks one, its tokens are searched as if they weren't grouped, and the others in their groups still save work. An example has such a token only if no shortest one can be written with the firsts alone, or the budget ran out while looking for one.
+
+So **put first the token that can go wherever the others can.** In `E = E + E | E - E | - E | n`, the group `["-", "+"]` saves work, and `["+", "-"]` doesn't. Brackets need a group for each side, in the same order.
+
+Faults in the grammar and the declarations come first. Then `find_grouped` can fail with a `GroupError`:
+
+| The error | It means |
+|-|-|
+| `:unknown_token(token)` | A group names a token that the grammar doesn't have. |
+| `:listed_twice(token)` | It's listed twice, in one group or in two. |
+
 ## Outcomes
-`find_with` has the same outcomes and the same text, but counts only the trees that stand.
+`find_with` and `find_grouped` have the same outcomes and the same text, but count only the trees that stand.
 
 | `find` returns | It means |
 |-|-|
@@ -131,9 +175,11 @@ A tree is a list of `nodes` in preorder, with the root first. Each node has a `s
 ## The budget
 A step is about the work of building one string for a rule, or for the start of an alternative. Writing out an example's trees takes steps too: at least one for each node, and one more for each 32 bytes of its name or token. Reading the grammar doesn't, and nor do rules that are in no complete parse. The order of the rules doesn't change what it costs to clear a length. The same grammar and limits always give the same outcome.
 
-Ten million steps take up to about three seconds and 1.5 GB. They finish JSON's grammar up to 15 tokens, and expressions with 15 levels of precedence up to 12. The number of strings usually grows exponentially with their length, so use one token for a whole class, such as `"digit"`, where you can.
+Ten million steps take up to about three seconds and 1.5 GB. They finish JSON's grammar up to 15 tokens, and expressions with 15 levels of precedence up to 12. The number of strings usually grows exponentially with their length, and [groups](#groups) slow that growth.
 
 Reading declarations is free, and applying them takes steps. Before it searches, `find_with` makes a version of a rule for each restriction that can apply to it. If the budget runs out there, no length is finished. With n levels of infix operators in one rule, that takes about 2.5n³ steps, so ten million cover about 150 levels. Each pair needs a version of each rule that its short can end in. With nothing declared, `find_with` gives just what `find` does.
+
+Reading groups is free, and so is looking for each alternative's twin once. If an alternative that mixes several of the rest lacks its twin, all such alternatives are compared again, for a step per symbol and per pair, until none lacks one. That's done before the search, so if the budget runs out there, no length is finished. Levels cost the same to apply with groups as without. With nothing grouped, `find_grouped` gives just what `find_with` does.
 
 ## What's proved, checked and tested
 **Proved,** for every grammar, maximum length and budget. The claims are on `find`, and src/meaning.stet defines their terms.
@@ -151,6 +197,11 @@ Reading declarations is free, and applying them takes steps. Before it searches,
 - It refuses exactly when the grammar or a declaration has one of the faults above. The error names a fault that's there, and the grammar's comes first.
 - The rest is as for `find`: the lengths that it reports, that an example follows your own grammar, its fork and its size, and that the search ends without a panic.
 
+**Proved of `find_grouped`,** for all groups too, however unlike their tokens are.
+- All that's proved of `find_with`'s outcomes. An all-clear covers every input, even one with tokens that were passed over, and no input that's shorter than an example has two standing trees.
+- It refuses exactly when the grammar, a declaration or a group has one of the faults above. The error names a fault that's there, and they come in that order.
+- It ends, and can't panic unless the grammar has billions of symbols.
+
 **Proved of the search's parts:** until it finds a clash, it pays a step before it joins each string, and before it queues each job. Each version of a rule is paid for, with its alternatives and its name. The counter refuses to go over its budget.
 
 **Also checked on every call:** an example's trees and fork, by a checker that shares no code with the search. It's proved to pass. It doesn't check again that they stand.
@@ -158,7 +209,8 @@ Reading declarations is free, and applying them takes steps. Before it searches,
 **Only tested:**
 - A reasonable budget is enough for an answer. The claims on `find` would allow it to run out every time, or to report fewer lengths than it finished. Its answers are compared with two models: one on thousands of small grammars, and one on grammars of up to 24 rules and 12 tokens, with examples of every length up to 20.
 - The same goes for `find_with`. It's compared with a third model, which builds real trees and applies the definitions above, and with `find` where nothing is declared.
-- That the budget limits time and memory, however much is declared. Reading the declarations isn't proved to be quick. It's tried with 2,000 levels, a million pairs and a name of 100 KB (test/large.stet).
+- That groups save work, which tokens are passed over, and that an example is written with the firsts. The claims on `find_grouped` would allow it to ignore the groups. It's compared with that third model, with `find` on a grammar that has only the firsts, and with `find_with` where nothing is grouped.
+- That the budget limits time and memory, however much is declared or grouped. Reading the declarations and the groups isn't proved to be quick. It's tried with 2,000 levels, a million pairs, 100,000 grouped tokens, and a name and a token of 100 KB (test/large.stet).
 - What a whole search costs, against counts made by hand and by test/costs.stet, and that the order of the rules doesn't change how far it gets. Its time and memory are only measured.
 - Telling different strings apart costs nothing. Two that share a 61-bit fingerprint are spelled out, which takes steps. That's rare by chance, but a grammar that's crafted for it could use up its budget.
 - Rules that are in no complete parse don't change which example is reported, or the cost, apart from which fingerprints happen to collide.
@@ -177,4 +229,5 @@ Reading declarations is free, and applying them takes steps. Before it searches,
 | They're written out as trees, which stay in step until the fork | src/proofs/tree.stet, src/listing.stet, src/layout.stet, src/parting.stet |
 | Passing limits down a tree rules out just what the declarations do | src/proofs/limits.stet, src/proofs/permission.stet |
 | The grammar of versions derives just the standing trees, each once, so the same search serves | src/proofs/draft.stet, src/proofs/restriction.stet |
-| The checker accepts those, and accepts only real examples | src/proofs/acceptance.stet, src/proofs/check.stet |
+| Swapping alternatives for their twins keeps two trees standing and different, so passing tokens over hides nothing | src/proofs/catalog.stet, src/proofs/replacing.stet, src/proofs/swapping.stet, src/proofs/passing_over.stet |
+| The checker accepts the search's examples, and accepts only real examples | src/proofs/acceptance.stet, src/proofs/check.stet |
