@@ -189,30 +189,30 @@ Reading groups is free, and so is looking for each alternative's twin once. If a
 - Its fork is a node of both trees, where one rule covers one span in two ways, and the trees make the same choice at every node before it. The nodes are in preorder, and each one's span is where its tokens are.
 - For each step of the budget, the two trees together have at most one node, and 32 bytes of names and tokens.
 - A grammar is refused exactly when it has one of the faults above. The error names a fault that it has, and the rule that has it.
-- Every search ends. It can't panic, unless the grammar has billions of symbols. That doesn't cover running out of memory, which a large enough budget allows.
+- Every search ends, and its only possible panic is the one for a grammar that's too large. That takes billions of symbols, but the threshold itself isn't proved. A large enough budget can still run out of memory.
 
 **Proved of `find_with`,** for all declarations too. src/standing.stet defines which trees stand.
 - Both trees of an example stand, and no shorter input has two standing trees.
 - No input within the lengths that are called finished has two standing trees. A tree always stands if none of its nodes has a level or is a pair's long.
 - It refuses exactly when the grammar or a declaration has one of the faults above. The error names a fault that's there, and the grammar's comes first.
-- The rest is as for `find`: the lengths that it reports, that an example follows your own grammar, its fork and its size, and that the search ends without a panic.
+- The rest is as for `find`: the lengths that it reports, that an example follows your own grammar, its fork and its size, that the search ends, and its only panic.
 
 **Proved of `find_grouped`,** for all groups too, however unlike their tokens are.
-- All that's proved of `find_with`'s outcomes. An all-clear covers every input, even one with tokens that were passed over, and no input that's shorter than an example has two standing trees.
-- It refuses exactly when the grammar, a declaration or a group has one of the faults above. The error names a fault that's there, and they come in that order.
-- It ends, and can't panic unless the grammar has billions of symbols.
+- An all-clear covers every input, even one with tokens that were passed over. No input that's shorter than an example has two standing trees, whichever tokens it has.
+- It refuses exactly when the grammar, a declaration or a group has one of the faults above. The error names a fault that's there. The grammar's come first, and the groups' last.
+- The rest is as for `find_with`.
 
-**Proved of the search's parts:** until it finds a clash, it pays a step before it joins each string, and before it queues each job. Each version of a rule is paid for, with its alternatives and its name. The counter refuses to go over its budget.
+**A search stays within its budget, but that's only partly proved.** It's proved to pay first for each string that it builds or plans to build while it looks for an ambiguity, and to pay for each version of a rule that declarations need. A payment is refused if too few steps are left. It isn't proved that all other work is paid for, or that the stages of one call share one budget.
 
-**Also checked on every call:** an example's trees and fork, by a checker that shares no code with the search. It's proved to pass. It doesn't check again that they stand.
+**Also checked on every call:** an example's trees and fork, by a checker that's separate from the search. That check is proved to pass. It doesn't look at whether the trees stand.
 
 **Only tested:**
 - A reasonable budget is enough for an answer. The claims on `find` would allow it to run out every time, or to report fewer lengths than it finished. Its answers are compared with two models: one on thousands of small grammars, and one on grammars of up to 24 rules and 12 tokens, with examples of every length up to 20.
 - The same goes for `find_with`. It's compared with a third model, which builds real trees and applies the definitions above, and with `find` where nothing is declared.
-- That groups save work, which tokens are passed over, and that an example is written with the firsts. The claims on `find_grouped` would allow it to ignore the groups. It's compared with that third model, with `find` on a grammar that has only the firsts, and with `find_with` where nothing is grouped.
+- That groups save work, which tokens are passed over, and that an example is written with the firsts. The claims on `find_grouped` would allow it to ignore the groups. It's compared with three things: that third model, `find` on a grammar that has only the firsts, and `find_with` where nothing is grouped.
 - That the budget limits time and memory, however much is declared or grouped. Reading the declarations and the groups isn't proved to be quick. It's tried with 2,000 levels, a million pairs, 100,000 grouped tokens, and a name and a token of 100 KB (test/large.stet).
 - What a whole search costs, against counts made by hand and by test/costs.stet, and that the order of the rules doesn't change how far it gets. Its time and memory are only measured.
-- Telling different strings apart costs nothing. Two that share a 61-bit fingerprint are spelled out, which takes steps. That's rare by chance, but a grammar that's crafted for it could use up its budget.
+- Telling different strings apart costs no steps, since they're compared by a 61-bit fingerprint. Two that share one are compared token by token, which does take steps. That's rare by chance, but a grammar that's crafted for it could use up its budget.
 - Rules that are in no complete parse don't change which example is reported, or the cost, apart from which fingerprints happen to collide.
 - The text of errors and outcomes. Showing an `Example` that you built yourself can panic, if its positions are out of range.
 - Grammars of 100,000 rules, and ones whose shortest inputs or trees are exponentially large (test/large.stet).
