@@ -20,3 +20,23 @@ README.md or NOTES.md allows each of these, and none gives a wrong answer. The b
 4. **A budget that's meant as "no limit" can use up memory.** `S = a S |` took 2.4 GB on 50 million steps, and it grows in proportion.
 
 Two other named gaps are unlikely to hurt anyone. A grammar that was crafted so that 256 strings share a fingerprint used up ten million steps in under a second, with no false report. Showing a hand-built `Example` with a span that's out of range panics.
+
+## 2027-01-08, a second look at the same code
+**No bug found.** This review looked where the one above didn't, also from a separate project.
+
+### What was tried
+- **Old callers.** On 2,000 random grammars, at every budget from 0 to 399 and four up to 10,000, the package printed the same outcomes as it did before declarations and before groups. So did a `--dev` build.
+- **One argument at a time,** on those grammars with groups added. Eight maximum lengths from 0 to 2^56 never disagreed about an example. Renaming rules and tokens to line breaks, NULs, quotes or each other's names, or a rule to `""`, changed no outcome's kind or length.
+- **Known answers.** A transcription of most of Lua's grammar, with its 12 levels, gives its known ambiguity between a call and a new statement, with or without groups. A Post correspondence problem gives its 13-token solution. Loops of 997 and 991 tokens first meet at 988,027.
+- **Work that the budget doesn't pay for.** Eleven shapes were each timed at sizes of 20,000 and 200,000, such as a very wide rule that an example uses throughout, one long with many shorts, and a twin in many pairs. None grew with the square of its size, and none took over 5 seconds or 1 GB. An example of 8.4 million nodes took 1.2 GB, and 2.6 GB with its text.
+- **Other ways to call it.** One search with a level and a group gave the same outcomes from 200 tasks at once, and when built for JavaScript or WebAssembly. `stet release` passes.
+
+### Gaps, for the owner to decide
+None gives a wrong answer, and the four above still stand.
+
+1. **The order of the rules can decide whether an example is found at all.** Take this grammar, up to 12: `S = Range | If; Range = Year - Year; Year = Digit Digit Digit Digit; Digit = 0 | … | 9; If = if c then If | if c then If else If | x`.
+   - As written, `find` needs 21,323 steps to report `if c then if c then x else x`.
+   - With the rule `If` moved above `Range`, it's out of budget with 8 finished, even on 100 million steps. On 101 million it reports that example, after 18 seconds and 4.8 GB. Grouping the digits avoids that.
+   - Both orders clear the same lengths, which is all that README.md promises and the tests compare. But a reader could take its "the order of the rules doesn't change how far it gets" to cover examples too.
+2. **A rule whose base case was forgotten is cleared without a word.** `S = x | print E; E = E + E | ( E )` has none up to 30, and so does `E = E + E | E * E | ( E )`, which has no input at all. SPEC.md asks that such rules cause no report, but nothing tells the designer that `E` was never searched.
+3. **Pairs can't settle an `else` that two statements share.** `S = if c S | if c S else S | while c S | while c S else S | x`, with the pairs (0, 1) and (2, 3), still reports `if c while c x else x`, and the pair (0, 3) is refused. That follows the definition of a pair, but README.md doesn't name it as a limit. `S = Head S | Head S else S | x; Head = if c | while c` is settled by one pair.
