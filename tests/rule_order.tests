@@ -1,6 +1,8 @@
 // A rule that has a great many strings mustn't hide an example, wherever it's written.
-import ambiguity { Declarations, Grammar, Outcome, Rule, find, find_grouped, find_with }
+import ambiguity { Declarations, Grammar, Outcome, Rule, Symbol, find, find_grouped, find_with }
+import random { Rng }
 import ../src/notation { declarations_of, grammar_of, groups_of }
+import ./grammars { random_declarations, random_grammar, random_notation, random_operators }
 
 const million = 1_000_000
 
@@ -51,4 +53,53 @@ test "once a pair settles the else, the ranges' length isn't finished in any ord
   for grammar in in_every_order("S = Range | If; {ranges_and_ifs}") {
     expect find_with(grammar, declarations_of("If pair 0 1"), 12, million) == :out_of_budget(8)
   }
+}
+
+// Gives the grammar 40,000 more inputs of this length, in tokens of their own. They come from one
+// pair of words, which is in the start rule or some way below it. The new rules go anywhere.
+fn add_crowd(edit rng: Rng, edit grammar: Grammar, length: Size) {
+  words = List.filled_by(200, number => List.filled(1, Symbol.token("w{number}")))
+  var added: List<Rule> = [Rule { name: "Word", alternatives: words }]
+  var symbols: List<Symbol> = [:rule("Word"), :rule("Word")], reached = 2
+  while reached < length or rng.below(2) == 0 {
+    if reached < length and rng.below(3) > 0 {
+      symbols.insert(rng.below(symbols.size + 1), :token("padding"))
+      reached += 1
+    } else {
+      name = "Crowd{added.size}"
+      added.push(Rule { name, alternatives: [symbols] })
+      symbols = [:rule(name)]
+    }
+  }
+
+  for edit rule in grammar.rules {
+    if rule.name == grammar.start { rule.alternatives.push(symbols) }
+  }
+
+  for rule in added {
+    grammar.rules.insert(rng.below(grammar.rules.size + 1), rule)
+  }
+}
+
+test "a cheap example is still found beside more inputs of its length than the budget covers" {
+  set_time_limit(120s)
+  var rng = random.new(1), tried = 0
+  for _ in 0..1000 {
+    var grammar = match rng.below(3) {
+      0 => random_grammar(edit rng)
+      1 => random_notation(edit rng)
+      else => random_operators(edit rng)
+    }
+
+    declarations = random_declarations(edit rng, grammar)
+    :ambiguous(alone) = find_with(grammar, declarations, 24, 3000) else continue
+    if alone.tokens.size < 2 { continue }
+
+    add_crowd(edit rng, edit grammar, alone.tokens.size)
+    expect find_with(grammar, declarations, 24, 10_000) is :ambiguous(example)
+      and example.tokens.size == alone.tokens.size
+    tried += 1
+  }
+
+  expect tried > 200
 }
