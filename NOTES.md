@@ -8,12 +8,13 @@ A tree *stands* unless my declarations rule it out. If I declare nothing, every 
 
 1. An example is real: both trees follow my grammar from its start rule, they have exactly the example's tokens, they differ, and they stand. They use my own rule names and alternative numbers, with no added nodes.
 2. The rule that's named is where the trees first part: it covers the same tokens in both, in two different ways.
-3. No input that's shorter than the example has two standing trees, whatever I group.
+3. No input that's shorter than the example has two standing trees, whatever I group and however I order my rules.
 4. When I'm told that there's no ambiguity up to some length, no input of up to that length has two standing trees, however early the budget ran out. My declarations hide only the trees that they rule out, and my groups hide no ambiguity.
 5. A rule that can't take part in a complete parse never causes a report.
 6. The search stays within my maximum length and my budget, and ends on any grammar, even one with cycles. My budget limits its time and memory however much I declare or group, and an example's size however long my names and tokens are.
 7. A search doesn't panic, unless my grammar has billions of symbols.
-8. If I group nothing, my program builds unchanged, and gets the same outcomes at the same budgets.
+8. My program builds unchanged. Grouping nothing gives the same outcome as a search without groups, at every budget, and so does declaring nothing.
+9. The order of my rules doesn't change what it costs to clear a length.
 
 ## Other rules
 - A token and a rule may have the same name, and are still different symbols.

@@ -173,7 +173,11 @@ A tree is a list of `nodes` in preorder, with the root first. Each node has a `s
 `example.fork` is the first node where the trees part: its `rule` covers the same `span` in both, by different alternatives or with the tokens divided differently. `fork.node` is its position in both trees.
 
 ## The budget
-A step is about the work of building one string for a rule, or for the start of an alternative. Writing out an example's trees takes steps too: at least one for each node, and one more for each 32 bytes of its name or token. Reading the grammar doesn't, and nor do rules that are in no complete parse. The order of the rules doesn't change what it costs to clear a length. The same grammar and limits always give the same outcome.
+A step is about the work of building one string for a rule, or for the start of an alternative. Writing out an example's trees takes steps too: at least one for each node, and one more for each 32 bytes of its name or token. Reading the grammar doesn't, and nor do rules that are in no complete parse. The same grammar and limits always give the same outcome.
+
+Strings are built in batches, each of which joins some strings for the start of an alternative to some for its next symbol. **For each length of input, the smallest batch that's ready goes first,** with sizes rounded down to a power of two. So a batch of millions can't hide an example that only needs small ones.
+
+The order of the rules doesn't change what it costs to clear a length, but it does settle ties between batches. So it can still change which shortest example is reported, and how many steps that takes once the shorter lengths are cleared. If the budget is tight, many batches tie, or one example has far larger trees than another, a search may report an example in one order and run out in another.
 
 Ten million steps take up to about three seconds and 1.5 GB. They finish JSON's grammar up to 15 tokens, and expressions with 15 levels of precedence up to 12. The number of strings usually grows exponentially with their length, and [groups](#groups) slow that growth.
 
@@ -211,7 +215,8 @@ Reading groups is free, and so is looking for each alternative's twin once. If a
 - The same goes for `find_with`. It's compared with a third model, which builds real trees and applies the definitions above, and with `find` where nothing is declared.
 - That groups save work, which tokens are passed over, and that an example is written with the firsts. The claims on `find_grouped` would allow it to ignore the groups. It's compared with three things: that third model, `find` on a grammar that has only the firsts, and `find_with` where nothing is grouped.
 - That the budget limits time and memory, however much is declared or grouped. Reading the declarations and the groups isn't proved to be quick. It's tried with 2,000 levels, a million pairs, 100,000 grouped tokens, and a name and a token of 100 KB (test/large.stet).
-- What a whole search costs, against counts made by hand and by test/costs.stet, and that the order of the rules doesn't change how far it gets. Its time and memory are only measured.
+- What a whole search costs, against counts made by hand and by test/costs.stet, and that the order of the rules doesn't change what it costs to clear a length. Its time and memory are only measured.
+- That small batches go first, so that a cheap example is found beside a rule with a great many strings, wherever that's written.
 - Telling different strings apart costs no steps, since they're compared by a 61-bit fingerprint. Two that share one are compared token by token, which does take steps. That's rare by chance, but a grammar that's crafted for it could use up its budget.
 - Rules that are in no complete parse don't change which example is reported, or the cost, apart from which fingerprints happen to collide.
 - The text of errors and outcomes. Showing an `Example` that you built yourself can panic, if its positions are out of range.

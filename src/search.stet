@@ -7,6 +7,9 @@
 // joins, so:
 // - when the first phrase of some total is built, every shorter input has at most one parse, and
 // - the first clash, in its shortest context, is a shortest ambiguous input.
+//
+// Within a total, small jobs go before large ones, so that a job that uses up the budget can't hide
+// a clash that's cheap to reach.
 import ./binary { BinaryGrammar, PartId, ProductionId, Use }
 import ./bounds { Bounds, inside, is_no_shorter, measure, outside }
 import ./budget { Budget, OutOfBudget }
@@ -28,6 +31,7 @@ part proofs/search, proofs/jobs, proofs/seen
 // `right` are positions in those parts' lists of runs.
 type Job {
   total: Size,
+  magnitude: u8,
   length: Size,
   head: PartId,
   priority: Size,
@@ -167,7 +171,7 @@ fn Search.first_clash(edit self) -> Clash? fails OutOfBudget {
   claim @allowance() <= (old self).allowance()
   claim @budget.steps_left <= (old @budget).steps_left
 
-  // Jobs in a row that make phrases of one part and length share a run, which saves later jobs.
+  // The phrases of the jobs that share a run with the next one.
   var earlier: Phrases? = none
   while @jobs.peek() is some(next) {
     invariant @is_between_jobs(earlier)
@@ -183,7 +187,7 @@ fn Search.first_clash(edit self) -> Clash? fails OutOfBudget {
 
     run = if earlier is some(start) { start.followed_by(phrases) } else { phrases }
     prove @is_run_of(job.head, run)
-    if @jobs.peek() is some(later) and later.total == job.total and later.head == job.head {
+    if @jobs.peek() is some(later) and later.shares_run_with(job) {
       earlier = run
     } else {
       earlier = none
@@ -312,6 +316,7 @@ fn Search.schedule(edit self, part: PartId, use: Use) fails OutOfBudget {
     (left, right) = if use.side == :left { (run, other) } else { (other, run) }
     job = Job {
       total: around + length,
+      magnitude: magnitude_of(@runs[part][run], sibling),
       length,
       head,
       priority,
@@ -324,12 +329,24 @@ fn Search.schedule(edit self, part: PartId, use: Use) fails OutOfBudget {
   }
 }
 
-// Only the order of totals affects whether the answer is right. Lengths and priorities put all the
-// jobs of one part and length in a row, so that they share a run. The rest settles ties.
+// Only the order of totals affects whether the answer is right. No job is smaller than those that
+// made its runs, so lengths and priorities put all the jobs that can share a run in a row, however
+// the rules are ordered. The rest settles ties.
 fn is_sooner(a: Job, b: Job) -> Bool { a.rank() < b.rank() }
 
-fn Job.rank(self) -> (Size, Size, Int, ProductionId, Size, Size) {
-  (@total, @length, -@priority, @production, @left, @right)
+fn Job.rank(self) -> (Size, u8, Size, Int, ProductionId, Size, Size) {
+  (@total, @magnitude, @length, -@priority, @production, @left, @right)
+}
+
+// Sharing a run saves later jobs, since each pair of runs needs one.
+fn Job.shares_run_with(self, other: Job) -> Bool {
+  @total == other.total and @magnitude == other.magnitude and @head == other.head
+}
+
+// The number of binary digits in how many phrases two runs make. Ranking by the exact number would
+// give most jobs a run of their own. A product that saturates is beyond any budget.
+fn magnitude_of(one: Phrases, other: Phrases) -> u8 {
+  u8(one.count.saturating_mul(other.count).bit_width())
 }
 
 // Records new phrases, and stops at the first whose tokens the part already has.

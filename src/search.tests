@@ -39,8 +39,8 @@ test "a search never holds more strings and jobs than it has paid for" {
   expect strings + state.jobs.size <= steps - state.budget.steps_left
 }
 
-// Every pair of runs gets a job, so a run that's split makes the cost grow with its square.
-test "a part has one run for each length that's finished" (seed: u64) {
+// Every pair of runs gets a job, so runs have to be few for the strings that they hold.
+test "a part's runs of a finished length have at least 1, 2, 4, … strings" (seed: u64) {
   var rng = random.new(seed)
   grammar = if each(true, false) { random_grammar(edit rng) } else { random_notation(edit rng) }
   var state = Search.new(binarize(grammar), 24, 5000, Forest.new())
@@ -48,7 +48,16 @@ test "a part has one run for each length that's finished" (seed: u64) {
 
   for part, runs in state.runs {
     context = state.bounds.contexts[part] else continue
-    lengths = runs.map(run => run.length).filter(length => context.length + length < state.total)
-    expect Set.of(lengths).size == lengths.size
+    for at, run in runs {
+      if context.length + run.length >= state.total { continue }
+      expect run.count >= 1 << runs[..at].count(earlier => earlier.length == run.length)
+    }
   }
+}
+
+test "jobs of one part and length share a run just when their sizes are alike, smallest first" {
+  var state =
+    search_of("S = B B | A B | A A | x B | x A | x x | y y; A = a | b; B = c | d | e", 2, 1000)
+  expect state.run() == :none_up_to(2)
+  expect state.runs[state.grammar.start].map(run => run.count) == [1 + 1, 3 + 2, 6 + 4, 9]
 }

@@ -59,7 +59,9 @@ test "it agrees with the model on notations whose examples have every length up 
   expect cleared_deep > 200
 }
 
-test "the order of rules and alternatives doesn't change how far a budget goes" (seed: u64) {
+test "the order of rules and alternatives doesn't change which lengths a budget clears" (
+  seed: u64,
+) {
   set_time_limit(120s)
   var rng = random.new(seed)
   grammar = random_notation(edit rng)

@@ -12,6 +12,7 @@ spec fn Search.is_due(self, job: Job) -> Bool {
   right = @runs_of(production.right).get(job.right) else return false
   job.head == production.head
     and job.priority == @priorities[job.head]
+    and job.magnitude == magnitude_of(left, right)
     and job.length == left.length + right.length
     and job.total == outside(@bounds.contexts, job.head) + job.length
     and job.total <= @max_length
@@ -161,6 +162,7 @@ proof fn pair_was_joined(state: Search, total: Int, id: ProductionId, left: Int,
     length = lefts.length + rights.length
     job = Job {
       total: outside(state.bounds.contexts, production.head) + length,
+      magnitude: magnitude_of(lefts, rights),
       length,
       head: production.head,
       priority: state.priorities[production.head],
