@@ -1,7 +1,7 @@
 # Notes
 
 ## Open questions
-- **What should happen when a group's tokens aren't really alike?** The ticket has the search pass over every alternative that has one of the rest. But with the group [+ -], that clears `E = id + E | id | E - E`, which is ambiguous, and breaks rules 3 and 4. Those rules win, so such a token is still searched, and the caller isn't told. Would you rather have that group refused? It would explain why nothing was saved, but a group that's only partly alike could no longer be used.
+None.
 
 ## Rules that must always hold
 A tree *stands* unless my declarations rule it out. If I declare nothing, every tree stands.
@@ -15,6 +15,7 @@ A tree *stands* unless my declarations rule it out. If I declare nothing, every 
 7. A search doesn't panic, unless my grammar has billions of symbols.
 8. My program builds unchanged. Grouping nothing gives the same outcome as a search without groups, at every budget, and so does declaring nothing.
 9. The order of my rules doesn't change what it costs to clear a length.
+10. A rule is listed as unused exactly when no complete parse of at most the length that I give uses it.
 
 ## Other rules
 - A token and a rule may have the same name, and are still different symbols.
@@ -27,4 +28,5 @@ A tree *stands* unless my declarations rule it out. If I declare nothing, every 
 - Declarations that need over four billion versions of rules or alternatives are out of budget, however large the budget is.
 - A faulty group is refused whatever the budget is, even if it has only one token.
 - A group may name a token that no parse reaches.
+- A group whose tokens aren't all alike isn't refused, and I'm not told which of them were searched.
 - A larger budget can change which example is reported, but only if a grouped token isn't like its first.
