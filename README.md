@@ -172,6 +172,36 @@ A tree is a list of `nodes` in preorder, with the root first. Each node has a `s
 
 `example.fork` is the first node where the trees part: its `rule` covers the same `span` in both, by different alternatives or with the tokens divided differently. `fork.node` is its position in both trees.
 
+### What an all-clear leaves out
+An all-clear says nothing about a rule that's in no complete parse of that length. Such a rule may lack a base case, be out of the start rule's reach, or need a longer input. **Ask `unused_rules` which rules weren't searched,** at the length that was cleared.
+
+```stet
+import local/ambiguity { Grammar, Rule, Symbol }
+
+fn main() {
+  e = Symbol.rule("e")
+  rules = [
+    Rule { name: "s", alternatives: [[:token("x")], [:token("print"), e]] },
+    // Its base case was forgotten, so it derives nothing.
+    Rule { name: "e", alternatives: [[e, :token("+"), e], [:token("("), e, :token(")")]] },
+  ]
+
+  grammar = Grammar { start: "s", rules }
+  outcome = ambiguity.find(grammar, max_length: 30, budget: 1_000_000)
+  Console.print("{outcome}")
+  if outcome is :none_up_to(length) | :out_of_budget(some(length)) {
+    for name in ambiguity.unused_rules(grammar, max_length: length) {
+      Console.print("None of those inputs uses the rule {name}.")
+    }
+  }
+}
+```
+```text
+No input of up to 30 tokens has two parse trees.
+None of those inputs uses the rule e.
+```
+It returns their names, once each, in the grammar's order. It needs no budget, since it's about as quick as reading the grammar, and it fails with a `GrammarError` as `find` does. It doesn't look at declarations, so a rule counts as used even if they rule out every tree that has it.
+
 ## The budget
 A step is about the work of building one string for a rule, or for the start of an alternative. Writing out an example's trees takes steps too: at least one for each node, and one more for each 32 bytes of its name or token. Reading the grammar doesn't, and nor do rules that are in no complete parse. The same grammar and limits always give the same outcome.
 

@@ -22,6 +22,7 @@ import ./src/restriction { all_clear_settles, restrict }
 import ./src/search { search }
 import ./src/standing { has_standing_trees, is_settled_below }
 import ./src/translation { all_clear_carries_over }
+import ./src/usage { used_rules }
 
 pub type Grammar = grammars.Grammar
 pub type Rule = grammars.Rule
@@ -259,6 +260,13 @@ pub fn find_grouped(
 
   confirm(grammar, outcome)
   outcome
+}
+
+// Returns the names of the rules that are in no complete parse of at most `max_length` tokens, in
+// the grammar's order. An all-clear up to that length says nothing about them.
+pub fn unused_rules(grammar: Grammar, max_length: Size) -> List<Text> fails GrammarError {
+  used = used_rules(binarize(grammar), max_length)
+  grammar.rules.map(rule => rule.name).filter(name => not used.has(name))
 }
 
 // This is proved to pass. It stays as a second defense, which doesn't depend on the prover.

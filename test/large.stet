@@ -232,10 +232,33 @@ fn try_large_groups() {
   )
 }
 
+fn try_unused(title: Str, lines: [Text], max_length: Size, expected: [Text]) {
+  grammar = grammar_of(lines)
+  start = Clock.monotonic()
+  names = ambiguity.unused_rules(grammar, max_length)
+  Console.print("{title}: {names.size} unused, in {(Clock.monotonic() - start).ms()} ms")
+  if names != expected {
+    panic("{title}: expected a different list, of {expected.size}")
+  }
+}
+
+fn try_unused_rules() {
+  names = List.filled_by(many + 1, i => "R{i}")
+  chain = List.filled_by(many, i => "R{i} = a R{i + 1}")
+  try_unused("a chain that just fits", chain + ["R{many} ="], many, [])
+  try_unused("a chain that's too long", chain + ["R{many} = a"], many, names)
+  try_unused("a chain with no base case", chain + ["R{many} = R0"], no_maximum, names)
+
+  doubling = List.filled_by(many, i => "R{i} = R{i + 1} R{i + 1}")
+  try_unused("doubling that just fits", doubling[..56] + ["R56 = a"], no_maximum, [])
+  try_unused("doubling beyond any number", doubling + ["R{many} = a"], no_maximum, names)
+}
+
 fn main() {
   try_realistic_grammars()
   try_large_grammars()
   try_exponential_grammars()
   try_large_declarations()
   try_large_groups()
+  try_unused_rules()
 }
