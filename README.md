@@ -236,6 +236,11 @@ Reading groups is free, and so is looking for each alternative's twin once. If a
 - It refuses exactly when the grammar, a declaration or a group has one of the faults above. The error names a fault that's there. The grammar's come first, and the groups' last.
 - The rest is as for `find_with`.
 
+**Proved of `unused_rules`,** for every grammar and length.
+- A rule is listed exactly when no complete parse of at most that length uses it. The names are in the grammar's order, once each.
+- It refuses just the grammars that `find` does, and the error names a fault that's there. That it picks the same one of several faults isn't claimed.
+- It ends, and its only possible panic is `find`'s.
+
 **A search stays within its budget, but that's only partly proved.** It's proved to pay first for each string that it builds or plans to build while it looks for an ambiguity, and to pay for each version of a rule that declarations need. A payment is refused if too few steps are left. It isn't proved that all other work is paid for, or that the stages of one call share one budget.
 
 **Also checked on every call:** an example's trees and fork, by a checker that's separate from the search. That check is proved to pass. It doesn't look at whether the trees stand.
@@ -249,6 +254,7 @@ Reading groups is free, and so is looking for each alternative's twin once. If a
 - That small batches go first, so that a cheap example is found beside a rule with a great many strings, wherever that's written.
 - Telling different strings apart costs no steps, since they're compared by a 61-bit fingerprint. Two that share one are compared token by token, which does take steps. That's rare by chance, but a grammar that's crafted for it could use up its budget.
 - Rules that are in no complete parse don't change which example is reported, or the cost, apart from which fingerprints happen to collide.
+- That `unused_rules` is quick. It's tried on 100,000 rules (test/large.stet).
 - The text of errors and outcomes. Showing an `Example` that you built yourself can panic, if its positions are out of range.
 - Grammars of 100,000 rules, and ones whose shortest inputs or trees are exponentially large (test/large.stet).
 
@@ -265,4 +271,5 @@ Reading groups is free, and so is looking for each alternative's twin once. If a
 | Passing limits down a tree rules out just what the declarations do | src/proofs/limits.stet, src/proofs/permission.stet |
 | The grammar of versions derives just the standing trees, each once, so the same search serves | src/proofs/draft.stet, src/proofs/restriction.stet |
 | Swapping alternatives for their twins keeps two trees standing and different, so passing tokens over hides nothing | src/proofs/catalog.stet, src/proofs/replacing.stet, src/proofs/swapping.stet, src/proofs/passing_over.stet |
+| A rule has a shortest context just when a short enough complete parse uses it | src/proofs/usage.stet |
 | The checker accepts the search's examples, and accepts only real examples | src/proofs/acceptance.stet, src/proofs/check.stet |

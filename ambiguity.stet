@@ -13,7 +13,7 @@ import ./src/likeness { alike_tokens }
 import ./src/limits { Rulebook }
 import ./src/meaning {
   fits_budget, has_bare_tokens, has_fork, has_no_earlier_fork, is_clear_below, is_in_preorder,
-  shows_ambiguity, shows_fork,
+  is_used_within, shows_ambiguity, shows_fork,
 }
 import ./src/outcome as outcomes
 import ./src/passing_over { pass_over, reduced_all_clear_settles }
@@ -265,6 +265,16 @@ pub fn find_grouped(
 // Returns the names of the rules that are in no complete parse of at most `max_length` tokens, in
 // the grammar's order. An all-clear up to that length says nothing about them.
 pub fn unused_rules(grammar: Grammar, max_length: Size) -> List<Text> fails GrammarError {
+  claim terminates
+  claim never panics except [grammar_is_too_large]
+  claim succeeds == grammars.is_valid(grammar)
+  claim if fails GrammarError(error) { grammars.has_fault(grammar, error) }
+  claim if succeeds {
+    result == grammar.rules
+      .map(rule => rule.name)
+      .filter(name => not is_used_within(grammar, name, max_length))
+  }
+
   used = used_rules(binarize(grammar), max_length)
   grammar.rules.map(rule => rule.name).filter(name => not used.has(name))
 }

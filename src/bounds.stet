@@ -4,7 +4,7 @@
 //
 // Both are shortest-path searches, so their time depends only on the size of the grammar.
 import ./binary { BinaryGrammar, PartId, Production, ProductionId, Use }
-import ./derivation { Derivation, derives, spelling }
+import ./derivation { Derivation, derives, joined, leaf_derivation, spelling }
 
 part proofs/bounds
 
@@ -14,7 +14,13 @@ pub data Shortest { part: PartId, length: Size, production: ProductionId? }
 
 // In a part's shortest context, it's at this use, inside the shortest context of that production's
 // head. The start rule has no use, since nothing surrounds it.
-pub data Context { part: PartId, length: Size, use: Use? }
+pub data Context {
+  part: PartId,
+  length: Size,
+  use: Use?,
+  // The parts that it's inside, from the start rule down. This shows that the uses have no cycle.
+  enclosing: ProofOnly<List<PartId>>,
+}
 
 pub type Lengths = SideTable<PartId, Size?>
 pub type Contexts = SideTable<PartId, Context?>
@@ -132,14 +138,17 @@ fn shortest_phrases(grammar: BinaryGrammar, max_length: Size) -> (List<Shortest>
 }
 
 fn shortest_contexts(grammar: BinaryGrammar, lengths: Lengths, max_length: Size) -> Contexts {
-  proved require lengths.size == grammar.parts.size
+  proved require lengths.size == grammar.parts.size, (lengths[grammar.start] else 0) <= max_length
   claim contexts_are_least(grammar, lengths, result, [], max_length)
   claim contexts_are_reached(grammar, lengths, result, max_length)
 
   by_head = productions_by_head(grammar)
   var contexts = Contexts.filled(grammar.parts, none), offers = Heap<Context>()
   if lengths[grammar.start] is not none {
-    offers.push(Context { part: grammar.start, length: 0, use: none }, is_tighter)
+    offers.push(
+      Context { part: grammar.start, length: 0, use: none, enclosing: proof_only([]) },
+      is_tighter,
+    )
   }
 
   var unsettled: Size = grammar.parts.size
@@ -185,14 +194,25 @@ fn shortest_contexts(grammar: BinaryGrammar, lengths: Lengths, max_length: Size)
       left = lengths[production.left] else continue
       right = lengths[production.right] else continue
       if best.length + left + right > max_length { continue }
+      spec enclosing = best.enclosing + [best.part]
       on_left = Use { production: id, side: :left }
       on_right = Use { production: id, side: :right }
       offers.push(
-        Context { part: production.left, length: best.length + right, use: on_left },
+        Context {
+          part: production.left,
+          length: best.length + right,
+          use: on_left,
+          enclosing: proof_only(enclosing),
+        },
         is_tighter,
       )
       offers.push(
-        Context { part: production.right, length: best.length + left, use: on_right },
+        Context {
+          part: production.right,
+          length: best.length + left,
+          use: on_right,
+          enclosing: proof_only(enclosing),
+        },
         is_tighter,
       )
     }

@@ -21,6 +21,24 @@ pub spec fn is_clear_below(grammar: Grammar, length: Int) -> Bool {
   }
 }
 
+// Some complete parse of at most `max_length` tokens uses the rule.
+pub spec fn is_used_within(grammar: Grammar, rule: Text, max_length: Int) -> Bool {
+  opaque
+  any parse: Parse {
+    is_parse_of(grammar, leaves(parse), parse)
+      and leaves(parse).size <= max_length
+      and uses_rule(parse, rule)
+  }
+}
+
+pub spec fn uses_rule(parse: Parse, rule: Text) -> Bool {
+  match parse {
+    :leaf(_) => false
+    :branch(branch) => branch.rule == rule
+      or any child in branch.children { uses_rule(child, rule) }
+  }
+}
+
 pub spec fn shows_ambiguity(grammar: Grammar, example: Example) -> Bool {
   first = nested(example.first, 0)
   second = nested(example.second, 0)

@@ -1,13 +1,37 @@
 // Finds the rules that can take part in a complete parse. A search never looks at the others.
 import ./binary { BinaryGrammar, PartId }
-import ./bounds { measure }
+import ./bounds {
+  Bounds, is_no_shorter, measure, outside, shortest_derivation, shortest_is_derived,
+}
+import ./derivation { Derivation, beside, derives, spelling }
+import ./meaning { Parse, is_parse_of, is_used_within, leaves, uses_rule }
+import ./reading_back { follows_the_source, parse_of }
+import ./translation { derivation_of, parses_of, reads_back, spells_its_leaves }
+
+part proofs/usage
 
 // Returns the names of the rules that are in some complete parse within the maximum length.
 pub fn used_rules(grammar: BinaryGrammar, max_length: Size) -> Set<Text> {
+  proved require grammar.is_complete()
+  claim every name: Text {
+    result.has(name) == is_used_within(grammar.source, name, max_length)
+  }
+
   bounds = measure(grammar, max_length)
   var names = Set<Text>()
   for part: PartId, kind in grammar.parts {
+    invariant every name: Text {
+      names.has(name) == has_context(grammar, bounds, name, Int(part))
+    }
+
     if kind is :rule(name) and bounds.contexts[part] is not none { names.add(name) }
+  }
+
+  prove every name: Text {
+    has_context(grammar, bounds, name, grammar.parts.size)
+      == is_used_within(grammar.source, name, max_length)
+  } by {
+    contexts_show_use(grammar, bounds, max_length, name)
   }
 
   names

@@ -183,12 +183,14 @@ spec fn Context.is_reached(
   contexts: Contexts,
   max_length: Size,
 ) -> Bool {
+  if @length + inside(lengths, @part) > max_length { return false }
   use = @use else return @part == grammar.start and @length == 0
   production = grammar.productions.get(Int(use.production)) else return false
   @part == production.part_on(use.side)
     and @length
       == outside(contexts, production.head) + inside(lengths, production.part_opposite(use.side))
-    and @length <= max_length
+    and contexts.get(production.head) is some(some(outer))
+    and outer.enclosing.size < @enclosing.size
 }
 
 // The table has just the first `count` productions, each under its head.
@@ -252,5 +254,46 @@ pub proof fn is_no_shorter(
       grammar.productions[join.production].right,
       join.right,
     )
+  }
+}
+
+// A part's shortest phrase, if that's among the first `count` that were found.
+pub spec fn shortest_derivation(
+  grammar: BinaryGrammar,
+  bounds: Bounds,
+  count: Int,
+  part: PartId,
+) -> Derivation {
+  decreases count
+
+  at = bounds.shortest.find_where(shortest => shortest.part == part) else return :nothing(part)
+  id = bounds.shortest[at].production else return leaf_derivation(grammar, part)
+  if at >= count or not grammar.has_production(id) { return :nothing(part) }
+  joined(
+    id,
+    shortest_derivation(grammar, bounds, at, grammar.productions[id].left),
+    shortest_derivation(grammar, bounds, at, grammar.productions[id].right),
+  )
+}
+
+pub proof fn shortest_is_derived(
+  grammar: BinaryGrammar,
+  bounds: Bounds,
+  max_length: Size,
+  count: Int,
+  part: PartId,
+) {
+  spec phrase = shortest_derivation(grammar, bounds, count, part)
+
+  require lengths_are_reached(grammar, bounds.shortest, bounds.lengths, max_length),
+    is_among(bounds.shortest, count, Int(part))
+  decreases count
+
+  claim derives(grammar, part, phrase) and spelling(phrase).size == inside(bounds.lengths, part)
+
+  if bounds.shortest.find_where(shortest => shortest.part == part) is some(at)
+      and bounds.shortest[at].production is some(id) {
+    shortest_is_derived(grammar, bounds, max_length, at, grammar.productions[id].left)
+    shortest_is_derived(grammar, bounds, max_length, at, grammar.productions[id].right)
   }
 }
