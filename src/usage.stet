@@ -5,7 +5,7 @@ import ./bounds {
 }
 import ./derivation { Derivation, beside, derives, spelling }
 import ./meaning { Parse, is_parse_of, is_used_within, leaves, uses_rule }
-import ./reading_back { follows_the_source, parse_of }
+import ./reading_back { follows_the_source }
 import ./translation { derivation_of, parses_of, reads_back, spells_its_leaves }
 
 part proofs/usage

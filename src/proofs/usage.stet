@@ -51,8 +51,6 @@ proof fn contexts_show_use(grammar: BinaryGrammar, bounds: Bounds, max_length: S
   } by {
     rule_with_context_is_used(grammar, bounds, max_length, PartId(at), name)
   }
-
-  unfold is_used_within(grammar.source, name, max_length)
 }
 
 proof fn join_involves(grammar: BinaryGrammar, part: PartId, derivation: Derivation, name: Text) {
@@ -78,9 +76,10 @@ proof fn involved_rule_has_context(
   require outside(bounds.contexts, part) + spelling(derivation).size <= max_length
   claim has_context(grammar, bounds, name, grammar.parts.size)
 
-  join_involves(grammar, part, derivation, name)
   if derivation is :join(join) {
     production = grammar.productions[join.production]
+
+    // The right half's context needs no more room than the left half takes, and the reverse.
     is_no_shorter(grammar, bounds, max_length, production.left, join.left)
     is_no_shorter(grammar, bounds, max_length, production.right, join.right)
     if involves(grammar, join.left, name) {
@@ -105,7 +104,6 @@ proof fn rule_with_context_is_used(
 
   phrase = shortest_derivation(grammar, bounds, bounds.shortest.size, part)
   shortest_is_derived(grammar, bounds, max_length, bounds.shortest.size, part)
-  join_involves(grammar, part, phrase, name)
   context_completes(grammar, bounds, max_length, part, phrase, name)
 }
 
@@ -135,10 +133,5 @@ proof fn context_completes(
   } else {
     follows_the_source(grammar, part, derivation)
     spells_its_leaves(grammar, part, derivation)
-    parse = parse_of(grammar, derivation)
-    prove is_parse_of(grammar.source, leaves(parse), parse)
-      and leaves(parse).size <= max_length
-      and uses_rule(parse, name)
-    unfold is_used_within(grammar.source, name, max_length)
   }
 }
