@@ -150,7 +150,9 @@ Without the group, that budget finishes 5 tokens. Levels and pairs go in the `De
 
 Alternatives that are in no complete parse within the maximum length need no twin. If any other lacks one, its tokens are searched as if they weren't grouped, and the others in their groups still save work. An example has such a token only if no shortest one can be written with the firsts alone, or the budget ran out while looking for one.
 
-So **put first the token that can go wherever the others can.** In `E = E + E | E - E | - E | n`, the group `["-", "+"]` saves work, and `["+", "-"]` doesn't. Brackets need a group for each side, in the same order.
+So **put first the token that's written wherever the others are.** In `E = E + E | E - E | - E | n`, the group `["-", "+"]` saves work, and `["+", "-"]` doesn't. Brackets need a group for each side, in the same order.
+
+**A first must be written in the same rules as its rest.** It isn't enough that it can get there through another rule. In `S = Hex | S Hex; Hex = Digit | a | … | f; Digit = 0 | … | 9`, a `0` can go wherever an `a` can, but it isn't written in `Hex`. So one group of all sixteen is accepted, but its letters are still searched, and a million steps finish 7 tokens. With one group for the digits and another for the letters, they finish 18.
 
 Faults in the grammar and the declarations come first. Then `find_grouped` can fail with a `GroupError`:
 

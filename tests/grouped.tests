@@ -109,6 +109,13 @@ test "a token that isn't like its first doesn't stop the others from saving work
   expect outcome_of(text, "", "1 0 2 3 4 5 6 7 8 9", 12) == :none_up_to(12)
 }
 
+test "a first stands in only for tokens that are written in the same rules" {
+  text = "S = Hex | S Hex; Hex = Digit | a | b | c | d | e | f;"
+    + "Digit = 0 | 1 | 2 | 3 | 4 | 5 | 6 | 7 | 8 | 9"
+  expect outcome_of(text, "", "0 1 2 3 4 5 6 7 8 9 a b c d e f", 30) == :out_of_budget(7)
+  expect outcome_of(text, "", "0 1 2 3 4 5 6 7 8 9; a b c d e f", 30) == :out_of_budget(18)
+}
+
 test "an unlike token is left out of the example if a shortest one can do without it" {
   text = each("E = E - E | E + E | n | ( - )", "E = E + E | E - E | n | ( - )")
   expect example_in(text, "", "+ -", 9).tokens == tokens_of("n + n + n")
