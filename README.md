@@ -104,6 +104,8 @@ Nodes with no level rule nothing out, but runs pass through them.
 ### Nearest pairs
 A pair names a rule and two of its alternatives. The `short` ends in a rule, and the `long` is the short with more symbols after it. Take a node of the long, and its child where the short would end. The tree is ruled out if that child uses the short, or its last child does, and so on down, through any rules. An alternative may be in several pairs, and in a level too.
 
+**Pairs can't settle an `else` that two statements share.** `S = if c S | if c S else S | while c S | while c S else S | x`, with the pairs (0, 1) and (2, 3), still has two trees for `if c while c x else x`. A pair across the two, such as (0, 3), is refused, since its long doesn't start with its short. Write `S = Head S | Head S else S | x; Head = if c | while c`, which the pair (0, 1) settles.
+
 ### Refusals
 `find_with` fails with a `GrammarError` as `find` does. If the grammar has no fault, it can fail with a `DeclarationError`:
 

@@ -93,6 +93,17 @@ test "a pair settles a dangling else, through other rules too" {
   expect has_tree(example, "Top:0 ( S:0 ( If:0 ( if c S:1 ( Loop:0 ( while c {inner} ) ) ) ) )")
 }
 
+test "pairs can't settle an else that two statements share, until they share a head too" {
+  budget = 1_000_000
+  text = "S = if c S | if c S else S | while c S | while c S else S | x"
+  expect outcome_of(text, "S pair 0 1; S pair 2 3", 12, budget) is :ambiguous(example)
+    and example.tokens == tokens_of("if c while c x else x")
+  expect outcome_of(text, "S pair 0 3", 12, budget) fails DeclarationError(:mismatched_pair(_))
+
+  rewritten = "S = Head S | Head S else S | x; Head = if c | while c"
+  expect outcome_of(rewritten, "S pair 0 1", 12, budget) == :none_up_to(12)
+}
+
 test "an alternative may be in a pair and in a level" {
   text = "E = if E | if E else E | E + E | n"
   expect outcome_of(text, "E right 0 1; E left 2; E pair 0 1", 11) == :none_up_to(11)
