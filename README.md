@@ -213,7 +213,11 @@ Strings are built in batches, each of which joins some strings for the start of 
 
 The order of the rules doesn't change what it costs to clear a length, but it does settle ties between batches. So it can still change which shortest example is reported, and how many steps that takes once the shorter lengths are cleared. If the budget is tight, many batches tie, or one example has far larger trees than another, a search may report an example in one order and run out in another.
 
-Ten million steps take up to about three seconds and 1.5 GB. They finish JSON's grammar up to 15 tokens, and expressions with 15 levels of precedence up to 12. The number of strings usually grows exponentially with their length, and [groups](#groups) slow that growth.
+Ten million steps finish JSON's grammar up to 15 tokens, and expressions with 15 levels of precedence up to 12, each in about a second. The number of strings usually grows exponentially with their length, and [groups](#groups) slow that growth.
+
+**Allow about eight seconds and 1.5 GB for ten million steps.** The slowest grammars are those with many lengths to combine. `S = A B; A = a A | ; B = b B |`, up to 10,000 tokens, has been measured at 2.3 to 7.5 seconds, depending on the machine and its load.
+
+**Memory grows with the budget,** so don't pass a huge one to mean "no limit". `S = a S |`, up to a billion tokens, takes 0.5 GB on ten million steps, and about 2.5 GB on 50 million.
 
 Reading declarations is free, and applying them takes steps. Before it searches, `find_with` makes a version of a rule for each restriction that can apply to it. If the budget runs out there, no length is finished. With n levels of infix operators in one rule, that takes about 2.5n³ steps, so ten million cover about 150 levels. Each pair needs a version of each rule that its short can end in. With nothing declared, `find_with` gives just what `find` does.
 
