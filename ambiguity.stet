@@ -11,16 +11,13 @@ import ./src/grammar as grammars
 import ./src/groups as grouped
 import ./src/likeness { alike_tokens }
 import ./src/limits { Rulebook }
-import ./src/meaning {
-  fits_budget, has_bare_tokens, has_fork, has_no_earlier_fork, is_clear_below, is_in_preorder,
-  is_used_within, shows_ambiguity, shows_fork,
-}
+import ./src/meaning { is_used_within }
 import ./src/outcome as outcomes
 import ./src/passing_over { pass_over, reduced_all_clear_settles }
 import ./src/reading_back { complete_is_faithful }
 import ./src/restriction { all_clear_settles, restrict }
 import ./src/search { search }
-import ./src/standing { has_standing_trees, is_settled_below }
+import ./src/spec/promises { counts_all_trees, counts_standing_trees, is_well_formed }
 import ./src/translation { all_clear_carries_over }
 import ./src/usage { used_rules }
 
@@ -56,40 +53,8 @@ pub fn find(grammar: Grammar, max_length: Size, budget: Size) -> Outcome fails G
   claim never panics except [grammar_is_too_large]
   claim succeeds == grammars.is_valid(grammar)
   claim if fails GrammarError(error) { grammars.has_fault(grammar, error) }
-
-  // An all-clear is true, however early the budget ran out.
-  claim if succeeds and result is :none_up_to(length) {
-    length == max_length and is_clear_below(grammar, length + 1)
-  }
-
-  claim if succeeds and result is :out_of_budget(some(length)) {
-    length < max_length and is_clear_below(grammar, length + 1)
-  }
-
-  // An example is real, and its fork is the first place where its trees part.
-  claim if succeeds and result is :ambiguous(example) {
-    shows_ambiguity(grammar, example) and shows_fork(example) and has_no_earlier_fork(example)
-  }
-
-  // It's within the maximum length, and there's no shorter one.
-  claim if succeeds and result is :ambiguous(example) {
-    example.tokens.size <= max_length and is_clear_below(grammar, example.tokens.size)
-  }
-
-  claim if succeeds and result is :ambiguous(example) {
-    is_in_preorder(example.first) and is_in_preorder(example.second)
-  }
-
-  claim if succeeds and result is :ambiguous(example) {
-    has_fork(example.first, example.fork) and has_fork(example.second, example.fork)
-  }
-
-  claim if succeeds and result is :ambiguous(example) {
-    has_bare_tokens(example.first) and has_bare_tokens(example.second)
-  }
-
-  // The budget limits an example's memory, however long the grammar's names and tokens are.
-  claim if succeeds and result is :ambiguous(example) { fits_budget(example, budget) }
+  claim if succeeds { is_well_formed(grammar, max_length, budget, result) }
+  claim if succeeds { counts_all_trees(grammar, result) }
 
   binary = binarize(grammar)
   spec searched = binary
@@ -123,34 +88,8 @@ pub fn find_with(
     grammars.is_valid(grammar) and declared.have_fault(grammar, declarations, error)
   }
 
-  // The declarations hide only the trees that they rule out, however early the budget ran out.
-  claim if succeeds and result is :none_up_to(length) {
-    length == max_length and is_settled_below(grammar, declarations, length + 1)
-  }
-
-  claim if succeeds and result is :out_of_budget(some(length)) {
-    length < max_length and is_settled_below(grammar, declarations, length + 1)
-  }
-
-  // Both trees of an example stand, and no shorter input has two that do.
-  claim if succeeds and result is :ambiguous(example) {
-    has_standing_trees(grammar, declarations, example)
-      and example.tokens.size <= max_length
-      and is_settled_below(grammar, declarations, example.tokens.size)
-  }
-
-  // It's a real example of the author's own grammar, as one from `find` is.
-  claim if succeeds and result is :ambiguous(example) {
-    shows_ambiguity(grammar, example) and shows_fork(example) and has_no_earlier_fork(example)
-  }
-
-  claim if succeeds and result is :ambiguous(example) {
-    every tree in [example.first, example.second] {
-      is_in_preorder(tree) and has_fork(tree, example.fork) and has_bare_tokens(tree)
-    }
-  }
-
-  claim if succeeds and result is :ambiguous(example) { fits_budget(example, budget) }
+  claim if succeeds { is_well_formed(grammar, max_length, budget, result) }
+  claim if succeeds { counts_standing_trees(grammar, declarations, result) }
 
   binary = binarize(grammar)
   declared.validate_declarations(grammar, declarations)
@@ -198,32 +137,9 @@ pub fn find_grouped(
     is_declared and grouped.groups_have_fault(grammar, groups, error)
   }
 
-  // These speak of every input, so they hold even of those that have a token that's passed over.
-  claim if succeeds and result is :none_up_to(length) {
-    length == max_length and is_settled_below(grammar, declarations, length + 1)
-  }
-
-  claim if succeeds and result is :out_of_budget(some(length)) {
-    length < max_length and is_settled_below(grammar, declarations, length + 1)
-  }
-
-  claim if succeeds and result is :ambiguous(example) {
-    has_standing_trees(grammar, declarations, example)
-      and example.tokens.size <= max_length
-      and is_settled_below(grammar, declarations, example.tokens.size)
-  }
-
-  claim if succeeds and result is :ambiguous(example) {
-    shows_ambiguity(grammar, example) and shows_fork(example) and has_no_earlier_fork(example)
-  }
-
-  claim if succeeds and result is :ambiguous(example) {
-    every tree in [example.first, example.second] {
-      is_in_preorder(tree) and has_fork(tree, example.fork) and has_bare_tokens(tree)
-    }
-  }
-
-  claim if succeeds and result is :ambiguous(example) { fits_budget(example, budget) }
+  // These don't mention the groups, so they cover even the inputs whose tokens are passed over.
+  claim if succeeds { is_well_formed(grammar, max_length, budget, result) }
+  claim if succeeds { counts_standing_trees(grammar, declarations, result) }
 
   binary = binarize(grammar)
   declared.validate_declarations(grammar, declarations)
