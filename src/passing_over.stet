@@ -7,7 +7,7 @@ import ./meaning { Parse, leaves }
 import ./reading_back {
   are_clashing, clash_is_ambiguity, is_derived, is_faithful, parse_of, read_back_as_ambiguity,
 }
-import ./restriction { derives_what_stands, same_leaves_spell_alike }
+import ./restriction { derives_what_stands }
 import ./standing { avoids, is_settled_below, is_settled_without }
 import ./translation { parses_of, spells_its_leaves }
 

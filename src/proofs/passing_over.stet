@@ -149,32 +149,48 @@ proof fn reduced_passes_over(
   }
 }
 
-pub proof fn reduced_all_clear_settles(
+// A grammar counts as reduced from itself, so this serves a search with no groups too.
+pub proof fn all_clear_settles(
   reduced: BinaryGrammar,
   grammar: BinaryGrammar,
   declarations: Declarations,
   tokens: Set<Text>,
   max_length: Size,
-  length: Int,
 ) {
   require derives_what_stands(grammar, declarations, max_length)
   require passes_over(reduced, grammar, tokens)
   require hide_nothing(grammar.source, declarations, tokens, max_length)
-  require derives_once_below(reduced, length), 0 <= length <= max_length + 1
-  claim is_settled_below(grammar.source, declarations, length)
-
-  prove every one: Derivation {
-    every other: Derivation {
-      if derives(reduced, reduced.start, one)
-          and derives(reduced, reduced.start, other)
-          and leaves(parse_of(reduced, one)) == leaves(parse_of(reduced, other))
-          and leaves(parse_of(reduced, one)).size < length {
-        one == other
-      }
+  claim every length in 0..=max_length + 1 {
+    if derives_once_below(reduced, length) {
+      is_settled_below(grammar.source, declarations, length)
     }
   } by {
-    same_leaves_spell_alike(reduced, one, other)
-  }
+    prove every one: Derivation {
+      every other: Derivation {
+        if derives(reduced, reduced.start, one)
+            and derives(reduced, reduced.start, other)
+            and leaves(parse_of(reduced, one)) == leaves(parse_of(reduced, other))
+            and leaves(parse_of(reduced, one)).size < length {
+          one == other
+        }
+      }
+    } by {
+      same_leaves_spell_alike(reduced, one, other)
+    }
 
-  prove is_settled_without(grammar.source, declarations, tokens, length)
+    prove is_settled_without(grammar.source, declarations, tokens, length)
+  }
+}
+
+proof fn same_leaves_spell_alike(grammar: BinaryGrammar, one: Derivation, other: Derivation) {
+  spec tokens = leaves(parse_of(grammar, one))
+
+  require grammar.has_each_token_once(), grammar.parts[grammar.start] is :rule(_)
+  require derives(grammar, grammar.start, one), derives(grammar, grammar.start, other)
+  require leaves(parse_of(grammar, other)) == tokens
+
+  claim spelling(one) == spelling(other) and spelling(one).size == tokens.size
+
+  spells_its_leaves(grammar, grammar.start, one)
+  spells_its_leaves(grammar, grammar.start, other)
 }

@@ -156,40 +156,3 @@ proof fn standing_parse_is_derived(
   counterpart_derives(draft, grammar, start, origin)
   origin_is_permitted(draft, grammar, start, draft.counterpart(start, origin))
 }
-
-pub proof fn all_clear_settles(
-  grammar: BinaryGrammar,
-  declarations: Declarations,
-  max_length: Size,
-  length: Int,
-) {
-  require derives_what_stands(grammar, declarations, max_length)
-  require derives_once_below(grammar, length), length <= max_length + 1
-  claim is_settled_below(grammar.source, declarations, length)
-
-  prove every one: Derivation {
-    every other: Derivation {
-      if derives(grammar, grammar.start, one)
-          and derives(grammar, grammar.start, other)
-          and leaves(parse_of(grammar, one)) == leaves(parse_of(grammar, other))
-          and leaves(parse_of(grammar, one)).size < length {
-        one == other
-      }
-    }
-  } by {
-    same_leaves_spell_alike(grammar, one, other)
-  }
-}
-
-pub proof fn same_leaves_spell_alike(grammar: BinaryGrammar, one: Derivation, other: Derivation) {
-  spec tokens = leaves(parse_of(grammar, one))
-
-  require grammar.has_each_token_once(), grammar.parts[grammar.start] is :rule(_)
-  require derives(grammar, grammar.start, one), derives(grammar, grammar.start, other)
-  require leaves(parse_of(grammar, other)) == tokens
-
-  claim spelling(one) == spelling(other) and spelling(one).size == tokens.size
-
-  spells_its_leaves(grammar, grammar.start, one)
-  spells_its_leaves(grammar, grammar.start, other)
-}

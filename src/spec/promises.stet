@@ -1,4 +1,4 @@
-// What a search promises of its outcome. All three searches promise `is_well_formed`, and differ
+// What a search promises of its outcome. All three searches promise `is_valid_outcome`, and differ
 // only in which trees they count. These definitions are only for claims, and are never compiled.
 import ../declarations { Declarations }
 import ../example { Example }
@@ -11,7 +11,7 @@ import ../outcome { Outcome }
 import ../standing { has_standing_trees, is_settled_below }
 
 // The outcome keeps to the caller's limits, and its example is real if it has one.
-pub spec fn is_well_formed(
+pub spec fn is_valid_outcome(
   grammar: Grammar,
   max_length: Size,
   budget: Size,
