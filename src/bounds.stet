@@ -33,7 +33,8 @@ pub data Bounds {
   lengths: Lengths,
   // A part has none if it's in no complete parse within the maximum length.
   contexts: Contexts,
-  // Leaves out the productions that are in no such parse.
+  // The productions that are in some such parse, in order, and where each part appears in them.
+  used: List<ProductionId>,
   uses: Uses,
 }
 
@@ -43,17 +44,13 @@ pub fn measure(grammar: BinaryGrammar, max_length: Size) -> Bounds {
 
   (shortest, lengths) = shortest_phrases(grammar, max_length)
   contexts = shortest_contexts(grammar, lengths, max_length)
-  is_wanted = grammar.productions.map(each => is_used(each, lengths, contexts, max_length))
-  Bounds { shortest, lengths, contexts, uses: uses_where(grammar, is_wanted) }
+  used = all_productions(grammar)
+    .filter(id => is_used(grammar.productions[id], lengths, contexts, max_length))
+  Bounds { shortest, lengths, contexts, uses: uses_in(grammar, used), used }
 }
 
 // Whether a production is in some complete parse within the maximum length.
-pub fn is_used(
-  production: Production,
-  lengths: Lengths,
-  contexts: Contexts,
-  max_length: Size,
-) -> Bool {
+fn is_used(production: Production, lengths: Lengths, contexts: Contexts, max_length: Size) -> Bool {
   around = contexts[production.head] else return false
   left = lengths[production.left] else return false
   right = lengths[production.right] else return false
@@ -71,7 +68,7 @@ fn shortest_phrases(grammar: BinaryGrammar, max_length: Size) -> (List<Shortest>
   claim lengths_are_least(grammar, result.1, [], max_length)
   claim lengths_are_reached(grammar, result.0, result.1, max_length)
 
-  uses = uses_where(grammar, List.filled(grammar.productions.size, true))
+  uses = uses_in(grammar, all_productions(grammar))
   var lengths = Lengths.filled(grammar.parts, none)
   var found = List<Shortest>(), offers = Heap<Shortest>()
   for part: PartId, kind in grammar.parts {
@@ -230,16 +227,19 @@ fn productions_by_head(grammar: BinaryGrammar) -> SideTable<PartId, List<Product
   by_head
 }
 
-// `is_wanted` has an item for each production.
-fn uses_where(grammar: BinaryGrammar, is_wanted: [Bool]) -> Uses {
-  proved require is_wanted.size == grammar.productions.size
-  claim lists_uses(grammar, result, is_wanted)
+fn all_productions(grammar: BinaryGrammar) -> List<ProductionId> {
+  List.filled_by(grammar.productions.size, at => ProductionId(at))
+}
+
+fn uses_in(grammar: BinaryGrammar, productions: [ProductionId]) -> Uses {
+  proved require are_in_order(grammar, productions)
+  claim lists_uses(grammar, result, productions)
 
   var uses = Uses.filled(grammar.parts, [])
-  for id: ProductionId, production in grammar.productions {
-    invariant lists_uses(grammar, uses, is_wanted[..Int(id)])
+  for at, id in productions {
+    invariant lists_uses(grammar, uses, productions[..at])
 
-    if not is_wanted[Int(id)] { continue }
+    production = grammar.productions[id]
     uses[production.left].push(Use { production: id, side: :left })
     uses[production.right].push(Use { production: id, side: :right })
   }

@@ -5,17 +5,17 @@
 // of the same rule that has their groups' firsts in their places, and that stands wherever the
 // original does. Swapping each for its twin then turns two standing trees of one input into two of
 // another, which is just as long and has none of those tokens.
-import ./binary { BinaryGrammar, PartId, Prefix }
-import ./bounds { Bounds, is_no_shorter, is_used, least_total, measure, outside }
+import ./binary { BinaryGrammar, Prefix, ProductionId }
+import ./bounds { are_in_order }
 import ./budget { Budget, OutOfBudget }
 import ./declarations { Declarations }
-import ./derivation { Derivation, derives, spelling }
 import ./grammar { Grammar, Symbol, position_of }
 import ./groups { Group, are_valid_groups }
 import ./limits { Limits, Rulebook, node_stands, twin_is_allowed }
 import ./meaning { Branch, Parse, applies, follows, is_parse_of, leaves }
+import ./proofs/fitting { are_enough, is_written_with }
 import ./standing { are_standing_rivals, avoids, is_settled_below, is_settled_without, stands }
-import ./translation { derivation_of, parses_of, reads_back, spells_its_leaves }
+import ./usage { used_productions }
 
 part proofs/catalog, proofs/swapping
 
@@ -81,8 +81,9 @@ pub fn alike_tokens(
     return Set()
   }
 
+  used = used_productions(binary, max_length)
   catalog = Catalog {
-    alternatives: used_alternatives(grammar, binary, max_length, edit numbering),
+    alternatives: used_alternatives(grammar, binary, used, edit numbering),
     shorts: rulebook.all_shorts(),
   }
 
@@ -108,7 +109,8 @@ pub fn alike_tokens(
   }
 
   tokens = numbering.tokens_of(stand_ins)
-  proof twins_hide_nothing(Swap { catalog, rulebook, numbering, stand_ins }, tokens, max_length)
+  spec swap = Swap { binary, used, catalog, rulebook, numbering, stand_ins }
+  proof twins_hide_nothing(swap, tokens, max_length)
   tokens
 }
 
@@ -131,28 +133,26 @@ fn stand_ins_of(groups: [Group], edit numbering: Numbering) -> StandIns {
 fn used_alternatives(
   grammar: Grammar,
   binary: BinaryGrammar,
-  max_length: Size,
+  used: [ProductionId],
   edit numbering: Numbering,
 ) -> Alternatives {
-  proved require binary.is_complete(), binary.source == grammar
+  proved require binary.is_complete(), binary.source == grammar, are_in_order(binary, used)
   claim (old numbering).symbols.is_prefix_of(numbering.symbols)
-  claim are_written(grammar, numbering, result) and list_enough(grammar, result, max_length)
+  claim are_written(grammar, numbering, result) and are_cataloged(binary, used, result)
 
-  bounds = measure(binary, max_length)
   var alternatives = Alternatives()
-  for at, production in binary.productions {
+  for at, id in used {
     invariant (old numbering).symbols.is_prefix_of(numbering.symbols)
     invariant are_written(grammar, numbering, alternatives)
-    invariant list_used(binary, alternatives, bounds, max_length, at)
+    invariant are_cataloged(binary, used[..at], alternatives)
 
+    production = binary.productions[id]
     if binary.parts[production.head] is not :rule(_) { continue }
-    if not is_used(production, bounds.lengths, bounds.contexts, max_length) { continue }
     rule = Int(production.head)
     symbols = numbering.number_all(grammar.rules[rule].alternatives[production.alternative])
     alternatives.get_or_insert(Pattern { rule, symbols }, []).push(production.alternative)
   }
 
-  proof used_is_enough(binary, alternatives, bounds, max_length)
   alternatives
 }
 

@@ -5,18 +5,20 @@
 // those allow. A version keeps its rule's name and its alternatives' numbers, so its trees are
 // written out in the author's terms.
 import ./binary { BinaryGrammar, Part, PartId, Prefix, Production, ProductionId, Side, max_ids }
-import ./bounds { Bounds, is_no_shorter, is_used, least_total, measure, outside }
+import ./bounds { are_in_order }
 import ./budget { Budget, OutOfBudget }
 import ./declarations { Declarations }
 import ./derivation { Derivation, Joined, derives, derives_once_below, joined, spelling }
 import ./limits { Limits, Rulebook, leaf_stands, narrowing_loses_nothing, node_stands }
 import ./meaning { Branch, Parse, is_parse_of, leaves }
+import ./proofs/fitting { are_enough, joins_only_by }
 import ./reading_back {
   are_clashing, clash_carries_over, follows_the_source, is_derived, is_faithful, parse_of,
   read_back_as_ambiguity,
 }
 import ./standing { is_settled_below, stands }
 import ./translation { derivation_of, parses_of, reads_back, spells_its_leaves, stand_for }
+import ./usage { used_productions }
 
 part proofs/draft, proofs/permission, proofs/restriction
 
@@ -75,7 +77,8 @@ pub fn restrict(
     weight(result.parts, result.productions.size) + budget.steps_left <= allowance
   }
 
-  var draft = Draft.new(original, rulebook, max_length)
+  used = used_productions(original, max_length)
+  var draft = Draft.new(original, rulebook, used)
 
   // This count lets `stet add`, which proves no claims, see that the loop ends.
   var done: Size = 0
@@ -91,7 +94,7 @@ pub fn restrict(
   restricted =
     draft.original.rebuilt(draft.versions.map(version => version.part), draft.productions)
   proof draft_is_faithful(finished, restricted)
-  proof draft_derives_what_stands(finished, restricted, max_length)
+  proof draft_derives_what_stands(finished, restricted, used, max_length)
   restricted
 }
 
@@ -121,25 +124,24 @@ type Draft {
   }
 
 // Planning each of the original's productions once is part of reading the grammar, so it's free.
-fn Draft.new(take original: BinaryGrammar, take rulebook: Rulebook, max_length: Size) -> Draft {
-  proved require are_of_one_source(original, rulebook)
+fn Draft.new(take original: BinaryGrammar, take rulebook: Rulebook, used: [ProductionId]) -> Draft {
+  proved require are_of_one_source(original, rulebook), are_in_order(original, used)
   claim identical(result.original, original) and identical(result.rulebook, rulebook)
-  claim lists_enough(original, result.by_head, max_length)
+  claim indexes_all(original, result.by_head, used)
   claim result.parts() == original.parts and result.plans.size <= original.productions.size
 
-  bounds = measure(original, max_length)
   var by_head = ByHead.filled(original.parts, [])
   var plans = List<Plan>()
-  for origin: ProductionId, production in original.productions {
-    invariant are_by_head(original, by_head) and are_distinct(plans) and plans.size <= Int(origin)
-    invariant lists_used(original, by_head, bounds, max_length, Int(origin))
-    invariant every plan in plans {
-      Int(plan.origin) < Int(origin)
+  for at, origin in used {
+    invariant are_by_head(original, by_head) and are_distinct(plans) and plans.size == at
+    invariant indexes_all(original, by_head, used[..at])
+    invariant every k, plan in plans {
+      plan.origin == used[k]
         and permits(original, rulebook, Limits {}, original.productions[plan.origin])
     }
 
     invariant every ids in by_head.items {
-      every id in ids { Int(id) < Int(origin) }
+      every id in ids { at > 0 and Int(id) <= Int(used[at - 1]) }
     }
 
     invariant every plan: Plan {
@@ -147,12 +149,11 @@ fn Draft.new(take original: BinaryGrammar, take rulebook: Rulebook, max_length: 
     }
 
     proof production_is_known(original, rulebook, origin)
-    if not is_used(production, bounds.lengths, bounds.contexts, max_length) { continue }
-    by_head[production.head].push(origin)
-    plans.push(Plan { head: production.head, origin })
+    head = original.productions[origin].head
+    by_head[head].push(origin)
+    plans.push(Plan { head, origin })
   }
 
-  proof used_is_enough(original, by_head, bounds, max_length)
   versions =
     List.filled_by(original.parts.size, at => Version { part: PartId(at), limits: Limits {} })
   Draft { original, rulebook, by_head, versions, plans }

@@ -1,14 +1,24 @@
-// Finds the rules that can take part in a complete parse. A search never looks at the others.
-import ./binary { BinaryGrammar, PartId }
-import ./bounds {
-  Bounds, is_no_shorter, measure, outside, shortest_derivation, shortest_is_derived,
-}
+// Finds the productions and rules that can take part in a complete parse. A search never looks at
+// the others.
+import ./binary { BinaryGrammar, PartId, ProductionId }
+import ./bounds { Bounds, are_in_order, measure, outside, shortest_derivation, shortest_is_derived }
 import ./derivation { Derivation, beside, derives, spelling }
 import ./meaning { Parse, is_parse_of, is_used_within, leaves, uses_rule }
+import ./proofs/fitting { are_enough, is_written_with, used_is_enough }
 import ./reading_back { follows_the_source }
-import ./translation { derivation_of, parses_of, reads_back, spells_its_leaves }
+import ./translation { parses_of, spells_its_leaves }
 
 part proofs/usage
+
+// Returns the productions that are in some complete parse within the maximum length.
+pub fn used_productions(grammar: BinaryGrammar, max_length: Size) -> List<ProductionId> {
+  proved require grammar.is_complete()
+  claim are_in_order(grammar, result) and are_enough(grammar, result, max_length)
+
+  bounds = measure(grammar, max_length)
+  proof used_is_enough(grammar, bounds, max_length)
+  bounds.used
+}
 
 // Returns the names of the rules that are in some complete parse within the maximum length.
 pub fn used_rules(grammar: BinaryGrammar, max_length: Size) -> Set<Text> {

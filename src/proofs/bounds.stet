@@ -8,11 +8,18 @@ pub spec fn Bounds.describe(self, grammar: BinaryGrammar, max_length: Size) -> B
     and lengths_are_reached(grammar, @shortest, @lengths, max_length)
     and contexts_are_least(grammar, @lengths, @contexts, [], max_length)
     and contexts_are_reached(grammar, @lengths, @contexts, max_length)
-    and lists_uses(
-      grammar,
-      @uses,
-      grammar.productions.map(each => least_total(each, @lengths, @contexts) <= max_length),
-    )
+    and are_in_order(grammar, @used)
+    and (every at, production in grammar.productions {
+      @used.has(ProductionId(at)) == (least_total(production, @lengths, @contexts) <= max_length)
+    })
+    and lists_uses(grammar, @uses, @used)
+}
+
+// They're productions of the grammar, in its order, once each.
+pub spec fn are_in_order(grammar: BinaryGrammar, productions: [ProductionId]) -> Bool {
+  productions.size <= grammar.productions.size and every j, id in productions {
+    grammar.has_production(id) and every i in 0..j { Int(productions[i]) < Int(id) }
+  }
 }
 
 // Stands for the length of what doesn't exist. It's greater than any maximum.
@@ -31,7 +38,7 @@ pub spec fn outside(contexts: Contexts, part: PartId) -> Int {
 }
 
 // The length of the shortest complete input that uses a production.
-pub spec fn least_total(production: Production, lengths: Lengths, contexts: Contexts) -> Int {
+spec fn least_total(production: Production, lengths: Lengths, contexts: Contexts) -> Int {
   outside(contexts, production.head)
     + inside(lengths, production.left)
     + inside(lengths, production.right)
@@ -210,26 +217,21 @@ spec fn lists_heads(
     }
 }
 
-// The table has just the two uses of each wanted production, each once under its part.
-spec fn lists_uses(grammar: BinaryGrammar, uses: Uses, is_wanted: [Bool]) -> Bool {
+// The table has just the two uses of each of these productions, each once under its part.
+spec fn lists_uses(grammar: BinaryGrammar, uses: Uses, productions: [ProductionId]) -> Bool {
   uses.size == grammar.parts.size
-    and is_wanted.size <= grammar.productions.size
     and (every part, listed in uses.items {
       every use in listed {
         listed.count_of(use) == 1
-          and Int(use.production) < is_wanted.size
-          and is_wanted[Int(use.production)]
+          and grammar.has_production(use.production)
+          and productions.has(use.production)
           and Int(grammar.productions[use.production].part_on(use.side)) == part
       }
     })
-    and every at in 0..is_wanted.size {
-      if is_wanted[at] {
-        uses[grammar.productions[at].left].has(Use { production: ProductionId(at), side: :left })
-          and uses[grammar.productions[at].right].has(Use {
-            production: ProductionId(at),
-            side: :right,
-          })
-      }
+    and every id in productions {
+      grammar.has_production(id)
+        and uses[grammar.productions[id].left].has(Use { production: id, side: :left })
+        and uses[grammar.productions[id].right].has(Use { production: id, side: :right })
     }
 }
 

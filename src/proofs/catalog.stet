@@ -102,91 +102,16 @@ spec fn lists(alternatives: Alternatives, rule: Int, number: Int) -> Bool {
   }
 }
 
-// They include the alternative of each of the parse's nodes.
-spec fn cover(grammar: Grammar, alternatives: Alternatives, parse: Parse) -> Bool {
-  :branch(node) = parse else return true
-  lists(alternatives, position_of(grammar, node.rule), node.alternative)
-    and every child in node.children { cover(grammar, alternatives, child) }
-}
-
-spec fn list_enough(grammar: Grammar, alternatives: Alternatives, max_length: Size) -> Bool {
-  opaque
-  every parse: Parse {
-    if is_parse_of(grammar, leaves(parse), parse) and leaves(parse).size <= max_length {
-      cover(grammar, alternatives, parse)
-    }
-  }
-}
-
-spec fn list_used(
+// Each of the productions that's a whole alternative is listed.
+spec fn are_cataloged(
   binary: BinaryGrammar,
+  used: [ProductionId],
   alternatives: Alternatives,
-  bounds: Bounds,
-  max_length: Size,
-  count: Int,
 ) -> Bool {
-  every at, production in binary.productions {
-    if at < count
-        and binary.parts[production.head] is :rule(_)
-        and least_total(production, bounds.lengths, bounds.contexts) <= max_length {
+  every id in used {
+    if binary.productions.get(Int(id)) is some(production)
+        and binary.parts[production.head] is :rule(_) {
       lists(alternatives, Int(production.head), production.alternative)
     }
-  }
-}
-
-proof fn used_is_enough(
-  binary: BinaryGrammar,
-  alternatives: Alternatives,
-  bounds: Bounds,
-  max_length: Size,
-) {
-  require binary.is_complete(), bounds.describe(binary, max_length)
-  require list_used(binary, alternatives, bounds, max_length, binary.productions.size)
-  claim list_enough(binary.source, alternatives, max_length)
-
-  start = binary.start
-  prove every parse: Parse {
-    if is_parse_of(binary.source, leaves(parse), parse) and leaves(parse).size <= max_length {
-      cover(binary.source, alternatives, parse)
-    }
-  } by {
-    reads_back(binary, start, [parse])
-    spells_its_leaves(binary, start, derivation_of(binary, start, [parse]))
-    is_no_shorter(binary, bounds, max_length, start, derivation_of(binary, start, [parse]))
-    short_derivation_is_covered(
-      binary,
-      alternatives,
-      bounds,
-      max_length,
-      start,
-      derivation_of(binary, start, [parse]),
-    )
-  }
-}
-
-proof fn short_derivation_is_covered(
-  binary: BinaryGrammar,
-  alternatives: Alternatives,
-  bounds: Bounds,
-  max_length: Size,
-  part: PartId,
-  derivation: Derivation,
-) {
-  require binary.is_complete(), bounds.describe(binary, max_length)
-  require list_used(binary, alternatives, bounds, max_length, binary.productions.size)
-  require derives(binary, part, derivation),
-    outside(bounds.contexts, part) + spelling(derivation).size <= max_length
-  claim every parse in parses_of(binary, derivation) { cover(binary.source, alternatives, parse) }
-
-  if derivation is :join(join) {
-    production = binary.productions[join.production]
-    (left, right) = (production.left, production.right)
-
-    // Each half's context needs no more room than the other half takes.
-    is_no_shorter(binary, bounds, max_length, left, join.left)
-    is_no_shorter(binary, bounds, max_length, right, join.right)
-    short_derivation_is_covered(binary, alternatives, bounds, max_length, left, join.left)
-    short_derivation_is_covered(binary, alternatives, bounds, max_length, right, join.right)
-    prove if binary.parts[part] is :rule(name) { position_of(binary.source, name) == Int(part) }
   }
 }

@@ -77,76 +77,11 @@ spec fn Draft.extends(self, earlier: Draft) -> Bool {
   earlier.versions.is_prefix_of(@versions) and earlier.plans.is_prefix_of(@plans)
 }
 
-// The table has each production of the derivation.
-spec fn is_listed(grammar: BinaryGrammar, by_head: ByHead, derivation: Derivation) -> Bool {
-  :join(join) = derivation else return true
-  production = grammar.productions.get(Int(join.production)) else return false
-  by_head.get(production.head) is some(ids)
-    and ids.has(join.production)
-    and is_listed(grammar, by_head, join.left)
-    and is_listed(grammar, by_head, join.right)
-}
-
-// No complete derivation within the maximum length needs a production that the table leaves out.
-spec fn lists_enough(grammar: BinaryGrammar, by_head: ByHead, max_length: Size) -> Bool {
-  opaque
-  every derivation: Derivation {
-    if derives(grammar, grammar.start, derivation) and spelling(derivation).size <= max_length {
-      is_listed(grammar, by_head, derivation)
-    }
-  }
-}
-
-spec fn lists_used(
-  grammar: BinaryGrammar,
-  by_head: ByHead,
-  bounds: Bounds,
-  max_length: Size,
-  count: Int,
-) -> Bool {
-  by_head.size == grammar.parts.size and every at, production in grammar.productions {
-    if at < count and least_total(production, bounds.lengths, bounds.contexts) <= max_length {
-      by_head[production.head].has(ProductionId(at))
-    }
-  }
-}
-
-proof fn used_is_enough(grammar: BinaryGrammar, by_head: ByHead, bounds: Bounds, max_length: Size) {
-  require bounds.describe(grammar, max_length),
-    lists_used(grammar, by_head, bounds, max_length, grammar.productions.size)
-  claim lists_enough(grammar, by_head, max_length)
-
-  prove every derivation: Derivation {
-    if derives(grammar, grammar.start, derivation) and spelling(derivation).size <= max_length {
-      is_listed(grammar, by_head, derivation)
-    }
-  } by {
-    is_no_shorter(grammar, bounds, max_length, grammar.start, derivation)
-    short_derivation_is_listed(grammar, by_head, bounds, max_length, grammar.start, derivation)
-  }
-}
-
-proof fn short_derivation_is_listed(
-  grammar: BinaryGrammar,
-  by_head: ByHead,
-  bounds: Bounds,
-  max_length: Size,
-  part: PartId,
-  derivation: Derivation,
-) {
-  require bounds.describe(grammar, max_length),
-    lists_used(grammar, by_head, bounds, max_length, grammar.productions.size)
-  require derives(grammar, part, derivation),
-    outside(bounds.contexts, part) + spelling(derivation).size <= max_length
-  claim is_listed(grammar, by_head, derivation)
-
-  if derivation is :join(join) {
-    production = grammar.productions[join.production]
-
-    // Each half's context needs no more room than the other half takes.
-    is_no_shorter(grammar, bounds, max_length, production.left, join.left)
-    is_no_shorter(grammar, bounds, max_length, production.right, join.right)
-    short_derivation_is_listed(grammar, by_head, bounds, max_length, production.left, join.left)
-    short_derivation_is_listed(grammar, by_head, bounds, max_length, production.right, join.right)
+// The table has each of these productions, under its head.
+spec fn indexes_all(grammar: BinaryGrammar, by_head: ByHead, used: [ProductionId]) -> Bool {
+  every id in used {
+    grammar.productions.get(Int(id)) is some(production)
+      and by_head.get(production.head) is some(ids)
+      and ids.has(id)
   }
 }

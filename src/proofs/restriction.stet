@@ -75,10 +75,12 @@ proof fn origins_differ(
 proof fn counterpart_derives(
   draft: Draft,
   grammar: BinaryGrammar,
+  used: [ProductionId],
   head: PartId,
   derivation: Derivation,
 ) {
-  require draft.has_become(grammar), is_listed(draft.original, draft.by_head, derivation)
+  require draft.has_become(grammar), indexes_all(draft.original, draft.by_head, used)
+  require joins_only_by(used, derivation)
   require draft.versions.get(Int(head)) is some(version)
     and derives(draft.original, version.part, derivation)
     and is_permitted(draft.original, draft.rulebook, version.limits, derivation)
@@ -88,8 +90,8 @@ proof fn counterpart_derives(
   if derivation is :join(join) {
     prove draft.plans.has(Plan { head, origin: join.production })
     if draft.plans.find_where(plan => plan == Plan { head, origin: join.production }) is some(at) {
-      counterpart_derives(draft, grammar, draft.productions[at].left, join.left)
-      counterpart_derives(draft, grammar, draft.productions[at].right, join.right)
+      counterpart_derives(draft, grammar, used, draft.productions[at].left, join.left)
+      counterpart_derives(draft, grammar, used, draft.productions[at].right, join.right)
     }
   }
 }
@@ -110,10 +112,16 @@ proof fn draft_is_faithful(draft: Draft, grammar: BinaryGrammar) {
   }
 }
 
-proof fn draft_derives_what_stands(draft: Draft, grammar: BinaryGrammar, max_length: Size) {
+proof fn draft_derives_what_stands(
+  draft: Draft,
+  grammar: BinaryGrammar,
+  used: [ProductionId],
+  max_length: Size,
+) {
   spec declarations = draft.rulebook.declarations
 
-  require draft.has_become(grammar), lists_enough(draft.original, draft.by_head, max_length)
+  require draft.has_become(grammar), indexes_all(draft.original, draft.by_head, used)
+  require are_enough(draft.original, used, max_length)
 
   claim derives_what_stands(grammar, declarations, max_length)
 
@@ -133,17 +141,19 @@ proof fn draft_derives_what_stands(draft: Draft, grammar: BinaryGrammar, max_len
       is_derived(grammar, parse)
     }
   } by {
-    standing_parse_is_derived(draft, grammar, max_length, parse)
+    standing_parse_is_derived(draft, grammar, used, max_length, parse)
   }
 }
 
 proof fn standing_parse_is_derived(
   draft: Draft,
   grammar: BinaryGrammar,
+  used: [ProductionId],
   max_length: Size,
   parse: Parse,
 ) {
-  require draft.has_become(grammar), lists_enough(draft.original, draft.by_head, max_length)
+  require draft.has_become(grammar), indexes_all(draft.original, draft.by_head, used)
+  require are_enough(draft.original, used, max_length)
   require is_parse_of(grammar.source, leaves(parse), parse), leaves(parse).size <= max_length
   require stands(grammar.source, draft.rulebook.declarations, parse)
   claim is_derived(grammar, parse)
@@ -151,8 +161,7 @@ proof fn standing_parse_is_derived(
   start = grammar.start
   origin = derivation_of(draft.original, start, [parse])
   reads_back(draft.original, start, [parse])
-  spells_its_leaves(draft.original, start, origin)
   permitted_means_standing(draft.original, draft.rulebook, origin)
-  counterpart_derives(draft, grammar, start, origin)
+  counterpart_derives(draft, grammar, used, start, origin)
   origin_is_permitted(draft, grammar, start, draft.counterpart(start, origin))
 }

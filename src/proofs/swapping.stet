@@ -2,12 +2,21 @@
 // another, which is just as long and has no token that's passed over.
 part of likeness
 
-spec data Swap { catalog: Catalog, rulebook: Rulebook, numbering: Numbering, stand_ins: StandIns }
+spec data Swap {
+  binary: BinaryGrammar,
+  used: List<ProductionId>,
+  catalog: Catalog,
+  rulebook: Rulebook,
+  numbering: Numbering,
+  stand_ins: StandIns,
+}
 
 spec fn Swap.is_sound(self) -> Bool {
   opaque
-  @numbering.has_stand_ins(@stand_ins)
+  @binary.source == @rulebook.grammar
+    and @numbering.has_stand_ins(@stand_ins)
     and are_written(@rulebook.grammar, @numbering, @catalog.alternatives)
+    and are_cataloged(@binary, @used, @catalog.alternatives)
     and every pattern, _ in @catalog.alternatives {
       @catalog.is_twinned(@rulebook, pattern, @stand_ins)
     }
@@ -56,7 +65,7 @@ spec fn Swap.parse(self, parse: Parse) -> Parse {
 
 // The parse follows the grammar, by alternatives that are in the catalog.
 spec fn Swap.applies_to(self, parse: Parse) -> Bool {
-  follows(@rulebook.grammar, parse) and cover(@rulebook.grammar, @catalog.alternatives, parse)
+  follows(@rulebook.grammar, parse) and is_written_with(@binary, @used, parse)
 }
 
 proof fn numbers_swap_as_symbols(swap: Swap, number: Size) {
@@ -250,7 +259,7 @@ proof fn twins_hide_nothing(swap: Swap, tokens: Set<Text>, max_length: Size) {
   spec grammar = swap.rulebook.grammar
   spec declarations = swap.rulebook.declarations
 
-  require swap.is_sound(), list_enough(grammar, swap.catalog.alternatives, max_length)
+  require swap.is_sound(), are_enough(swap.binary, swap.used, max_length)
   require swap.numbering.are_passed_over(tokens, swap.stand_ins)
 
   claim hide_nothing(grammar, declarations, tokens, max_length)

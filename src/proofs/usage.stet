@@ -18,6 +18,7 @@ proof fn contexts_show_use(grammar: BinaryGrammar, bounds: Bounds, max_length: S
   claim has_context(grammar, bounds, name, grammar.parts.size)
     == is_used_within(grammar.source, name, max_length)
 
+  used_is_enough(grammar, bounds, max_length)
   prove every parse: Parse {
     if is_parse_of(grammar.source, leaves(parse), parse)
         and leaves(parse).size <= max_length
@@ -25,23 +26,7 @@ proof fn contexts_show_use(grammar: BinaryGrammar, bounds: Bounds, max_length: S
       has_context(grammar, bounds, name, grammar.parts.size)
     }
   } by {
-    reads_back(grammar, grammar.start, [parse])
-    spells_its_leaves(grammar, grammar.start, derivation_of(grammar, grammar.start, [parse]))
-    is_no_shorter(
-      grammar,
-      bounds,
-      max_length,
-      grammar.start,
-      derivation_of(grammar, grammar.start, [parse]),
-    )
-    involved_rule_has_context(
-      grammar,
-      bounds,
-      max_length,
-      grammar.start,
-      derivation_of(grammar, grammar.start, [parse]),
-      name,
-    )
+    used_rule_has_context(grammar, bounds, max_length, parse, name)
   }
 
   prove every at in 0..grammar.parts.size {
@@ -62,31 +47,21 @@ proof fn join_involves(grammar: BinaryGrammar, part: PartId, derivation: Derivat
         or involves(grammar, join.right, name)))
 }
 
-// By induction from the top: each half of a derivation that fits in its part's context fits too.
-proof fn involved_rule_has_context(
+// The head of a production that's used has a context.
+proof fn used_rule_has_context(
   grammar: BinaryGrammar,
   bounds: Bounds,
   max_length: Size,
-  part: PartId,
-  derivation: Derivation,
+  parse: Parse,
   name: Text,
 ) {
-  require bounds.describe(grammar, max_length)
-  require derives(grammar, part, derivation), involves(grammar, derivation, name)
-  require outside(bounds.contexts, part) + spelling(derivation).size <= max_length
+  require grammar.is_complete(), bounds.describe(grammar, max_length)
+  require is_written_with(grammar, bounds.used, parse), uses_rule(parse, name)
   claim has_context(grammar, bounds, name, grammar.parts.size)
 
-  if derivation is :join(join) {
-    production = grammar.productions[join.production]
-
-    // The right half's context needs no more room than the left half takes, and the reverse.
-    is_no_shorter(grammar, bounds, max_length, production.left, join.left)
-    is_no_shorter(grammar, bounds, max_length, production.right, join.right)
-    if involves(grammar, join.left, name) {
-      involved_rule_has_context(grammar, bounds, max_length, production.left, join.left, name)
-    } else if involves(grammar, join.right, name) {
-      involved_rule_has_context(grammar, bounds, max_length, production.right, join.right, name)
-    }
+  if parse is :branch(node)
+      and node.children.find_where(child => uses_rule(child, name)) is some(k) {
+    used_rule_has_context(grammar, bounds, max_length, node.children[k], name)
   }
 }
 
