@@ -1,6 +1,6 @@
 // Stores phrases. A phrase is a string of tokens together with one way that a part derives it.
 //
-// Phrases are made a block at a time, by joining every phrase of one run to every phrase of
+// Phrases are made a block at a time, by joining every phrase of one stretch to every phrase of
 // another. So a phrase's position says what it was made from, and only its fingerprint is stored,
 // however long it is.
 import ./binary { BinaryGrammar, PartId, ProductionId, Use }
@@ -25,11 +25,11 @@ part proofs/forest, proofs/tree
 // A phrase's position in its forest.
 pub type Phrase = Size
 
-// No run is empty, so every job costs at least a step.
+// No stretch is empty, so every job costs at least a step.
 pub type Count = Size where it >= 1
 
-// A run of consecutive phrases that have the same length.
-pub data Phrases {
+// Consecutive phrases that have the same length.
+pub data Stretch {
   first: Phrase,
   count: Count,
   length: Size,
@@ -37,19 +37,19 @@ pub data Phrases {
   scale: Residue,
 }
 
-// Returns one run for these phrases and the ones that were added right after them.
-pub fn Phrases.followed_by(self, next: Phrases) -> Phrases {
+// Returns one stretch for these phrases and the ones that were added right after them.
+pub fn Stretch.followed_by(self, next: Stretch) -> Stretch {
   require next.first == @first + @count, next.length == @length
 
-  Phrases { ..self, count: @count + next.count }
+  Stretch { ..self, count: @count + next.count }
 }
 
-// Returns a run of one phrase, which has to be as long as these.
-pub fn Phrases.only(self, phrase: Phrase) -> Phrases { Phrases { ..self, first: phrase, count: 1 } }
+// Returns a stretch of one phrase, which has to be as long as these.
+pub fn Stretch.only(self, phrase: Phrase) -> Stretch { Stretch { ..self, first: phrase, count: 1 } }
 
-type Block { phrases: Phrases, source: Source }
+type Block { phrases: Stretch, source: Source }
 type Source = leaf(PartId) | product(Product)
-type Product { production: ProductionId, left: Phrases, right: Phrases }
+type Product { production: ProductionId, left: Stretch, right: Stretch }
 
 type Origin = leaf(PartId) | join(Join)
 type Join { production: ProductionId, left: Phrase, right: Phrase }
@@ -75,14 +75,14 @@ pub fn Forest.new(multiplier: Residue = 0x13c6_ef37_2fe9_4f8e) -> Forest {
 }
 
 // Adds the one phrase of a token, or of `nothing`.
-pub fn Forest.add_leaf(edit self, grammar: BinaryGrammar, leaf: PartId) -> Phrases {
+pub fn Forest.add_leaf(edit self, grammar: BinaryGrammar, leaf: PartId) -> Stretch {
   proved require grammar.has_part(leaf)
   claim @extends(old self) and @has_newest(old self, result)
   claim result.count == 1 and result.length == grammar.parts[leaf].leaf_length()
   claim @derivations[result.first] == leaf_derivation(grammar, leaf)
 
   is_token = grammar.parts[leaf] is :token(_)
-  phrases = Phrases {
+  phrases = Stretch {
     first: @fingerprints.size,
     count: 1,
     length: if is_token { 1 } else { 0 },
@@ -99,10 +99,10 @@ pub fn Forest.add_leaf(edit self, grammar: BinaryGrammar, leaf: PartId) -> Phras
 pub fn Forest.add_product(
   edit self,
   production: ProductionId,
-  left: Phrases,
-  right: Phrases,
-) -> Phrases {
-  proved require @has_run(left), @has_run(right), can_be_joined(left, right)
+  left: Stretch,
+  right: Stretch,
+) -> Stretch {
+  proved require @has_stretch(left), @has_stretch(right), can_be_joined(left, right)
   claim @extends(old self) and @has_newest(old self, result)
   claim result.count == left.count * right.count and result.length == left.length + right.length
   claim @members(result)
@@ -110,7 +110,7 @@ pub fn Forest.add_product(
 
   spec before = self
   spec made = product_of(production, @members(left), @members(right))
-  phrases = Phrases {
+  phrases = Stretch {
     first: @fingerprints.size,
     count: left.count * right.count,
     length: left.length + right.length,
@@ -150,8 +150,8 @@ pub fn Forest.add_product(
 }
 
 // Adds the product that has `phrases` at a use, and `sibling` on the other side.
-pub fn Forest.add_beside(edit self, use: Use, phrases: Phrases, sibling: Phrases) -> Phrases {
-  proved require @has_run(phrases), @has_run(sibling), can_be_joined(phrases, sibling)
+pub fn Forest.add_beside(edit self, use: Use, phrases: Stretch, sibling: Stretch) -> Stretch {
+  proved require @has_stretch(phrases), @has_stretch(sibling), can_be_joined(phrases, sibling)
   proved require phrases.count == 1, sibling.count == 1
   claim @extends(old self) and @has_newest(old self, result)
   claim result.count == 1 and result.length == phrases.length + sibling.length

@@ -4,15 +4,15 @@ import ./notation { grammar_of, tree_of }
 // The productions are numbered in the order P → L L, S → P E, L → a, L → b and E → nothing.
 fn pairs() -> BinaryGrammar { binarize(grammar_of("S = L L E; L = a | b; E =")) }
 
-fn Forest.leaf(edit self, part: Part) -> Phrases {
+fn Forest.leaf(edit self, part: Part) -> Stretch {
   @add_leaf(pairs(), PartId(pairs().parts.find(part) else panic("the grammar has this part")))
 }
 
 // Adds all four phrases of S.
-fn Forest.add_pairs(edit self) -> Phrases {
+fn Forest.add_pairs(edit self) -> Stretch {
   nothing = @leaf(:nothing)
   (a, b) = (@leaf(:token("a")), @leaf(:token("b")))
-  letters = Phrases { ..@add_product(ProductionId(2), nothing, a), count: 2 }
+  letters = Stretch { ..@add_product(ProductionId(2), nothing, a), count: 2 }
   _ = @add_product(ProductionId(3), nothing, b)
   prefixes = @add_product(ProductionId(0), letters, letters)
   @add_product(ProductionId(1), prefixes, @add_product(ProductionId(4), nothing, nothing))

@@ -1,7 +1,7 @@
 // Decides which part goes first, of those that have phrases of one length to build.
 //
 // This doesn't affect whether an answer is right, only its cost. A part that went before one that
-// it's made from would get its phrases in many runs, and every pair of runs needs a job.
+// it's made from would get its phrases in many stretches, and every pair of stretches needs a job.
 import ./binary { BinaryGrammar, PartId }
 import ./bounds { Bounds }
 

@@ -17,7 +17,7 @@ import ./derivation {
   Derivation, derives, derives_once_below, joined, leaf_derivation, part_of, spelling,
 }
 import ./example { Example, first_fork }
-import ./forest { Forest, Phrase, Phrases, product_has_pair, product_of }
+import ./forest { Forest, Phrase, Stretch, product_has_pair, product_of }
 import ./layout { layout_reads_back }
 import ./meaning { fits_budget }
 import ./outcome { Outcome }
@@ -27,8 +27,8 @@ import ./reading_back { clash_is_ambiguity, has_derived_trees, is_faithful, pars
 
 part proofs/search, proofs/jobs, proofs/seen
 
-// Asks for a run of a production's left part to be joined to a run of its right part. `left` and
-// `right` are positions in those parts' lists of runs.
+// Asks for a stretch of a production's left part to be joined to a stretch of its right part.
+// `left` and `right` are positions in those parts' lists of stretches.
 type Job {
   total: Size,
   magnitude: u8,
@@ -41,7 +41,7 @@ type Job {
 }
 
 // Two phrases of one part that have the same tokens.
-type Clash { part: PartId, first: Phrases, second: Phrases }
+type Clash { part: PartId, first: Stretch, second: Stretch }
 
 type Search {
   grammar: BinaryGrammar,
@@ -51,7 +51,7 @@ type Search {
   budget: Budget,
   forest: Forest,
   // The phrases that each part has so far, shortest first.
-  runs: SideTable<PartId, List<Phrases>>,
+  stretches: SideTable<PartId, List<Stretch>>,
   jobs: Heap<Job> = Heap(),
   // The total that's being built. All smaller ones are finished.
   total: Size = 0,
@@ -63,7 +63,7 @@ type Search {
 }
   claim @total <= @max_length and every job in @jobs.items() { job.total <= @max_length }
   claim derives_once_below(@grammar, @total)
-  claim @bounds.describe(@grammar, @max_length) and @runs.size == @grammar.parts.size
+  claim @bounds.describe(@grammar, @max_length) and @stretches.size == @grammar.parts.size
   claim @priorities.size == @grammar.parts.size
 
 // The strings and jobs that have been made, plus the steps that are left. This doesn't grow, even
@@ -116,7 +116,7 @@ fn Search.new(
   Search {
     priorities: prioritize(grammar, bounds),
     bounds,
-    runs: SideTable.filled(grammar.parts, []),
+    stretches: SideTable.filled(grammar.parts, []),
     grammar,
     max_length,
     budget: Budget.new(steps),
@@ -158,9 +158,9 @@ fn Search.publish_leaves(edit self) fails OutOfBudget {
     part = PartId(position)
     if not @grammar.parts[part].is_leaf() { continue }
     spec before = self
-    run = @forest.add_leaf(@grammar, part)
-    proof new_phrases_keep_runs(before, self, run.first)
-    @publish(part, run)
+    stretch = @forest.add_leaf(@grammar, part)
+    proof new_phrases_keep_stretches(before, self, stretch.first)
+    @publish(part, stretch)
   }
 }
 
@@ -171,8 +171,8 @@ fn Search.first_clash(edit self) -> Clash? fails OutOfBudget {
   claim @allowance() <= (old self).allowance()
   claim @budget.steps_left <= (old @budget).steps_left
 
-  // The phrases of the jobs that share a run with the next one.
-  var earlier: Phrases? = none
+  // The phrases of the jobs that share a stretch with the next one.
+  var earlier: Stretch? = none
   while @jobs.peek() is some(next) {
     invariant @is_between_jobs(earlier)
     invariant @allowance() <= (old self).allowance()
@@ -185,15 +185,15 @@ fn Search.first_clash(edit self) -> Clash? fails OutOfBudget {
     proof job_is_built(ready, self, earlier, job, phrases)
     if @find_clash(job.head, phrases) is some(clash) { return clash }
 
-    run = if earlier is some(start) { start.followed_by(phrases) } else { phrases }
-    prove @is_run_of(job.head, run)
-    if @jobs.peek() is some(later) and later.shares_run_with(job) {
-      earlier = run
+    stretch = if earlier is some(start) { start.followed_by(phrases) } else { phrases }
+    prove @is_stretch_of(job.head, stretch)
+    if @jobs.peek() is some(later) and later.shares_stretch_with(job) {
+      earlier = stretch
     } else {
       earlier = none
       spec before = self
-      @publish(job.head, run)
-      proof new_run_keeps_products(before, self, job.head, run)
+      @publish(job.head, stretch)
+      proof new_stretch_keeps_products(before, self, job.head, stretch)
     }
   }
 
@@ -224,7 +224,7 @@ fn Search.take_job(edit self) -> Job {
   job
 }
 
-fn Search.build(edit self, job: Job) -> Phrases fails OutOfBudget {
+fn Search.build(edit self, job: Job) -> Stretch fails OutOfBudget {
   proved require @is_in_order(), @is_due(job), job.total == @total
   claim if succeeds {
     @forest.extends(old @forest) and @forest.has_newest(old @forest, result)
@@ -238,23 +238,23 @@ fn Search.build(edit self, job: Job) -> Phrases fails OutOfBudget {
   claim if succeeds { @budget.steps_left < old @budget.steps_left }
 
   production = @grammar.productions[job.production]
-  left = @runs[production.left][job.left]
-  right = @runs[production.right][job.right]
+  left = @stretches[production.left][job.left]
+  right = @stretches[production.right][job.right]
   @budget.spend_product(left.count, right.count)
   @forest.add_product(job.production, left, right)
 }
 
-// Adds a run to its part, and schedules a job for it with each run that it can be joined to. Each
-// pair of runs gets one job, from whichever is published later.
-fn Search.publish(edit self, part: PartId, run: Phrases) fails OutOfBudget {
-  proved require @is_in_order(), @has_published(run.first), @can_publish(part, run)
-  claim @adds_run(old self, part, run) and @allowance() <= (old self).allowance()
+// Adds a stretch to its part, and schedules a job for it with each stretch that it can be joined
+// to. Each pair of stretches gets one job, from whichever is published later.
+fn Search.publish(edit self, part: PartId, stretch: Stretch) fails OutOfBudget {
+  proved require @is_in_order(), @has_published(stretch.first), @can_publish(part, stretch)
+  claim @adds_stretch(old self, part, stretch) and @allowance() <= (old self).allowance()
   claim @budget.steps_left <= (old @budget).steps_left
-  claim if succeeds { @is_in_order() and @has_published(run.end()) }
+  claim if succeeds { @is_in_order() and @has_published(stretch.end()) }
 
   spec before = self
-  @runs[part].push(run)
-  proof new_run_is_in_order(before, self, part, run)
+  @stretches[part].push(stretch)
+  proof new_stretch_is_in_order(before, self, part, stretch)
   for at in 0..@bounds.uses[part].size {
     invariant every job: Job {
       @jobs.items().count_of(job)
@@ -269,16 +269,16 @@ fn Search.publish(edit self, part: PartId, run: Phrases) fails OutOfBudget {
     @schedule(part, @bounds.uses[part][at])
   }
 
-  proof new_run_has_its_jobs(before, self, part, run)
+  proof new_stretch_has_its_jobs(before, self, part, stretch)
 }
 
-// Schedules the jobs that have the part's newest run at one of its uses.
+// Schedules the jobs that have the part's newest stretch at one of its uses.
 fn Search.schedule(edit self, part: PartId, use: Use) fails OutOfBudget {
-  proved require @has_ordered_runs(),
+  proved require @has_ordered_stretches(),
     @has_ordered_jobs(),
     @grammar.has_part(part),
     @bounds.uses[part].has(use)
-  proved require @runs[part].last() is some(newest)
+  proved require @stretches[part].last() is some(newest)
     and @total <= outside(@bounds.contexts, part) + newest.length
   claim @has_ordered_jobs()
   claim @budget.steps_left <= (old @budget).steps_left
@@ -293,30 +293,31 @@ fn Search.schedule(edit self, part: PartId, use: Use) fails OutOfBudget {
   }
 
   @budget.spend(1)
-  run = @runs[part].size - 1
+  stretch = @stretches[part].size - 1
   head = @grammar.productions[use.production].head
   priority = @priorities[head]
   around = @bounds.context_of(head).length
   beside = @grammar.sibling(use)
-  for other, sibling in @runs[beside] {
+  for other, sibling in @stretches[beside] {
     invariant @allowance() < (old self).allowance()
     invariant @has_ordered_jobs()
     invariant every job: Job {
       @jobs.items().count_of(job)
         == (old @jobs).items().count_of(job)
-          + one_if(@use_that_schedules(job, part) == use and job.run_opposite(use) < other)
+          + one_if(@use_that_schedules(job, part) == use and job.stretch_opposite(use) < other)
     }
 
-    length = @runs[part][run].length + sibling.length
+    length = @stretches[part][stretch].length + sibling.length
     if around + length > @max_length { break }
 
-    // A second job would look like a clash, so for A → B B, only one side pairs a run with itself.
-    if use.side == :left and beside == part and other == run { break }
+    // A second job would look like a clash, so for A → B B, only one side pairs a stretch with
+    // itself.
+    if use.side == :left and beside == part and other == stretch { break }
     @budget.spend(1)
-    (left, right) = if use.side == :left { (run, other) } else { (other, run) }
+    (left, right) = if use.side == :left { (stretch, other) } else { (other, stretch) }
     job = Job {
       total: around + length,
-      magnitude: magnitude_of(@runs[part][run], sibling),
+      magnitude: magnitude_of(@stretches[part][stretch], sibling),
       length,
       head,
       priority,
@@ -330,27 +331,27 @@ fn Search.schedule(edit self, part: PartId, use: Use) fails OutOfBudget {
 }
 
 // Only the order of totals affects whether the answer is right. No job is smaller than those that
-// made its runs, so lengths and priorities put all the jobs that can share a run in a row, however
-// the rules are ordered. The rest settles ties.
+// made its stretches, so lengths and priorities put all the jobs that can share a stretch in a row,
+// however the rules are ordered. The rest settles ties.
 fn is_sooner(a: Job, b: Job) -> Bool { a.rank() < b.rank() }
 
 fn Job.rank(self) -> (Size, u8, Size, Int, ProductionId, Size, Size) {
   (@total, @magnitude, @length, -@priority, @production, @left, @right)
 }
 
-// Sharing a run saves later jobs, since each pair of runs needs one.
-fn Job.shares_run_with(self, other: Job) -> Bool {
+// Sharing a stretch saves later jobs, since each pair of stretches needs one.
+fn Job.shares_stretch_with(self, other: Job) -> Bool {
   @total == other.total and @magnitude == other.magnitude and @head == other.head
 }
 
-// The number of binary digits in how many phrases two runs make. Ranking by the exact number would
-// give most jobs a run of their own. A product that saturates is beyond any budget.
-fn magnitude_of(one: Phrases, other: Phrases) -> u8 {
+// The number of binary digits in how many phrases two stretches make. Ranking by the exact number
+// would give most jobs a stretch of their own. A product that saturates is beyond any budget.
+fn magnitude_of(one: Stretch, other: Stretch) -> u8 {
   u8(one.count.saturating_mul(other.count).bit_width())
 }
 
 // Records new phrases, and stops at the first whose tokens the part already has.
-fn Search.find_clash(edit self, part: PartId, phrases: Phrases) -> Clash? fails OutOfBudget {
+fn Search.find_clash(edit self, part: PartId, phrases: Stretch) -> Clash? fails OutOfBudget {
   proved require @has_valid_phrases(), @has_checked(phrases.first), @is_of_this_total(part, phrases)
   proved require not @grammar.parts[part].is_leaf(), @has_no_phrase_twice()
   claim if succeeds and result is some(clash) { @is_clash(clash) }
@@ -445,7 +446,7 @@ fn Search.complete(edit self, clash: Clash) -> Clash fails OutOfBudget {
   widened
 }
 
-fn Search.widen(edit self, clash: Clash, use: Use, filler: Phrases) -> Clash {
+fn Search.widen(edit self, clash: Clash, use: Use, filler: Stretch) -> Clash {
   proved require @is_clash(clash),
     @bounds.contexts[clash.part] is some(context) and context.use == use
   proved require @is_filler(@grammar.sibling(use), filler)
@@ -458,11 +459,11 @@ fn Search.widen(edit self, clash: Clash, use: Use, filler: Phrases) -> Clash {
   }
 }
 
-fn Search.add_shortest_phrases(edit self) -> Map<PartId, Phrases> {
+fn Search.add_shortest_phrases(edit self) -> Map<PartId, Stretch> {
   claim @forest.extends(old @forest) and @are_fillers(result)
   claim every shortest in @bounds.shortest { result.has(shortest.part) }
 
-  var phrases = Map<PartId, Phrases>()
+  var phrases = Map<PartId, Stretch>()
   for at, shortest in @bounds.shortest {
     invariant @forest.extends(old @forest) and @are_fillers(phrases)
     invariant every done in 0..at { phrases.has(@bounds.shortest[done].part) }

@@ -22,7 +22,7 @@ fn steps_to_clear(text: Str, max_length: Size) -> Int {
   1000 - budget.steps_left
 }
 
-test "a search pays a step for each use that a run is offered to, each job and each string" {
+test "a search pays a step for each use that a stretch is offered to, each job and each string" {
   expect steps_to_clear("S = a", 1) == 2 + 1 + 1
   expect steps_to_clear("S = a | b | c", 1) == 6 + 3 + 3
   expect steps_to_clear("S = A A; A = a | b | c", 2) == 8 + 4 + 12
@@ -39,27 +39,29 @@ test "a search never holds more strings and jobs than it has paid for" {
   expect strings + state.jobs.size <= steps - state.budget.steps_left
 }
 
-// Every pair of runs gets a job, so runs have to be few for the strings that they hold.
-test "a part's runs of a finished length have at least 1, 2, 4, … strings" (seed: u64) {
+// Every pair of stretches gets a job, so stretches have to be few for the strings that they hold.
+test "a part's stretches of a finished length have at least 1, 2, 4, … strings" (seed: u64) {
   var rng = random.new(seed)
   grammar = if each(true, false) { random_grammar(edit rng) } else { random_notation(edit rng) }
   var state = Search.new(binarize(grammar), 24, 5000, Forest.new())
   _ = state.run() catch OutOfBudget(_) {}
 
-  for part, runs in state.runs {
+  for part, stretches in state.stretches {
     context = state.bounds.contexts[part] else continue
-    for at, run in runs {
-      if context.length + run.length >= state.total { continue }
-      expect run.count >= 1 << runs[..at].count(earlier => earlier.length == run.length)
+    for at, stretch in stretches {
+      if context.length + stretch.length >= state.total { continue }
+      expect stretch.count
+        >= 1 << stretches[..at].count(earlier => earlier.length == stretch.length)
     }
   }
 }
 
-test "jobs of one part and length share a run just when their sizes are alike, smallest first" {
+test "jobs of one part and length share a stretch just when their sizes are alike, smallest first" {
   var state =
     search_of("S = B B | A B | A A | x B | x A | x x | y y; A = a | b; B = c | d | e", 2, 1000)
   expect state.run() == :none_up_to(2)
-  expect state.runs[state.grammar.start].map(run => run.count) == [1 + 1, 3 + 2, 6 + 4, 9]
+  expect state.stretches[state.grammar.start].map(stretch => stretch.count)
+    == [1 + 1, 3 + 2, 6 + 4, 9]
 }
 
 test "clearing a length takes exactly as many steps in any order of the rules" {

@@ -1,31 +1,35 @@
 // What a forest's positions, blocks and fingerprints stand for.
 part of forest
 
-pub spec fn Phrases.end(self) -> Int { @first + @count }
+pub spec fn Stretch.end(self) -> Int { @first + @count }
 
-pub spec fn Phrases.covers(self, phrase: Int) -> Bool { @first <= phrase < @end() }
+pub spec fn Stretch.covers(self, phrase: Int) -> Bool { @first <= phrase < @end() }
 
-pub spec fn can_be_joined(left: Phrases, right: Phrases) -> Bool {
+pub spec fn can_be_joined(left: Stretch, right: Stretch) -> Bool {
   left.count * right.count <= 1 << 56 and left.length + right.length <= 1 << 56
 }
 
-pub spec fn Forest.members(self, run: Phrases) -> [Derivation] {
-  if run.end() <= @derivations.size { @derivations[run.first..run.end()] } else { [] }
+pub spec fn Forest.members(self, stretch: Stretch) -> [Derivation] {
+  if stretch.end() <= @derivations.size { @derivations[stretch.first..stretch.end()] } else { [] }
 }
 
-pub spec fn Forest.has_run(self, run: Phrases) -> Bool {
-  run.end() <= @derivations.size
-    and run.scale == scale_of(@multiplier, run.length)
-    and every phrase in run.first..run.end() { spelling(@derivations[phrase]).size == run.length }
+pub spec fn Forest.has_stretch(self, stretch: Stretch) -> Bool {
+  stretch.end() <= @derivations.size
+    and stretch.scale == scale_of(@multiplier, stretch.length)
+    and every phrase in stretch.first..stretch.end() {
+      spelling(@derivations[phrase]).size == stretch.length
+    }
 }
 
 pub spec fn Forest.extends(self, earlier: Forest) -> Bool {
   @multiplier == earlier.multiplier and earlier.derivations.is_prefix_of(@derivations)
 }
 
-// The run is all that has been added since.
-pub spec fn Forest.has_newest(self, earlier: Forest, run: Phrases) -> Bool {
-  @has_run(run) and run.first == earlier.derivations.size and run.end() == @derivations.size
+// The stretch is all that has been added since.
+pub spec fn Forest.has_newest(self, earlier: Forest, stretch: Stretch) -> Bool {
+  @has_stretch(stretch)
+    and stretch.first == earlier.derivations.size
+    and stretch.end() == @derivations.size
 }
 
 // Each of `lefts` joined to each of `rights`, in a block's order.

@@ -1,15 +1,15 @@
-// Why each pair of runs that fits within the maximum length is joined exactly once.
+// Why each pair of stretches that fits within the maximum length is joined exactly once.
 part of search
 
 spec fn one_if(condition: Bool) -> Int {
   if condition { 1 } else { 0 }
 }
 
-// The job joins two published runs, and is within the maximum length.
+// The job joins two published stretches, and is within the maximum length.
 spec fn Search.is_due(self, job: Job) -> Bool {
   production = @grammar.productions.get(Int(job.production)) else return false
-  left = @runs_of(production.left).get(job.left) else return false
-  right = @runs_of(production.right).get(job.right) else return false
+  left = @stretches_of(production.left).get(job.left) else return false
+  right = @stretches_of(production.right).get(job.right) else return false
   job.head == production.head
     and job.priority == @priorities[job.head]
     and job.magnitude == magnitude_of(left, right)
@@ -28,11 +28,11 @@ spec fn Search.has_ordered_jobs(self) -> Bool {
   is_heap(@jobs.items(), is_sooner) and every job in @jobs.items() { @total <= job.total }
 }
 
-// If the job is due and has the part's newest run, this is the use at which it's scheduled.
+// If the job is due and has the part's newest stretch, this is the use at which it's scheduled.
 spec fn Search.use_that_schedules(self, job: Job, part: PartId) -> Use? {
   if not @is_due(job) { return none }
   production = @grammar.productions[job.production]
-  newest = @runs_of(part).size - 1
+  newest = @stretches_of(part).size - 1
   if production.right == part and job.right == newest {
     return Use { production: job.production, side: :right }
   }
@@ -44,7 +44,7 @@ spec fn Search.use_that_schedules(self, job: Job, part: PartId) -> Use? {
   none
 }
 
-spec fn Job.run_opposite(self, use: Use) -> Int {
+spec fn Job.stretch_opposite(self, use: Use) -> Int {
   if use.side == :left { @right } else { @left }
 }
 
@@ -53,8 +53,8 @@ spec fn Search.product_for(self, job: Job) -> [Derivation] {
   production = @grammar.productions[job.production]
   product_of(
     job.production,
-    @forest.members(@runs[production.left][job.left]),
-    @forest.members(@runs[production.right][job.right]),
+    @forest.members(@stretches[production.left][job.left]),
+    @forest.members(@stretches[production.right][job.right]),
   )
 }
 
@@ -91,8 +91,10 @@ proof fn first_job_is_soonest(jobs: [Job]) {
   claim every at in 0..jobs.size { jobs[0].total <= jobs[at].total }
 }
 
-proof fn new_run_has_its_jobs(before: Search, after: Search, part: PartId, run: Phrases) {
-  require after.adds_run(before, part, run), before.has_each_job_once(), after.has_ordered_runs()
+proof fn new_stretch_has_its_jobs(before: Search, after: Search, part: PartId, stretch: Stretch) {
+  require after.adds_stretch(before, part, stretch),
+    before.has_each_job_once(),
+    after.has_ordered_stretches()
   require every job: Job {
     after.jobs.items().count_of(job)
       == before.jobs.items().count_of(job)
@@ -112,8 +114,8 @@ proof fn new_run_has_its_jobs(before: Search, after: Search, part: PartId, run: 
   }
 }
 
-proof fn new_run_keeps_products(before: Search, after: Search, part: PartId, run: Phrases) {
-  require after.adds_run(before, part, run),
+proof fn new_stretch_keeps_products(before: Search, after: Search, part: PartId, stretch: Stretch) {
+  require after.adds_stretch(before, part, stretch),
     before.has_each_job_once(),
     before.has_built_taken_jobs()
   claim after.has_built_taken_jobs()
@@ -124,7 +126,7 @@ proof fn new_run_keeps_products(before: Search, after: Search, part: PartId, run
 }
 
 proof fn product_is_valid(state: Search, job: Job) {
-  require state.has_valid_phrases(), state.has_ordered_runs(), state.is_due(job)
+  require state.has_valid_phrases(), state.has_ordered_stretches(), state.is_due(job)
   claim every derivation in state.product_for(job) {
     derives(state.grammar, job.head, derivation) and state.part_of(derivation) == job.head
   }
@@ -133,7 +135,7 @@ proof fn product_is_valid(state: Search, job: Job) {
 }
 
 proof fn product_is_added(before: Search, after: Search, job: Job) {
-  require after.adds_phrases(before), before.has_ordered_runs(), before.has_built_taken_jobs()
+  require after.adds_phrases(before), before.has_ordered_stretches(), before.has_built_taken_jobs()
   require after.taken == before.taken + [job],
     after.forest.derivations == before.forest.derivations + before.product_for(job)
   claim after.has_built_taken_jobs()
@@ -141,7 +143,7 @@ proof fn product_is_added(before: Search, after: Search, job: Job) {
   prove every each in after.taken { after.product_for(each) == before.product_for(each) }
 }
 
-// The job for the runs of two phrases was due, and is too soon to be in the queue still.
+// The job for the stretches of two phrases was due, and is too soon to be in the queue still.
 proof fn pair_was_joined(state: Search, total: Int, id: ProductionId, left: Int, right: Int) {
   spec derivations = state.forest.derivations
 
@@ -155,10 +157,11 @@ proof fn pair_was_joined(state: Search, total: Int, id: ProductionId, left: Int,
   claim derivations.has(joined(id, derivations[left], derivations[right]))
 
   production = state.grammar.productions[id]
-  if state.runs[production.left].find_where(run => run.covers(left)) is some(i)
-      and state.runs[production.right].find_where(run => run.covers(right)) is some(j) {
-    lefts = state.runs[production.left][i]
-    rights = state.runs[production.right][j]
+  if state.stretches[production.left].find_where(stretch => stretch.covers(left)) is some(i)
+      and state.stretches[production.right].find_where(stretch => stretch.covers(right))
+        is some(j) {
+    lefts = state.stretches[production.left][i]
+    rights = state.stretches[production.right][j]
     length = lefts.length + rights.length
     job = Job {
       total: outside(state.bounds.contexts, production.head) + length,
@@ -201,25 +204,25 @@ proof fn product_is_new(state: Search, job: Job) {
   prove every derivation in product { not state.forest.derivations.has(derivation) }
 }
 
-// Each half of a derivation is one phrase, which is in one run.
+// Each half of a derivation is one phrase, which is in one stretch.
 proof fn has_one_origin(state: Search, job: Job, i: Int, other: Job, j: Int) {
-  require state.has_ordered_runs(), state.has_no_phrase_twice()
+  require state.has_ordered_stretches(), state.has_no_phrase_twice()
   require 0 <= i < state.product_for(job).size, 0 <= j < state.product_for(other).size
   require state.product_for(job)[i] == state.product_for(other)[j]
   claim job == other and i == j
 
   production = state.grammar.productions[job.production]
-  width = state.runs[production.right][job.right].count
-  other_width = state.runs[production.right][other.right].count
+  width = state.stretches[production.right][job.right].count
+  other_width = state.stretches[production.right][other.right].count
   has_one_place(state, production.left, job.left, i / width, other.left, j / other_width)
   has_one_place(state, production.right, job.right, i % width, other.right, j % other_width)
 }
 
-proof fn has_one_place(state: Search, part: PartId, run: Int, i: Int, other: Int, j: Int) {
-  require state.has_ordered_runs(), state.has_no_phrase_twice()
-  require state.runs_of(part).get(run) is some(first)
-    and state.runs_of(part).get(other) is some(second)
+proof fn has_one_place(state: Search, part: PartId, stretch: Int, i: Int, other: Int, j: Int) {
+  require state.has_ordered_stretches(), state.has_no_phrase_twice()
+  require state.stretches_of(part).get(stretch) is some(first)
+    and state.stretches_of(part).get(other) is some(second)
     and state.forest.members(first).get(i) is some(derivation)
     and state.forest.members(second).get(j) == derivation
-  claim run == other and i == j
+  claim stretch == other and i == j
 }

@@ -22,23 +22,23 @@ spec fn Search.has_only_leaves_below(self, position: Int) -> Bool {
       derivation is not :join(_) and Int(@part_of(derivation)) < position
     })
     and @has_checked(@phrase_count())
-    and every part, runs in @runs.items { part < position or runs.size == 0 }
+    and every part, stretches in @stretches.items { part < position or stretches.size == 0 }
 }
 
 // What holds before each job. The `earlier` phrases aren't published yet, since that job adds more.
-spec fn Search.is_between_jobs(self, earlier: Phrases?) -> Bool {
+spec fn Search.is_between_jobs(self, earlier: Stretch?) -> Bool {
   @is_in_order() and @has_built_taken_jobs() and @has_checked(@phrase_count()) and match earlier {
     none => @has_published(@phrase_count())
-    some(run) => @has_published(run.first)
-      and run.end() == @phrase_count()
+    some(stretch) => @has_published(stretch.first)
+      and stretch.end() == @phrase_count()
       and @jobs.size > 0
       and @jobs.items()[0].total == @total
-      and @is_of_this_total(@jobs.items()[0].head, run)
+      and @is_of_this_total(@jobs.items()[0].head, stretch)
   }
 }
 
 spec fn Search.is_in_order(self) -> Bool {
-  @has_valid_phrases() and @has_ordered_runs() and @has_ordered_jobs() and @has_each_job_once()
+  @has_valid_phrases() and @has_ordered_stretches() and @has_ordered_jobs() and @has_each_job_once()
 }
 
 spec fn Search.has_valid_phrases(self) -> Bool {
@@ -48,53 +48,57 @@ spec fn Search.has_valid_phrases(self) -> Bool {
   }
 }
 
-spec fn Search.has_ordered_runs(self) -> Bool {
-  every part, runs in @runs.items {
-    every j, run in runs {
-      @is_run_of(PartId(part), run)
-        and every i in 0..j { runs[i].end() <= run.first and runs[i].length <= run.length }
+spec fn Search.has_ordered_stretches(self) -> Bool {
+  every part, stretches in @stretches.items {
+    every j, stretch in stretches {
+      @is_stretch_of(PartId(part), stretch) and every i in 0..j {
+        stretches[i].end() <= stretch.first and stretches[i].length <= stretch.length
+      }
     }
   }
 }
 
-spec fn Search.is_run_of(self, part: PartId, run: Phrases) -> Bool {
+spec fn Search.is_stretch_of(self, part: PartId, stretch: Stretch) -> Bool {
   @grammar.has_part(part)
-    and @forest.has_run(run)
-    and (every phrase in run.first..run.end() { @part_of(@forest.derivations[phrase]) == part })
-    and (run.length >= inside(@bounds.lengths, part) or run.length > @max_length)
-    and (@grammar.parts[part].is_leaf() or outside(@bounds.contexts, part) + run.length <= @total)
+    and @forest.has_stretch(stretch)
+    and (every phrase in stretch.first..stretch.end() {
+      @part_of(@forest.derivations[phrase]) == part
+    })
+    and (stretch.length >= inside(@bounds.lengths, part) or stretch.length > @max_length)
+    and (@grammar.parts[part].is_leaf()
+      or outside(@bounds.contexts, part) + stretch.length <= @total)
 }
 
-spec fn Search.is_of_this_total(self, part: PartId, run: Phrases) -> Bool {
-  @is_run_of(part, run) and outside(@bounds.contexts, part) + run.length == @total
+spec fn Search.is_of_this_total(self, part: PartId, stretch: Stretch) -> Bool {
+  @is_stretch_of(part, stretch) and outside(@bounds.contexts, part) + stretch.length == @total
 }
 
-// The runs have just the first `count` phrases.
+// The stretches have just the first `count` phrases.
 spec fn Search.has_published(self, count: Int) -> Bool {
-  (every runs in @runs.items {
-    every run in runs { run.end() <= count }
+  (every stretches in @stretches.items {
+    every stretch in stretches { stretch.end() <= count }
   })
     and every phrase, derivation in @forest.derivations {
       if phrase < count {
-        any run in @runs_of(@part_of(derivation)) { run.covers(phrase) }
+        any stretch in @stretches_of(@part_of(derivation)) { stretch.covers(phrase) }
       }
     }
 }
 
-spec fn Search.runs_of(self, part: PartId) -> [Phrases] {
-  if Int(part) < @runs.size { @runs[part] } else { [] }
+spec fn Search.stretches_of(self, part: PartId) -> [Stretch] {
+  if Int(part) < @stretches.size { @stretches[part] } else { [] }
 }
 
-spec fn Search.can_publish(self, part: PartId, run: Phrases) -> Bool {
-  @is_run_of(part, run)
-    and @total <= outside(@bounds.contexts, part) + run.length
-    and every other in @runs_of(part) { other.length <= run.length }
+spec fn Search.can_publish(self, part: PartId, stretch: Stretch) -> Bool {
+  @is_stretch_of(part, stretch)
+    and @total <= outside(@bounds.contexts, part) + stretch.length
+    and every other in @stretches_of(part) { other.length <= stretch.length }
 }
 
-spec fn Search.is_phrase_of(self, part: PartId, run: Phrases) -> Bool {
-  @forest.has_run(run)
-    and run.count == 1
-    and derives(@grammar, part, @forest.derivations[run.first])
+spec fn Search.is_phrase_of(self, part: PartId, stretch: Stretch) -> Bool {
+  @forest.has_stretch(stretch)
+    and stretch.count == 1
+    and derives(@grammar, part, @forest.derivations[stretch.first])
 }
 
 // The two derivations differ, and have the total that's being built.
@@ -107,12 +111,12 @@ spec fn Search.is_clash(self, clash: Clash) -> Bool {
     and outside(@bounds.contexts, clash.part) + clash.first.length == @total
 }
 
-spec fn Search.is_filler(self, part: PartId, run: Phrases) -> Bool {
-  @is_phrase_of(part, run) and run.length == inside(@bounds.lengths, part)
+spec fn Search.is_filler(self, part: PartId, stretch: Stretch) -> Bool {
+  @is_phrase_of(part, stretch) and stretch.length == inside(@bounds.lengths, part)
 }
 
-spec fn Search.are_fillers(self, fillers: Map<PartId, Phrases>) -> Bool {
-  every part, run in fillers { @is_filler(part, run) }
+spec fn Search.are_fillers(self, fillers: Map<PartId, Stretch>) -> Bool {
+  every part, stretch in fillers { @is_filler(part, stretch) }
 }
 
 spec fn Search.has_inputs_of(self, before: Search) -> Bool {
@@ -122,45 +126,46 @@ spec fn Search.has_inputs_of(self, before: Search) -> Bool {
     and @max_length == before.max_length
 }
 
-spec fn Search.adds_run(self, before: Search, part: PartId, run: Phrases) -> Bool {
+spec fn Search.adds_stretch(self, before: Search, part: PartId, stretch: Stretch) -> Bool {
   @has_inputs_of(before)
     and @total == before.total
     and identical(@forest, before.forest)
     and @taken == before.taken
-    and Int(part) < before.runs.size
-    and @runs.items == before.runs.items.with_item_at(Int(part), before.runs[part] + [run])
+    and Int(part) < before.stretches.size
+    and @stretches.items
+      == before.stretches.items.with_item_at(Int(part), before.stretches[part] + [stretch])
 }
 
 spec fn Search.adds_phrases(self, before: Search) -> Bool {
   @has_inputs_of(before)
     and @total == before.total
-    and identical(@runs, before.runs)
+    and identical(@stretches, before.stretches)
     and identical(@seen, before.seen)
     and @forest.extends(before.forest)
 }
 
-proof fn new_phrases_keep_runs(before: Search, after: Search, published: Int) {
+proof fn new_phrases_keep_stretches(before: Search, after: Search, published: Int) {
   require after.adds_phrases(before),
-    before.has_ordered_runs(),
+    before.has_ordered_stretches(),
     before.has_published(published),
     published <= before.phrase_count()
-  claim after.has_ordered_runs() and after.has_published(published)
+  claim after.has_ordered_stretches() and after.has_published(published)
 }
 
-proof fn new_run_is_in_order(before: Search, after: Search, part: PartId, run: Phrases) {
-  require after.adds_run(before, part, run),
-    before.has_ordered_runs(),
-    before.has_published(run.first),
-    before.can_publish(part, run)
-  claim after.has_ordered_runs() and after.has_published(run.end())
+proof fn new_stretch_is_in_order(before: Search, after: Search, part: PartId, stretch: Stretch) {
+  require after.adds_stretch(before, part, stretch),
+    before.has_ordered_stretches(),
+    before.has_published(stretch.first),
+    before.can_publish(part, stretch)
+  claim after.has_ordered_stretches() and after.has_published(stretch.end())
 }
 
 proof fn job_is_built(
   before: Search,
   after: Search,
-  earlier: Phrases?,
+  earlier: Stretch?,
   job: Job,
-  phrases: Phrases,
+  phrases: Stretch,
 ) {
   require before.is_between_jobs(earlier), before.is_due(job), job.total == before.total
   require before.jobs.size > 0, job == before.jobs.items()[0]
@@ -168,13 +173,13 @@ proof fn job_is_built(
     after.taken == before.taken + [job],
     after.forest.has_newest(before.forest, phrases)
   require after.forest.members(phrases) == before.product_for(job), phrases.length == job.length
-  claim after.has_valid_phrases() and after.has_ordered_runs() and after.has_built_taken_jobs()
+  claim after.has_valid_phrases() and after.has_ordered_stretches() and after.has_built_taken_jobs()
   claim after.has_no_phrase_twice()
   claim after.has_checked(phrases.first) and after.has_published((earlier else phrases).first)
   claim after.is_of_this_total(job.head, phrases)
     and after.is_of_this_total(job.head, earlier else phrases)
 
-  new_phrases_keep_runs(before, after, (earlier else phrases).first)
+  new_phrases_keep_stretches(before, after, (earlier else phrases).first)
   prove after.forest.derivations == before.forest.derivations + before.product_for(job)
   product_is_valid(before, job)
   product_is_added(before, after, job)
