@@ -273,7 +273,7 @@ Reading groups is free, and so is looking for each alternative's twin once. If a
 |-|-|
 | The grammar is rewritten so that each production joins two parts, and the parses of the two match one to one | src/proofs/binary.stet, src/translation.stet, src/reading_back.stet |
 | Each part's shortest phrase and shortest context are right | src/proofs/bounds.stet |
-| Every derivation that fits the finished lengths is built, exactly once | src/proofs/search.stet, src/proofs/jobs.stet |
+| Every derivation that fits the finished lengths is built, exactly once | src/proofs/search.stet, src/proofs/batches.stet |
 | Two with the same tokens are noticed, however their fingerprints collide | src/proofs/forest.stet, src/proofs/seen.stet |
 | They're written out as trees, which stay in step until the fork | src/proofs/tree.stet, src/listing.stet, src/layout.stet, src/parting.stet |
 | Passing limits down a tree rules out just what the declarations do | src/proofs/limits.stet, src/proofs/permission.stet |

@@ -25,7 +25,7 @@ part proofs/forest, proofs/tree
 // A phrase's position in its forest.
 pub type Phrase = Size
 
-// No stretch is empty, so every job costs at least a step.
+// No stretch is empty, so every batch costs at least a step.
 pub type Count = Size where it >= 1
 
 // Consecutive phrases that have the same length.

@@ -1,7 +1,8 @@
-// Decides which part goes first, of those that have phrases of one length to build.
+// Ranks the parts, to settle which batch goes first among those of one total, magnitude and length.
+// `Batch.rank` has the whole order.
 //
 // This doesn't affect whether an answer is right, only its cost. A part that went before one that
-// it's made from would get its phrases in many stretches, and every pair of stretches needs a job.
+// it's made from would get its phrases in many stretches, and every pair of those needs a batch.
 import ./binary { BinaryGrammar, PartId }
 import ./bounds { Bounds }
 
@@ -21,7 +22,7 @@ pub fn prioritize(grammar: BinaryGrammar, bounds: Bounds) -> Priorities {
   priorities
 }
 
-// Lists each part after those that it feeds. Leaves are left out, since no job builds them. The
+// Lists each part after those that it feeds. Leaves are left out, since no batch builds them. The
 // package `graph` has this search, but it can't be proved never to panic.
 fn postorder(grammar: BinaryGrammar, bounds: Bounds) -> List<PartId> {
   proved require are_for(bounds, grammar)

@@ -8,8 +8,8 @@
 // - when the first phrase of some total is built, every shorter input has at most one parse, and
 // - the first clash, in its shortest context, is a shortest ambiguous input.
 //
-// Within a total, small jobs go before large ones, so that a job that uses up the budget can't hide
-// a clash that's cheap to reach.
+// Within a total, small batches go before large ones, so that a batch that uses up the budget can't
+// hide a clash that's cheap to reach.
 import ./binary { BinaryGrammar, PartId, ProductionId, Use }
 import ./bounds { Bounds, inside, is_no_shorter, measure, outside }
 import ./budget { Budget, OutOfBudget }
@@ -25,11 +25,11 @@ import ./parting { is_well_made, parses_stay_in_step }
 import ./priority { Priorities, prioritize }
 import ./reading_back { clash_is_ambiguity, has_derived_trees, is_faithful, parse_of }
 
-part proofs/search, proofs/jobs, proofs/seen
+part proofs/search, proofs/batches, proofs/seen
 
-// Asks for a stretch of a production's left part to be joined to a stretch of its right part.
-// `left` and `right` are positions in those parts' lists of stretches.
-type Job {
+// Phrases that are planned, and will be built together. They join a stretch of a production's left
+// part to one of its right part. `left` and `right` are positions in those parts' stretches.
+type Batch {
   total: Size,
   magnitude: u8,
   length: Size,
@@ -52,24 +52,24 @@ type Search {
   forest: Forest,
   // The phrases that each part has so far, shortest first.
   stretches: SideTable<PartId, List<Stretch>>,
-  jobs: Heap<Job> = Heap(),
+  batches: Heap<Batch> = Heap(),
   // The total that's being built. All smaller ones are finished.
   total: Size = 0,
   // The phrases of this total, by part and fingerprint. One of an earlier total can't clash with
   // them, since it's shorter or of another part.
   seen: Map<(PartId, u64), Phrase> = Map(),
-  // The jobs that have left the queue.
-  taken: ProofOnly<List<Job>> = proof_only([]),
+  // The batches that have left the queue.
+  taken: ProofOnly<List<Batch>> = proof_only([]),
 }
-  claim @total <= @max_length and every job in @jobs.items() { job.total <= @max_length }
+  claim @total <= @max_length and every batch in @batches.items() { batch.total <= @max_length }
   claim derives_once_below(@grammar, @total)
   claim @bounds.describe(@grammar, @max_length) and @stretches.size == @grammar.parts.size
   claim @priorities.size == @grammar.parts.size
 
-// The strings and jobs that have been made, plus the steps that are left. This doesn't grow, even
-// in a call that runs out, so each of them is paid for before it's made.
+// The strings and batches that have been made, plus the steps that are left. This doesn't grow,
+// even in a call that runs out, so each of them is paid for before it's made.
 spec fn Search.allowance(self) -> Int {
-  @phrase_count() + @taken.size + @jobs.size + @budget.steps_left
+  @phrase_count() + @taken.size + @batches.size + @budget.steps_left
 }
 
 // The forest has to be empty. It's a parameter so that a test can make fingerprints collide.
@@ -146,7 +146,7 @@ fn Search.run(edit self) -> Outcome fails OutOfBudget {
 
 fn Search.publish_leaves(edit self) fails OutOfBudget {
   proved require @is_new()
-  claim if succeeds { @is_between_jobs(none) }
+  claim if succeeds { @is_between_batches(none) }
   claim @allowance() <= (old self).allowance() + @grammar.parts.size
   claim @budget.steps_left <= (old @budget).steps_left
 
@@ -165,35 +165,35 @@ fn Search.publish_leaves(edit self) fails OutOfBudget {
 }
 
 fn Search.first_clash(edit self) -> Clash? fails OutOfBudget {
-  proved require @is_between_jobs(none)
+  proved require @is_between_batches(none)
   claim if succeeds and result is some(clash) { @is_clash(clash) }
   claim if succeeds and result is none { derives_once_below(@grammar, @max_length + 1) }
   claim @allowance() <= (old self).allowance()
   claim @budget.steps_left <= (old @budget).steps_left
 
-  // The phrases of the jobs that share a stretch with the next one.
+  // The phrases of the batches that share a stretch with the next one.
   var earlier: Stretch? = none
-  while @jobs.peek() is some(next) {
-    invariant @is_between_jobs(earlier)
+  while @batches.peek() is some(next) {
+    invariant @is_between_batches(earlier)
     invariant @allowance() <= (old self).allowance()
     decreases @budget.steps_left
 
     if next.total > @total { @move_on_to(next.total) }
     spec ready = self
-    job = @take_job()
-    phrases = @build(job)
-    proof job_is_built(ready, self, earlier, job, phrases)
-    if @find_clash(job.head, phrases) is some(clash) { return clash }
+    batch = @take_batch()
+    phrases = @build(batch)
+    proof batch_is_built(ready, self, earlier, batch, phrases)
+    if @find_clash(batch.head, phrases) is some(clash) { return clash }
 
     stretch = if earlier is some(start) { start.followed_by(phrases) } else { phrases }
-    prove @is_stretch_of(job.head, stretch)
-    if @jobs.peek() is some(later) and later.shares_stretch_with(job) {
+    prove @is_stretch_of(batch.head, stretch)
+    if @batches.peek() is some(later) and later.shares_stretch_with(batch) {
       earlier = stretch
     } else {
       earlier = none
       spec before = self
-      @publish(job.head, stretch)
-      proof new_stretch_keeps_products(before, self, job.head, stretch)
+      @publish(batch.head, stretch)
+      proof new_stretch_keeps_products(before, self, batch.head, stretch)
     }
   }
 
@@ -202,50 +202,50 @@ fn Search.first_clash(edit self) -> Clash? fails OutOfBudget {
 }
 
 fn Search.move_on_to(edit self, total: Size) {
-  proved require @is_between_jobs(none),
-    @jobs.size > 0,
+  proved require @is_between_batches(none),
+    @batches.size > 0,
     @total < total,
-    total == @jobs.items()[0].total
-  claim @is_between_jobs(none) and @total == total
+    total == @batches.items()[0].total
+  claim @is_between_batches(none) and @total == total
 
-  proof first_job_is_soonest(@jobs.items())
+  proof first_batch_is_soonest(@batches.items())
   proof all_clear(self, total)
   @total = total
   @seen = Map()
 }
 
-fn Search.take_job(edit self) -> Job {
-  proved require @is_in_order(), @jobs.size > 0
-  claim result == (old @jobs).items()[0] and @taken == old @taken + [result]
-  claim @is_in_order() and @is_due(result) and @jobs.size == old @jobs.size - 1
+fn Search.take_batch(edit self) -> Batch {
+  proved require @is_in_order(), @batches.size > 0
+  claim result == (old @batches).items()[0] and @taken == old @taken + [result]
+  claim @is_in_order() and @is_due(result) and @batches.size == old @batches.size - 1
 
-  job = @jobs.pop(is_sooner) else never
-  @taken = proof_only(@taken + [job])
-  job
+  batch = @batches.pop(is_sooner) else never
+  @taken = proof_only(@taken + [batch])
+  batch
 }
 
-fn Search.build(edit self, job: Job) -> Stretch fails OutOfBudget {
-  proved require @is_in_order(), @is_due(job), job.total == @total
+fn Search.build(edit self, batch: Batch) -> Stretch fails OutOfBudget {
+  proved require @is_in_order(), @is_due(batch), batch.total == @total
   claim if succeeds {
     @forest.extends(old @forest) and @forest.has_newest(old @forest, result)
   }
 
   claim if succeeds {
-    @forest.members(result) == (old self).product_for(job) and result.length == job.length
+    @forest.members(result) == (old self).product_for(batch) and result.length == batch.length
   }
 
   claim @allowance() == (old self).allowance()
   claim if succeeds { @budget.steps_left < old @budget.steps_left }
 
-  production = @grammar.productions[job.production]
-  left = @stretches[production.left][job.left]
-  right = @stretches[production.right][job.right]
+  production = @grammar.productions[batch.production]
+  left = @stretches[production.left][batch.left]
+  right = @stretches[production.right][batch.right]
   @budget.spend_product(left.count, right.count)
-  @forest.add_product(job.production, left, right)
+  @forest.add_product(batch.production, left, right)
 }
 
-// Adds a stretch to its part, and schedules a job for it with each stretch that it can be joined
-// to. Each pair of stretches gets one job, from whichever is published later.
+// Adds a stretch to its part, and schedules a batch for it with each stretch that it can be joined
+// to. Each pair of stretches gets one batch, from whichever is published later.
 fn Search.publish(edit self, part: PartId, stretch: Stretch) fails OutOfBudget {
   proved require @is_in_order(), @has_published(stretch.first), @can_publish(part, stretch)
   claim @adds_stretch(old self, part, stretch) and @allowance() <= (old self).allowance()
@@ -256,10 +256,10 @@ fn Search.publish(edit self, part: PartId, stretch: Stretch) fails OutOfBudget {
   @stretches[part].push(stretch)
   proof new_stretch_is_in_order(before, self, part, stretch)
   for at in 0..@bounds.uses[part].size {
-    invariant every job: Job {
-      @jobs.items().count_of(job)
-        == before.jobs.items().count_of(job)
-          + if @use_that_schedules(job, part) is some(own) {
+    invariant every batch: Batch {
+      @batches.items().count_of(batch)
+        == before.batches.items().count_of(batch)
+          + if @use_that_schedules(batch, part) is some(own) {
             @bounds.uses[part][..at].count_of(own)
           } else {
             0
@@ -269,26 +269,26 @@ fn Search.publish(edit self, part: PartId, stretch: Stretch) fails OutOfBudget {
     @schedule(part, @bounds.uses[part][at])
   }
 
-  proof new_stretch_has_its_jobs(before, self, part, stretch)
+  proof new_stretch_has_its_batches(before, self, part, stretch)
 }
 
-// Schedules the jobs that have the part's newest stretch at one of its uses.
+// Schedules the batches that have the part's newest stretch at one of its uses.
 fn Search.schedule(edit self, part: PartId, use: Use) fails OutOfBudget {
   proved require @has_ordered_stretches(),
-    @has_ordered_jobs(),
+    @has_ordered_batches(),
     @grammar.has_part(part),
     @bounds.uses[part].has(use)
   proved require @stretches[part].last() is some(newest)
     and @total <= outside(@bounds.contexts, part) + newest.length
-  claim @has_ordered_jobs()
+  claim @has_ordered_batches()
   claim @budget.steps_left <= (old @budget).steps_left
 
-  // Looking at a use costs a step, even if it gives no job.
+  // Looking at a use costs a step, even if it gives no batch.
   claim @allowance() <= (old self).allowance() - one_if(succeeds)
   claim if succeeds {
-    every job: Job {
-      @jobs.items().count_of(job)
-        == (old @jobs).items().count_of(job) + one_if(@use_that_schedules(job, part) == use)
+    every batch: Batch {
+      @batches.items().count_of(batch)
+        == (old @batches).items().count_of(batch) + one_if(@use_that_schedules(batch, part) == use)
     }
   }
 
@@ -300,22 +300,22 @@ fn Search.schedule(edit self, part: PartId, use: Use) fails OutOfBudget {
   beside = @grammar.sibling(use)
   for other, sibling in @stretches[beside] {
     invariant @allowance() < (old self).allowance()
-    invariant @has_ordered_jobs()
-    invariant every job: Job {
-      @jobs.items().count_of(job)
-        == (old @jobs).items().count_of(job)
-          + one_if(@use_that_schedules(job, part) == use and job.stretch_opposite(use) < other)
+    invariant @has_ordered_batches()
+    invariant every batch: Batch {
+      @batches.items().count_of(batch)
+        == (old @batches).items().count_of(batch)
+          + one_if(@use_that_schedules(batch, part) == use and batch.stretch_opposite(use) < other)
     }
 
     length = @stretches[part][stretch].length + sibling.length
     if around + length > @max_length { break }
 
-    // A second job would look like a clash, so for A → B B, only one side pairs a stretch with
+    // A second batch would look like a clash, so for A → B B, only one side pairs a stretch with
     // itself.
     if use.side == :left and beside == part and other == stretch { break }
     @budget.spend(1)
     (left, right) = if use.side == :left { (stretch, other) } else { (other, stretch) }
-    job = Job {
+    batch = Batch {
       total: around + length,
       magnitude: magnitude_of(@stretches[part][stretch], sibling),
       length,
@@ -326,26 +326,26 @@ fn Search.schedule(edit self, part: PartId, use: Use) fails OutOfBudget {
       right,
     }
 
-    @jobs.push(job, is_sooner)
+    @batches.push(batch, is_sooner)
   }
 }
 
-// Only the order of totals affects whether the answer is right. No job is smaller than those that
-// made its stretches, so lengths and priorities put all the jobs that can share a stretch in a row,
-// however the rules are ordered. The rest settles ties.
-fn is_sooner(a: Job, b: Job) -> Bool { a.rank() < b.rank() }
+// Only the order of totals affects whether the answer is right. No batch is smaller than those that
+// made its stretches, so lengths and priorities put all the batches that can share a stretch in a
+// row, however the rules are ordered. The rest settles ties.
+fn is_sooner(a: Batch, b: Batch) -> Bool { a.rank() < b.rank() }
 
-fn Job.rank(self) -> (Size, u8, Size, Int, ProductionId, Size, Size) {
+fn Batch.rank(self) -> (Size, u8, Size, Int, ProductionId, Size, Size) {
   (@total, @magnitude, @length, -@priority, @production, @left, @right)
 }
 
-// Sharing a stretch saves later jobs, since each pair of stretches needs one.
-fn Job.shares_stretch_with(self, other: Job) -> Bool {
+// Sharing a stretch saves later batches, since each pair of stretches needs one.
+fn Batch.shares_stretch_with(self, other: Batch) -> Bool {
   @total == other.total and @magnitude == other.magnitude and @head == other.head
 }
 
 // The number of binary digits in how many phrases two stretches make. Ranking by the exact number
-// would give most jobs a stretch of their own. A product that saturates is beyond any budget.
+// would give most batches a stretch of their own. A product that saturates is beyond any budget.
 fn magnitude_of(one: Stretch, other: Stretch) -> u8 {
   u8(one.count.saturating_mul(other.count).bit_width())
 }

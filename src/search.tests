@@ -22,24 +22,24 @@ fn steps_to_clear(text: Str, max_length: Size) -> Int {
   1000 - budget.steps_left
 }
 
-test "a search pays a step for each use that a stretch is offered to, each job and each string" {
+test "a search pays a step for each use that a stretch is offered to, each batch and each string" {
   expect steps_to_clear("S = a", 1) == 2 + 1 + 1
   expect steps_to_clear("S = a | b | c", 1) == 6 + 3 + 3
   expect steps_to_clear("S = A A; A = a | b | c", 2) == 8 + 4 + 12
   expect steps_to_clear("S = a S |", 5) == 9 + 6 + 6
 }
 
-test "a search never holds more strings and jobs than it has paid for" {
+test "a search never holds more strings and batches than it has paid for" {
   text = each("S = W W W; W = a | b | c | d | e | f", "S = A B; A = a A |; B = b B |")
   steps: Size = each(0..100)
   var state = search_of(text, 99, steps)
   expect state.run() fails OutOfBudget {}
 
   strings = state.forest.fingerprints.size - state.grammar.parts.count(part => part.is_leaf())
-  expect strings + state.jobs.size <= steps - state.budget.steps_left
+  expect strings + state.batches.size <= steps - state.budget.steps_left
 }
 
-// Every pair of stretches gets a job, so stretches have to be few for the strings that they hold.
+// Every pair of stretches gets a batch, so stretches have to be few for the strings that they hold.
 test "a part's stretches of a finished length have at least 1, 2, 4, … strings" (seed: u64) {
   var rng = random.new(seed)
   grammar = if each(true, false) { random_grammar(edit rng) } else { random_notation(edit rng) }
@@ -56,7 +56,7 @@ test "a part's stretches of a finished length have at least 1, 2, 4, … strings
   }
 }
 
-test "jobs of one part and length share a stretch just when their sizes are alike, smallest first" {
+test "batches of one part and length share a stretch just when their sizes are alike, smallest first" {
   var state =
     search_of("S = B B | A B | A A | x B | x A | x x | y y; A = a | b; B = c | d | e", 2, 1000)
   expect state.run() == :none_up_to(2)

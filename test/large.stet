@@ -121,11 +121,11 @@ fn try_large_grammars() {
   long = words.join(" ")
   try_grammar("long alternatives", ["S = {long} | {long}"], "{many} tokens, parting at S")
 
-  // Each length has one use, one job and one string.
+  // Each length has one use, one batch and one string.
   try_grammar("one input of each length", ["S = a S |"], "finished {last_covered(4, _ => 3)}")
 
-  // A and B each have two uses, a job and a string. S has a job for each pair of stretches so far
-  // that includes a new one, and a string for each cut.
+  // A and B each have two uses, a batch and a string. S has a batch for each pair of stretches so
+  // far that includes a new one, and a string for each cut.
   joined = last_covered(8, length => 2 * 4 + (2 * length + 1) + (length + 1))
   try_grammar(
     "quadratically many joins",

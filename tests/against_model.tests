@@ -98,7 +98,7 @@ test "different strings are told apart at no cost, however long and regular they
   var rng = random.new(seed)
   grammar = random_substitutions(edit rng, depth: rng.below(57))
 
-  // Each alternative has two uses, a job and a string.
+  // Each alternative has two uses, a batch and a string.
   budget = 4 * grammar.rules.sum(rule => rule.alternatives.size)
   expect find(grammar, 1 << 56, budget) == :none_up_to(1 << 56)
 }

@@ -11,7 +11,7 @@ spec fn Search.total_of(self, derivation: Derivation) -> Int {
 }
 
 spec fn Search.is_new(self) -> Bool {
-  @phrase_count() == 0 and @jobs.size == 0 and @has_only_leaves_below(0)
+  @phrase_count() == 0 and @batches.size == 0 and @has_only_leaves_below(0)
 }
 
 spec fn Search.has_only_leaves_below(self, position: Int) -> Bool {
@@ -25,20 +25,27 @@ spec fn Search.has_only_leaves_below(self, position: Int) -> Bool {
     and every part, stretches in @stretches.items { part < position or stretches.size == 0 }
 }
 
-// What holds before each job. The `earlier` phrases aren't published yet, since that job adds more.
-spec fn Search.is_between_jobs(self, earlier: Stretch?) -> Bool {
-  @is_in_order() and @has_built_taken_jobs() and @has_checked(@phrase_count()) and match earlier {
-    none => @has_published(@phrase_count())
-    some(stretch) => @has_published(stretch.first)
-      and stretch.end() == @phrase_count()
-      and @jobs.size > 0
-      and @jobs.items()[0].total == @total
-      and @is_of_this_total(@jobs.items()[0].head, stretch)
-  }
+// What holds before each batch. The `earlier` phrases aren't published yet, since that batch adds
+// more.
+spec fn Search.is_between_batches(self, earlier: Stretch?) -> Bool {
+  @is_in_order()
+    and @has_built_taken_batches()
+    and @has_checked(@phrase_count())
+    and match earlier {
+      none => @has_published(@phrase_count())
+      some(stretch) => @has_published(stretch.first)
+        and stretch.end() == @phrase_count()
+        and @batches.size > 0
+        and @batches.items()[0].total == @total
+        and @is_of_this_total(@batches.items()[0].head, stretch)
+    }
 }
 
 spec fn Search.is_in_order(self) -> Bool {
-  @has_valid_phrases() and @has_ordered_stretches() and @has_ordered_jobs() and @has_each_job_once()
+  @has_valid_phrases()
+    and @has_ordered_stretches()
+    and @has_ordered_batches()
+    and @has_each_batch_once()
 }
 
 spec fn Search.has_valid_phrases(self) -> Bool {
@@ -160,37 +167,39 @@ proof fn new_stretch_is_in_order(before: Search, after: Search, part: PartId, st
   claim after.has_ordered_stretches() and after.has_published(stretch.end())
 }
 
-proof fn job_is_built(
+proof fn batch_is_built(
   before: Search,
   after: Search,
   earlier: Stretch?,
-  job: Job,
+  batch: Batch,
   phrases: Stretch,
 ) {
-  require before.is_between_jobs(earlier), before.is_due(job), job.total == before.total
-  require before.jobs.size > 0, job == before.jobs.items()[0]
+  require before.is_between_batches(earlier), before.is_due(batch), batch.total == before.total
+  require before.batches.size > 0, batch == before.batches.items()[0]
   require after.adds_phrases(before),
-    after.taken == before.taken + [job],
+    after.taken == before.taken + [batch],
     after.forest.has_newest(before.forest, phrases)
-  require after.forest.members(phrases) == before.product_for(job), phrases.length == job.length
-  claim after.has_valid_phrases() and after.has_ordered_stretches() and after.has_built_taken_jobs()
+  require after.forest.members(phrases) == before.product_for(batch), phrases.length == batch.length
+  claim after.has_valid_phrases()
+    and after.has_ordered_stretches()
+    and after.has_built_taken_batches()
   claim after.has_no_phrase_twice()
   claim after.has_checked(phrases.first) and after.has_published((earlier else phrases).first)
-  claim after.is_of_this_total(job.head, phrases)
-    and after.is_of_this_total(job.head, earlier else phrases)
+  claim after.is_of_this_total(batch.head, phrases)
+    and after.is_of_this_total(batch.head, earlier else phrases)
 
   new_phrases_keep_stretches(before, after, (earlier else phrases).first)
-  prove after.forest.derivations == before.forest.derivations + before.product_for(job)
-  product_is_valid(before, job)
-  product_is_added(before, after, job)
-  product_is_new(before, job)
+  prove after.forest.derivations == before.forest.derivations + before.product_for(batch)
+  product_is_valid(before, batch)
+  product_is_added(before, after, batch)
+  product_is_new(before, batch)
   new_phrases_keep_checks(before, after)
 }
 
 spec fn Search.has_finished_below(self, total: Int) -> Bool {
-  @is_between_jobs(none)
+  @is_between_batches(none)
     and total <= @max_length + 1
-    and every job in @jobs.items() { total <= job.total }
+    and every batch in @batches.items() { total <= batch.total }
 }
 
 // By induction: a derivation's two halves have no greater totals, so they were built and published.
