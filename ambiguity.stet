@@ -44,7 +44,7 @@ pub fn find(grammar: Grammar, max_length: Size, budget: Size) -> Outcome fails G
   claim terminates
   claim never panics except [grammar_is_too_large]
   claim succeeds == grammars.is_valid(grammar)
-  claim if fails GrammarError(error) { grammars.has_fault(grammar, error) }
+  claim if fails GrammarError(error) { grammars.grammar_has_fault(grammar, error) }
   claim if succeeds { is_valid_outcome(grammar, max_length, budget, result) }
   claim if succeeds { counts_all_trees(grammar, result) }
 
@@ -62,9 +62,9 @@ pub fn find_with(
   claim terminates
   claim never panics except [grammar_is_too_large]
   claim succeeds == (grammars.is_valid(grammar) and declared.fit_grammar(grammar, declarations))
-  claim if fails GrammarError(error) { grammars.has_fault(grammar, error) }
+  claim if fails GrammarError(error) { grammars.grammar_has_fault(grammar, error) }
   claim if fails DeclarationError(error) {
-    grammars.is_valid(grammar) and declared.have_fault(grammar, declarations, error)
+    grammars.is_valid(grammar) and declared.declarations_have_fault(grammar, declarations, error)
   }
 
   claim if succeeds { is_valid_outcome(grammar, max_length, budget, result) }
@@ -89,9 +89,9 @@ pub fn find_grouped(
   claim terminates
   claim never panics except [grammar_is_too_large]
   claim succeeds == (is_declared and grouped.are_valid_groups(grammar, groups))
-  claim if fails GrammarError(error) { grammars.has_fault(grammar, error) }
+  claim if fails GrammarError(error) { grammars.grammar_has_fault(grammar, error) }
   claim if fails DeclarationError(error) {
-    grammars.is_valid(grammar) and declared.have_fault(grammar, declarations, error)
+    grammars.is_valid(grammar) and declared.declarations_have_fault(grammar, declarations, error)
   }
 
   claim if fails GroupError(error) {
@@ -114,7 +114,7 @@ pub fn unused_rules(grammar: Grammar, max_length: Size) -> List<Text> fails Gram
   claim terminates
   claim never panics except [grammar_is_too_large]
   claim succeeds == grammars.is_valid(grammar)
-  claim if fails GrammarError(error) { grammars.has_fault(grammar, error) }
+  claim if fails GrammarError(error) { grammars.grammar_has_fault(grammar, error) }
   claim if succeeds {
     result == grammar.rules
       .map(rule => rule.name)

@@ -4,7 +4,7 @@
 // `S = a b c | d |` becomes S → P c, P → a b, S → nothing d and S → nothing nothing. The parses of
 // the two grammars match one to one, so they have the same ambiguities.
 import ./grammar {
-  Grammar, GrammarError, Rule, Symbol, has_fault, is_valid, rule_positions, validate,
+  Grammar, GrammarError, Rule, Symbol, grammar_has_fault, is_valid, rule_positions, validate,
 }
 
 part proofs/binary
@@ -108,7 +108,7 @@ pub fn BinaryGrammar.rebuilt(
 // The grammar's rules are the first parts, in their own order.
 pub fn binarize(grammar: Grammar) -> BinaryGrammar fails GrammarError {
   claim succeeds == is_valid(grammar)
-  claim if fails GrammarError(error) { has_fault(grammar, error) }
+  claim if fails GrammarError(error) { grammar_has_fault(grammar, error) }
   claim if succeeds { result.source == grammar and result.is_complete() }
   claim never panics except [grammar_is_too_large]
 

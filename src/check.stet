@@ -60,7 +60,7 @@ fn check_node(
 ) -> Bool {
   require at < tree.nodes.size
   claim if result { is_valid_node(grammar, tokens, tree, at) }
-  claim if are_positions_of(grammar, positions) and is_valid_node(grammar, tokens, tree, at) {
+  claim if finds_every_rule(grammar, positions) and is_valid_node(grammar, tokens, tree, at) {
     result
   }
 

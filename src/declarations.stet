@@ -47,7 +47,7 @@ pub spec fn fit_grammar(grammar: Grammar, declarations: Declarations) -> Bool {
 }
 
 // The declarations have the mistake that the error describes, where it says.
-pub spec fn have_fault(
+pub spec fn declarations_have_fault(
   grammar: Grammar,
   declarations: Declarations,
   error: DeclarationError,
@@ -136,7 +136,7 @@ pub fn shape_of(rule: Str, symbols: [Symbol]) -> Shape {
 pub fn validate_declarations(grammar: Grammar, declarations: Declarations) fails DeclarationError {
   proved require is_valid(grammar)
   claim succeeds == fit_grammar(grammar, declarations)
-  claim if fails DeclarationError(error) { have_fault(grammar, declarations, error) }
+  claim if fails DeclarationError(error) { declarations_have_fault(grammar, declarations, error) }
   claim never panics
 
   positions = rule_positions(grammar)
@@ -205,7 +205,7 @@ fn validate_pairs(grammar: Grammar, positions: Map<Text, Size>, pairs: [NearestP
     long = symbols_at(grammar.rules[position], pair.long)
     is_pair = short.last() is some(:rule(_))
       and short.size < long.size
-      and starts[position].are_alike(pair.short, pair.long, short.size)
+      and starts[position].have_same_start(pair.short, pair.long, short.size)
     if not is_pair { fail :mismatched_pair(pair) }
   }
 }

@@ -40,7 +40,7 @@ pub spec fn is_valid(grammar: Grammar) -> Bool {
 }
 
 // The grammar has the mistake that the error describes, in the rule that it names.
-pub spec fn has_fault(grammar: Grammar, error: GrammarError) -> Bool {
+pub spec fn grammar_has_fault(grammar: Grammar, error: GrammarError) -> Bool {
   match error {
     :undefined_start(name) => name == grammar.start and not defines(grammar, name)
     :undefined_rule(use) =>
@@ -80,7 +80,7 @@ pub spec fn is_valid_symbol(grammar: Grammar, symbol: Symbol) -> Bool {
 // all-clear.
 pub fn validate(grammar: Grammar) fails GrammarError {
   claim succeeds == is_valid(grammar)
-  claim if fails GrammarError(error) { has_fault(grammar, error) }
+  claim if fails GrammarError(error) { grammar_has_fault(grammar, error) }
   claim never panics
 
   var names = Set<Str>()

@@ -55,8 +55,8 @@ pub spec fn hide_nothing(
   }
 }
 
-// Returns those of the groups' tokens that the search can pass over. Comparing each alternative
-// once is part of reading the grammar, so it's free.
+// Returns the tokens that are like their groups' firsts, and so can be passed over. Comparing each
+// alternative once is part of reading the grammar, so it's free.
 pub fn alike_tokens(
   grammar: Grammar,
   binary: BinaryGrammar,
@@ -193,7 +193,7 @@ fn Catalog.has_twin(self, rulebook: Rulebook, pattern: Pattern, stand_ins: Stand
 
   if not pattern.has_any(stand_ins) { return true }
 
-  // Two that are written alike are ambiguous, but would have just one twin.
+  // Two that have the same symbols are ambiguous, but would have just one twin.
   [original] = @alternatives[pattern] else return false
   twin = (@alternatives.get(pattern.replaced(stand_ins)) else return false)[0]
 

@@ -91,7 +91,7 @@ pub spec fn bytes_of_text(nodes: [Node]) -> Int {
   })
 }
 
-// They're one token, or one alternative of one rule with the tokens divided alike.
+// They're one token, or one alternative of one rule with the tokens divided in the same way.
 pub spec fn make_same_choice(one: Parse, other: Parse) -> Bool {
   match one {
     :leaf(_) => one == other

@@ -1,10 +1,11 @@
 // What a search can end with.
 import ./example { Example }
 
+// The trees that *count* are all of them for `find`, and those that stand for the other searches.
 pub type Outcome =
-  // No shorter input has two parse trees.
+  // Both of the example's trees count, and no shorter input has two that do.
   | ambiguous(Example)
-  // No input of up to this many tokens has two parse trees. It's the maximum that was asked for.
+  // No input of up to this many tokens has two trees that count. It's the maximum length.
   | none_up_to(Size)
   // The same, for the longest length that was finished, which is less than that maximum. It's none
   // if not even the empty input was finished.

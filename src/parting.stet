@@ -12,15 +12,15 @@ import ./meaning {
 }
 
 // They're of one symbol, and have the same number of tokens.
-pub spec fn are_alike(one: Parse, other: Parse) -> Bool {
+pub spec fn correspond(one: Parse, other: Parse) -> Bool {
   leaves(one).size == leaves(other).size and match one {
     :leaf(_) => one == other
     :branch(first) => other is :branch(second) and first.rule == second.rule
   }
 }
 
-spec fn are_all_alike(ones: [Parse], others: [Parse]) -> Bool {
-  ones.size == others.size and every k in 0..ones.size { are_alike(ones[k], others[k]) }
+spec fn correspond_pairwise(ones: [Parse], others: [Parse]) -> Bool {
+  ones.size == others.size and every k in 0..ones.size { correspond(ones[k], others[k]) }
 }
 
 pub spec fn agree_before(first: [Parse], second: [Parse], at: Int) -> Bool {
@@ -30,7 +30,7 @@ pub spec fn agree_before(first: [Parse], second: [Parse], at: Int) -> Bool {
 
 pub spec fn are_in_step_at(first: [Parse], second: [Parse], at: Int) -> Bool {
   0 <= at < min(first.size, second.size)
-    and are_alike(first[at], second[at])
+    and correspond(first[at], second[at])
     and tokens_before(first, at) == tokens_before(second, at)
 }
 
@@ -97,7 +97,7 @@ proof fn listings_stay_in_step(grammar: Grammar, ones: [Parse], others: [Parse],
   spec first = listing_of(ones)
   spec second = listing_of(others)
 
-  require is_valid(grammar), are_all_alike(ones, others), agree_before(first, second, at)
+  require is_valid(grammar), correspond_pairwise(ones, others), agree_before(first, second, at)
   require (every parse in ones { follows(grammar, parse) }),
     every parse in others { follows(grammar, parse) }
   decreases at
@@ -112,7 +112,7 @@ proof fn listings_stay_in_step(grammar: Grammar, ones: [Parse], others: [Parse],
     listing_starts(ones)
     listing_starts(others)
     if at > 0 {
-      children_are_alike(grammar, ones[0], others[0])
+      children_correspond(grammar, ones[0], others[0])
       listings_stay_in_step(grammar, after_first(ones), after_first(others), at - 1)
       listings_join([ones[0]], listing_of(after_first(ones))[..at - 1])
       listings_join([others[0]], listing_of(after_first(others))[..at - 1])
@@ -121,12 +121,12 @@ proof fn listings_stay_in_step(grammar: Grammar, ones: [Parse], others: [Parse],
 }
 
 // No two rules have one name, so a name and an alternative decide the children's symbols.
-proof fn children_are_alike(grammar: Grammar, one: Parse, other: Parse) {
+proof fn children_correspond(grammar: Grammar, one: Parse, other: Parse) {
   require is_valid(grammar),
     follows(grammar, one),
     follows(grammar, other),
     make_same_choice(one, other)
-  claim are_all_alike(children_of(one), children_of(other))
+  claim correspond_pairwise(children_of(one), children_of(other))
 }
 
 // Two nodes that are in step give their children the same spans just if they give them the same
@@ -167,7 +167,7 @@ pub proof fn children_start_together(grammar: Grammar, one: Parse, other: Parse,
 
   each_follows(grammar, [one], at)
   each_follows(grammar, [other], at)
-  children_are_alike(grammar, first[at], second[at])
+  children_correspond(grammar, first[at], second[at])
   child_is_listed(one, at, k)
   child_is_listed(other, at, k)
   ones = children_of(first[at])[..k]

@@ -1,11 +1,11 @@
 // Why a clash in a binary grammar is an ambiguity of the author's grammar too: each derivation
-// reads back as parses of that grammar, and no two read back alike.
+// reads back as parses of that grammar, and no two read back as the same ones.
 import ./binary { BinaryGrammar, PartId }
 import ./derivation { Derivation, derives, spelling }
 import ./example { Example }
 import ./grammar { is_valid }
 import ./meaning { Parse, follows, is_parse_of, leaves, nested }
-import ./translation { parses_of, spells_its_leaves, stand_for }
+import ./translation { parses_of, spells_its_leaves, match_symbols }
 
 // The parse that a rule's derivation stands for.
 pub spec fn parse_of(binary: BinaryGrammar, derivation: Derivation) -> Parse {
@@ -88,7 +88,7 @@ pub proof fn clash_carries_over(binary: BinaryGrammar, one: Derivation, other: D
 pub proof fn follows_the_source(binary: BinaryGrammar, part: PartId, derivation: Derivation) {
   require binary.is_complete(), derives(binary, part, derivation)
   claim binary.has_part(part)
-    and stand_for(parses_of(binary, derivation), binary.symbols[Int(part)])
+    and match_symbols(parses_of(binary, derivation), binary.symbols[Int(part)])
   claim every parse in parses_of(binary, derivation) { follows(binary.source, parse) }
 
   if derivation is :join(join) {

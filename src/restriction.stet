@@ -17,7 +17,7 @@ import ./reading_back {
   read_back_as_ambiguity,
 }
 import ./standing { is_settled_below, stands }
-import ./translation { derivation_of, parses_of, reads_back, spells_its_leaves, stand_for }
+import ./translation { derivation_of, parses_of, reads_back, spells_its_leaves, match_symbols }
 import ./usage { used_productions }
 
 part proofs/draft, proofs/permission, proofs/restriction

@@ -56,7 +56,7 @@ test "a part's stretches of a finished length have at least 1, 2, 4, … strings
   }
 }
 
-test "batches of one part and length share a stretch just when their sizes are alike, smallest first" {
+test "batches of one part and length share a stretch just when they have one magnitude, smallest first" {
   var state =
     search_of("S = B B | A B | A A | x B | x A | x x | y y; A = a | b; B = c | d | e", 2, 1000)
   expect state.run() == :none_up_to(2)

@@ -1,5 +1,5 @@
-// Tells at once whether two alternatives of a rule start alike. Comparing their symbols for each
-// pair that's declared could take far longer than reading the grammar and the pairs.
+// Tells at once whether two alternatives of a rule have the same start. Comparing their symbols for
+// each pair that's declared could take far longer than reading the grammar and the pairs.
 import ./grammar { Symbol }
 
 // `nodes[a][n]` is where the first n symbols of alternative a lead in a trie.
@@ -21,7 +21,7 @@ pub fn Starts.of(alternatives: [List<Symbol>]) -> Starts {
 }
 
 // Whether the two alternatives have the same first `size` symbols.
-pub fn Starts.are_alike(self, one: Size, other: Size, size: Size) -> Bool {
+pub fn Starts.have_same_start(self, one: Size, other: Size, size: Size) -> Bool {
   proved require one < @alternatives.size and size <= @alternatives[one].size
   proved require other < @alternatives.size and size <= @alternatives[other].size
   claim result == (@alternatives[one][..size] == @alternatives[other][..size])

@@ -69,7 +69,7 @@ spec fn body_of(parses: [Parse]) -> [Parse] {
   if parses is [:branch(branch)] { branch.children } else { parses }
 }
 
-pub spec fn stand_for(parses: [Parse], symbols: [Symbol]) -> Bool {
+pub spec fn match_symbols(parses: [Parse], symbols: [Symbol]) -> Bool {
   parses.size == symbols.size and every k in 0..parses.size { stands_for(parses[k], symbols[k]) }
 }
 
@@ -84,8 +84,8 @@ spec fn fits(binary: BinaryGrammar, production: Production, part: PartId, parses
     })
     and binary.has_part(production.left)
     and binary.has_part(production.right)
-    and stand_for(body[..cut], binary.symbols[Int(production.left)])
-    and stand_for(body[cut..], binary.symbols[Int(production.right)])
+    and match_symbols(body[..cut], binary.symbols[Int(production.left)])
+    and match_symbols(body[cut..], binary.symbols[Int(production.right)])
 }
 
 pub spec fn derivation_of(binary: BinaryGrammar, part: PartId, parses: [Parse]) -> Derivation {
@@ -105,7 +105,9 @@ pub spec fn derivation_of(binary: BinaryGrammar, part: PartId, parses: [Parse]) 
 }
 
 pub proof fn reads_back(binary: BinaryGrammar, part: PartId, parses: [Parse]) {
-  require binary.is_complete(), binary.has_part(part), stand_for(parses, binary.symbols[Int(part)])
+  require binary.is_complete(),
+    binary.has_part(part),
+    match_symbols(parses, binary.symbols[Int(part)])
   require every parse in parses { follows(binary.source, parse) }
   decreases (parses.sum(parse => node_count(parse)), parses.size)
   claim derives(binary, part, derivation_of(binary, part, parses))
@@ -124,7 +126,9 @@ pub proof fn reads_back(binary: BinaryGrammar, part: PartId, parses: [Parse]) {
 }
 
 proof fn some_production_fits(binary: BinaryGrammar, part: PartId, parses: [Parse]) {
-  require binary.is_complete(), binary.has_part(part), stand_for(parses, binary.symbols[Int(part)])
+  require binary.is_complete(),
+    binary.has_part(part),
+    match_symbols(parses, binary.symbols[Int(part)])
   require binary.parts[part] is :rule(_) | :prefix(_),
     every parse in parses { follows(binary.source, parse) }
   claim any production in binary.productions { fits(binary, production, part, parses) }

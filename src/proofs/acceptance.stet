@@ -7,7 +7,7 @@ spec fn is_written_parse(grammar: Grammar, tokens: [Text], tree: Tree) -> Bool {
     and lays_out(tree, nested(tree, 0))
 }
 
-spec fn are_positions_of(grammar: Grammar, positions: Map<Text, Size>) -> Bool {
+spec fn finds_every_rule(grammar: Grammar, positions: Map<Text, Size>) -> Bool {
   every at, rule in grammar.rules { positions.get(rule.name) == at }
 }
 

@@ -175,14 +175,14 @@ pub proof fn all_clear_settles(
         }
       }
     } by {
-      same_leaves_spell_alike(reduced, one, other)
+      same_leaves_have_one_spelling(reduced, one, other)
     }
 
     prove is_settled_without(grammar.source, declarations, tokens, length)
   }
 }
 
-proof fn same_leaves_spell_alike(grammar: BinaryGrammar, one: Derivation, other: Derivation) {
+proof fn same_leaves_have_one_spelling(grammar: BinaryGrammar, one: Derivation, other: Derivation) {
   spec tokens = leaves(parse_of(grammar, one))
 
   require grammar.has_each_token_once(), grammar.parts[grammar.start] is :rule(_)

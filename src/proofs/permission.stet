@@ -69,7 +69,7 @@ spec fn is_permitted(
 }
 
 // A prefix has the limits of its node, and any other part has its own.
-spec fn stand_within(rulebook: Rulebook, limits: Limits, part: Part, parses: [Parse]) -> Bool {
+spec fn part_obeys_limits(rulebook: Rulebook, limits: Limits, part: Part, parses: [Parse]) -> Bool {
   if part is :prefix(prefix) {
     rulebook.children_stand_within(limits, prefix.rule, prefix.alternative, parses)
   } else {
@@ -101,7 +101,7 @@ proof fn permitted_means_within(
   require are_of_one_source(grammar, rulebook), derives(grammar, part, derivation)
 
   claim is_permitted(grammar, rulebook, limits, derivation)
-    == stand_within(rulebook, limits, grammar.parts[part], parses)
+    == part_obeys_limits(rulebook, limits, grammar.parts[part], parses)
 
   if derivation is :token(_) { leaf_stands(rulebook, limits, parses[0]) }
   if derivation is :join(join) {
@@ -153,18 +153,18 @@ proof fn sides_stand(
   rights: [Parse],
 ) {
   require is_known(grammar, rulebook, production)
-  require stand_for(lefts, grammar.symbols[Int(production.left)]),
-    stand_for(rights, grammar.symbols[Int(production.right)])
+  require match_symbols(lefts, grammar.symbols[Int(production.left)]),
+    match_symbols(rights, grammar.symbols[Int(production.right)])
 
   spec body = joined_by(grammar, rulebook, production)
   spec on_left = limits_on(grammar, rulebook, limits, production, :left)
   spec on_right = limits_on(grammar, rulebook, limits, production, :right)
 
   claim rulebook.children_stand_within(limits, body.rule, body.alternative, lefts + rights)
-    == (stand_within(rulebook, on_left, grammar.parts[production.left], lefts)
-      and stand_within(rulebook, on_right, grammar.parts[production.right], rights))
+    == (part_obeys_limits(rulebook, on_left, grammar.parts[production.left], lefts)
+      and part_obeys_limits(rulebook, on_right, grammar.parts[production.right], rights))
 
-  prove stand_within(rulebook, on_left, grammar.parts[production.left], lefts)
+  prove part_obeys_limits(rulebook, on_left, grammar.parts[production.left], lefts)
       == rulebook.children_stand_within(limits, body.rule, body.alternative, lefts) by {
     if grammar.parts[production.left] is :prefix(prefix) {
       narrowing_loses_nothing(rulebook, limits, prefix, lefts)

@@ -77,7 +77,7 @@ proof fn numbers_swap_as_symbols(swap: Swap, number: Size) {
     and swap.turns(symbols[number], into)
 }
 
-proof fn twin_is_written_alike(swap: Swap, rule: Int, number: Int) {
+proof fn twin_has_swapped_symbols(swap: Swap, rule: Int, number: Int) {
   spec rules = swap.rulebook.grammar.rules
   spec twin = swap.twin(rule, number)
 
@@ -112,7 +112,7 @@ proof fn twin_is_written_alike(swap: Swap, rule: Int, number: Int) {
   }
 }
 
-// Two alternatives that are written alike have no token to pass over, and so are their own twins.
+// Two alternatives with the same symbols have no token to pass over, and so are their own twins.
 proof fn duplicates_stay_apart(swap: Swap, rule: Int, one: Int, other: Int) {
   spec rules = swap.rulebook.grammar.rules
 
@@ -163,7 +163,7 @@ proof fn swapped_node_is_a_use(swap: Swap, node: Branch, swapped: Branch) {
 
   claim rule >= 0 and applies(grammar.rules[rule], node) and applies(grammar.rules[rule], swapped)
 
-  twin_is_written_alike(swap, rule, node.alternative)
+  twin_has_swapped_symbols(swap, rule, node.alternative)
 }
 
 proof fn swapped_stands(swap: Swap, loose: Limits, tight: Limits, parse: Parse) {
@@ -178,7 +178,7 @@ proof fn swapped_stands(swap: Swap, loose: Limits, tight: Limits, parse: Parse) 
   if parse is :branch(node) and swap.parse(parse) is :branch(swapped) {
     rule = position_of(rulebook.grammar, node.rule)
     swapped_node_is_a_use(swap, node, swapped)
-    twin_is_written_alike(swap, rule, node.alternative)
+    twin_has_swapped_symbols(swap, rule, node.alternative)
     node_stands(rulebook, tight, node, rule, node.alternative)
     twin_is_allowed(rulebook, loose, tight, rule, swapped.alternative, node.alternative)
     prove every k, child in node.children {
@@ -200,15 +200,15 @@ proof fn swapped_stands(swap: Swap, loose: Limits, tight: Limits, parse: Parse) 
   }
 }
 
-// Two rows that divide the same tokens alike give each of their parses the same ones.
-proof fn rows_divide_alike(ones: [Parse], others: [Parse]) {
+// Two rows that cut the same tokens in the same places give each of their parses the same ones.
+proof fn same_cuts_give_same_leaves(ones: [Parse], others: [Parse]) {
   require ones.size == others.size
   require ones.flat_map(parse => leaves(parse)) == others.flat_map(parse => leaves(parse))
   require every k in 0..ones.size { leaves(ones[k]).size == leaves(others[k]).size }
   claim every k in 0..ones.size { leaves(ones[k]) == leaves(others[k]) }
 
   if ones.size > 0 {
-    rows_divide_alike(ones[..ones.size - 1], others[..ones.size - 1])
+    same_cuts_give_same_leaves(ones[..ones.size - 1], others[..ones.size - 1])
   }
 }
 
@@ -227,7 +227,7 @@ proof fn swapped_rivals_differ(swap: Swap, one: Parse, other: Parse) {
       swapped_has_stand_ins(swap, second.children[k])
     }
 
-    rows_divide_alike(first.children, second.children)
+    same_cuts_give_same_leaves(first.children, second.children)
     prove every k, child in first.children { child == second.children[k] } by {
       swapped_rivals_differ(swap, child, second.children[k])
     }
