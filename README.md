@@ -224,7 +224,7 @@ Reading declarations is free, and applying them takes steps. Before it searches,
 Reading groups is free, and so is looking for each alternative's twin once. If an alternative that mixes several of the rest lacks its twin, all such alternatives are compared again, for a step per symbol and per pair, until none lacks one. That's done before the search, so if the budget runs out there, no length is finished. Levels cost the same to apply with groups as without. With nothing grouped, `find_grouped` gives just what `find_with` does.
 
 ## What's proved, checked and tested
-**Proved,** for every grammar, maximum length and budget. The claims are on `find`, and src/meaning.stet defines their terms.
+**Proved,** for every grammar, maximum length and budget. The claims are on `find`, and src/spec/meaning.stet defines their terms.
 - An all-clear is true: no input within the lengths that are called finished has two trees. `:none_up_to` has the maximum length, and `:out_of_budget` has less.
 - An example's two trees follow the grammar from its start rule, have exactly its tokens, and differ. So a rule that's in no complete parse never causes a report.
 - An example is within the maximum length, and no shorter input has two trees.
@@ -233,7 +233,7 @@ Reading groups is free, and so is looking for each alternative's twin once. If a
 - A grammar is refused exactly when it has one of the faults above. The error names a fault that it has, and the rule that has it.
 - Every search ends, and its only possible panic is the one for a grammar that's too large. That takes billions of symbols, but the threshold itself isn't proved. A large enough budget can still run out of memory.
 
-**Proved of `find_with`,** for all declarations too. src/standing.stet defines which trees stand.
+**Proved of `find_with`,** for all declarations too. src/spec/standing.stet defines which trees stand.
 - Both trees of an example stand, and no shorter input has two standing trees.
 - No input within the lengths that are called finished has two standing trees. A tree always stands if none of its nodes has a level or is a pair's long.
 - It refuses exactly when the grammar or a declaration has one of the faults above. The error names a fault that's there, and the grammar's comes first.
@@ -271,11 +271,11 @@ Reading groups is free, and so is looking for each alternative's twin once. If a
 ### How the proof goes
 | Step | Where |
 |-|-|
-| The grammar is rewritten so that each production joins two parts, and the parses of the two match one to one | src/proofs/binary.stet, src/translation.stet, src/reading_back.stet |
+| The grammar is rewritten so that each production joins two parts, and the parses of the two match one to one | src/proofs/binary.stet, src/proofs/translation.stet, src/proofs/reading_back.stet |
 | Each part's shortest phrase and shortest context are right | src/proofs/bounds.stet |
 | Every derivation that fits the finished lengths is built, exactly once | src/proofs/search.stet, src/proofs/batches.stet |
 | Two with the same tokens are noticed, however their fingerprints collide | src/proofs/forest.stet, src/proofs/seen.stet |
-| They're written out as trees, which stay in step until the fork | src/proofs/tree.stet, src/listing.stet, src/layout.stet, src/parting.stet |
+| They're written out as trees, which stay in step until the fork | src/proofs/tree.stet, src/proofs/listing.stet, src/proofs/layout.stet, src/proofs/parting.stet |
 | Passing limits down a tree rules out just what the declarations do | src/proofs/limits.stet, src/proofs/permission.stet |
 | The grammar of versions derives just the standing trees, each once, so the same search serves | src/proofs/draft.stet, src/proofs/restriction.stet |
 | Swapping alternatives for their twins keeps two trees standing and different, so passing tokens over hides nothing | src/proofs/catalog.stet, src/proofs/replacing.stet, src/proofs/swapping.stet, src/proofs/passing_over.stet |

@@ -7,8 +7,8 @@ import ./src/declarations as declared
 import ./src/example as examples
 import ./src/grammar as grammars
 import ./src/groups as grouped
-import ./src/meaning { is_used_within }
 import ./src/outcome as outcomes
+import ./src/spec/meaning { is_used_within }
 import ./src/spec/promises { counts_all_trees, counts_standing_trees, is_valid_outcome }
 import ./src/stages { search_all_trees, search_standing_trees }
 import ./src/usage { used_rules }

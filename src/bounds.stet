@@ -4,7 +4,7 @@
 //
 // Both are shortest-path searches, so their time depends only on the size of the grammar.
 import ./binary { BinaryGrammar, PartId, Production, ProductionId, Use }
-import ./derivation { Derivation, derives, joined, leaf_derivation, spelling }
+import ./proofs/derivation { Derivation, derives, joined, leaf_derivation, spelling }
 
 part proofs/bounds
 

@@ -2,16 +2,16 @@
 // search, so a slip there can't become a false report.
 import ./example { Example, Fork, Node, Span, Tree }
 import ./grammar { Grammar, Rule, Symbol, is_valid, rule_positions }
-import ./layout { children_tile, lays_out }
-import ./listing {
+import ./proofs/layout { children_tile, lays_out }
+import ./proofs/listing {
   child_is_listed, child_position, children_are_in_order, children_of, each_follows,
   each_has_its_tokens, listing_of,
 }
-import ./meaning {
-  Parse, follows, is_parse_of, leaves, nested, nested_children, shows_ambiguity, shows_fork, covers,
-  preorder, stands_for,
+import ./proofs/parting { children_start_together, is_well_made }
+import ./spec/meaning {
+  Parse, covers, follows, is_parse_of, leaves, nested, nested_children, preorder, shows_ambiguity,
+  shows_fork, stands_for,
 }
-import ./parting { children_start_together, is_well_made }
 
 part proofs/check, proofs/acceptance
 

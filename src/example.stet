@@ -1,9 +1,9 @@
 // An input with two parse trees, and the place where they part.
 import json
 import ./grammar { Symbol }
-import ./layout { lays_out, token_of }
-import ./meaning { nested, preorder }
-import ./parting { agree_before, is_first_fork, spans_show_the_choice, stay_in_step }
+import ./proofs/layout { lays_out, token_of }
+import ./proofs/parting { agree_before, is_first_fork, spans_show_the_choice, stay_in_step }
+import ./spec/meaning { nested, preorder }
 
 // Deeper nodes say their depth and aren't indented further, or the text of a deep tree would grow
 // with the square of its size.

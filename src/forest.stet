@@ -5,20 +5,22 @@
 // however long it is.
 import ./binary { BinaryGrammar, PartId, ProductionId, Use }
 import ./budget { Budget, OutOfBudget }
-import ./derivation { Derivation, beside, derives, joined, leaf_derivation, part_of, spelling }
 import ./example { Node, Span, Tree }
-import ./layout {
+import ./proofs/derivation {
+  Derivation, beside, derives, joined, leaf_derivation, part_of, spelling,
+}
+import ./proofs/layout {
   adds_child, all_is_laid_out, describes, is_laid_out_so_far, lays_out, next_child_is_laid_out,
 }
-import ./listing {
+import ./proofs/listing {
   are_listed_at, child_position, children_are_in_order, children_of,
   listed_parses_have_their_tokens, listing_has_the_leaves, listing_of, listing_starts,
   listings_join, own_token, tokens_before,
 }
-import ./meaning { Parse, bytes_of_text, leaves, preorder }
-import ./reading_back { parse_of }
+import ./proofs/reading_back { parse_of }
+import ./proofs/translation { parses_of, spells_its_leaves }
 import ./residue { Residue, plus, times }
-import ./translation { parses_of, spells_its_leaves }
+import ./spec/meaning { Parse, bytes_of_text, leaves, preorder }
 
 part proofs/forest, proofs/tree
 

@@ -12,9 +12,9 @@ import ./declarations { Declarations }
 import ./grammar { Grammar, Symbol, position_of }
 import ./groups { Group, are_valid_groups }
 import ./limits { Limits, Rulebook, node_stands, twin_is_allowed }
-import ./meaning { Branch, Parse, applies, follows, is_parse_of, leaves }
 import ./proofs/fitting { are_enough, is_written_with }
-import ./standing { are_standing_rivals, avoids, is_settled_below, is_settled_without, stands }
+import ./spec/meaning { Branch, Parse, applies, follows, is_parse_of, leaves }
+import ./spec/standing { are_standing_rivals, avoids, is_settled_below, is_settled_without, stands }
 import ./usage { used_productions }
 
 part proofs/catalog, proofs/swapping

@@ -7,8 +7,8 @@ import ./declarations {
 import ./grammar {
   Grammar, Symbol, are_positions, defines, is_valid, position_of, rule_positions, symbols_of,
 }
-import ./meaning { Branch, Parse, applies }
-import ./standing {
+import ./spec/meaning { Branch, Parse, applies }
+import ./spec/standing {
   breaks_level, breaks_pair, has_looser, is_left_open, is_right_open, left_run, right_edge,
   right_run, stands,
 }

@@ -1,15 +1,15 @@
 // Takes the alternatives that have certain tokens out of a binary grammar.
 import ./binary { BinaryGrammar, PartId, ProductionId, max_ids }
 import ./declarations { Declarations }
-import ./derivation { Derivation, derives, derives_once_below, joined, spelling }
 import ./likeness { hide_nothing }
-import ./meaning { Parse, leaves }
-import ./reading_back {
+import ./proofs/derivation { Derivation, derives, derives_once_below, joined, spelling }
+import ./proofs/reading_back {
   are_clashing, clash_is_ambiguity, is_derived, is_faithful, parse_of, read_back_as_ambiguity,
 }
+import ./proofs/translation { parses_of, spells_its_leaves }
 import ./restriction { derives_what_stands }
-import ./standing { avoids, is_settled_below, is_settled_without }
-import ./translation { parses_of, spells_its_leaves }
+import ./spec/meaning { Parse, leaves }
+import ./spec/standing { avoids, is_settled_below, is_settled_without }
 
 part proofs/passing_over
 

@@ -8,16 +8,18 @@ import ./binary { BinaryGrammar, Part, PartId, Prefix, Production, ProductionId,
 import ./bounds { are_in_order }
 import ./budget { Budget, OutOfBudget }
 import ./declarations { Declarations }
-import ./derivation { Derivation, Joined, derives, derives_once_below, joined, spelling }
 import ./limits { Limits, Rulebook, leaf_stands, narrowing_loses_nothing, node_stands }
-import ./meaning { Branch, Parse, is_parse_of, leaves }
+import ./proofs/derivation { Derivation, Joined, derives, derives_once_below, joined, spelling }
 import ./proofs/fitting { are_enough, joins_only_by }
-import ./reading_back {
+import ./proofs/reading_back {
   are_clashing, clash_carries_over, follows_the_source, is_derived, is_faithful, parse_of,
   read_back_as_ambiguity,
 }
-import ./standing { is_settled_below, stands }
-import ./translation { derivation_of, parses_of, reads_back, spells_its_leaves, match_symbols }
+import ./proofs/translation {
+  derivation_of, match_symbols, parses_of, reads_back, spells_its_leaves,
+}
+import ./spec/meaning { Branch, Parse, is_parse_of, leaves }
+import ./spec/standing { is_settled_below, stands }
 import ./usage { used_productions }
 
 part proofs/draft, proofs/permission, proofs/restriction

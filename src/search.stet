@@ -13,17 +13,17 @@
 import ./binary { BinaryGrammar, PartId, ProductionId, Use }
 import ./bounds { Bounds, inside, is_no_shorter, measure, outside }
 import ./budget { Budget, OutOfBudget }
-import ./derivation {
-  Derivation, derives, derives_once_below, joined, leaf_derivation, part_of, spelling,
-}
 import ./example { Example, first_fork }
 import ./forest { Forest, Phrase, Stretch, product_has_pair, product_of }
-import ./layout { layout_reads_back }
-import ./meaning { fits_budget }
 import ./outcome { Outcome }
-import ./parting { is_well_made, parses_stay_in_step }
 import ./priority { Priorities, prioritize }
-import ./reading_back { clash_is_ambiguity, has_derived_trees, is_faithful, parse_of }
+import ./proofs/derivation {
+  Derivation, derives, derives_once_below, joined, leaf_derivation, part_of, spelling,
+}
+import ./proofs/layout { layout_reads_back }
+import ./proofs/parting { is_well_made, parses_stay_in_step }
+import ./proofs/reading_back { clash_is_ambiguity, has_derived_trees, is_faithful, parse_of }
+import ./spec/meaning { fits_budget }
 
 part proofs/search, proofs/batches, proofs/seen
 

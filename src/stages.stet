@@ -7,17 +7,17 @@ import ./grammar { Grammar }
 import ./groups { Group, are_valid_groups, rest_of }
 import ./likeness { alike_tokens }
 import ./limits { Rulebook }
-import ./meaning { fits_budget }
 import ./outcome { Outcome }
-import ./parting { is_well_made }
 import ./passing_over { all_clear_settles, pass_over }
-import ./reading_back { complete_is_faithful, has_derived_trees, is_faithful }
+import ./proofs/parting { is_well_made }
+import ./proofs/reading_back { complete_is_faithful, has_derived_trees, is_faithful }
+import ./proofs/translation { all_clear_carries_over }
 import ./restriction { restrict }
 import ./search { search }
+import ./spec/meaning { fits_budget }
 import ./spec/promises {
   counts_all_trees, counts_standing_trees, first_uncleared_length, is_valid_outcome,
 }
-import ./translation { all_clear_carries_over }
 
 pub fn search_all_trees(
   grammar: Grammar,

@@ -2,11 +2,11 @@
 // the others.
 import ./binary { BinaryGrammar, PartId, ProductionId }
 import ./bounds { Bounds, are_in_order, measure, outside, shortest_derivation, shortest_is_derived }
-import ./derivation { Derivation, beside, derives, spelling }
-import ./meaning { Parse, is_parse_of, is_used_within, leaves, uses_rule }
+import ./proofs/derivation { Derivation, beside, derives, spelling }
 import ./proofs/fitting { are_enough, is_written_with, used_is_enough }
-import ./reading_back { follows_the_source }
-import ./translation { parses_of, spells_its_leaves }
+import ./proofs/reading_back { follows_the_source }
+import ./proofs/translation { parses_of, spells_its_leaves }
+import ./spec/meaning { Parse, is_parse_of, is_used_within, leaves, uses_rule }
 
 part proofs/usage
 

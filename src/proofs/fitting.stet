@@ -2,10 +2,10 @@
 // used: every piece of it fits the bounds.
 import ../binary { BinaryGrammar, PartId, ProductionId }
 import ../bounds { Bounds, is_no_shorter, outside }
-import ../derivation { Derivation, derives, spelling }
 import ../grammar { position_of }
-import ../meaning { Parse, is_parse_of, leaves }
-import ../translation { derivation_of, parses_of, reads_back, spells_its_leaves }
+import ../spec/meaning { Parse, is_parse_of, leaves }
+import ./derivation { Derivation, derives, spelling }
+import ./translation { derivation_of, parses_of, reads_back, spells_its_leaves }
 
 // No complete parse within the maximum length needs any other production.
 pub spec fn are_enough(grammar: BinaryGrammar, used: [ProductionId], max_length: Size) -> Bool {

@@ -3,12 +3,12 @@
 import ../declarations { Declarations }
 import ../example { Example }
 import ../grammar { Grammar }
-import ../meaning {
+import ../outcome { Outcome }
+import ./meaning {
   fits_budget, has_bare_tokens, has_fork, has_no_earlier_fork, is_clear_below, is_in_preorder,
   shows_ambiguity, shows_fork,
 }
-import ../outcome { Outcome }
-import ../standing { has_standing_trees, is_settled_below }
+import ./standing { has_standing_trees, is_settled_below }
 
 // The outcome keeps to the caller's limits, and its example is real if it has one.
 pub spec fn is_valid_outcome(

@@ -1,11 +1,13 @@
 // What it means for a tree's nodes to lay out a parse, and what follows from that. These are only
 // for proofs, and are never compiled.
-import ./example { Node, Tree }
+import ../example { Node, Tree }
+import ../spec/meaning {
+  Parse, is_in_preorder, leaves, nested, nested_children, preorder, stands_for,
+}
 import ./listing {
   child_is_listed, child_position, children_are_in_order, children_of, each_leaf_is_a_token,
   listing_has_the_leaves, no_child_is_shared, own_token, tokens_before,
 }
-import ./meaning { Parse, is_in_preorder, leaves, nested, nested_children, preorder, stands_for }
 
 pub spec fn lays_out(tree: Tree, root: Parse) -> Bool {
   listing = preorder(root)

@@ -1,7 +1,7 @@
 // What it means for a grammar to be ambiguous or clear, in a textbook's terms. These definitions
 // are only for claims, and are never compiled.
-import ./example { Example, Fork, Node, Tree }
-import ./grammar { Grammar, Rule, Symbol }
+import ../example { Example, Fork, Node, Tree }
+import ../grammar { Grammar, Rule, Symbol }
 
 // A parse tree as a nested value, with no positions or spans.
 pub spec type Parse = leaf(Text) | branch(Branch)

@@ -1,14 +1,14 @@
 // Why two parses of one input stay in step until they part: as long as they make the same choices,
 // each position in preorder holds the same symbol over the same tokens. These are only for proofs.
-import ./example { Example, Fork, Tree }
-import ./grammar { Grammar, is_valid }
+import ../example { Example, Fork, Tree }
+import ../grammar { Grammar, is_valid }
+import ../spec/meaning {
+  Parse, follows, is_in_preorder, is_parse_of, leaves, make_same_choice, nested, preorder,
+}
 import ./layout { children_tile, lays_out }
 import ./listing {
   after_first, child_is_listed, child_position, children_of, each_follows, listing_of,
   listing_starts, listings_join, tokens_before,
-}
-import ./meaning {
-  Parse, follows, is_in_preorder, is_parse_of, leaves, make_same_choice, nested, preorder,
 }
 
 // They're of one symbol, and have the same number of tokens.

@@ -1,11 +1,11 @@
 // Why a clash in a binary grammar is an ambiguity of the author's grammar too: each derivation
 // reads back as parses of that grammar, and no two read back as the same ones.
-import ./binary { BinaryGrammar, PartId }
+import ../binary { BinaryGrammar, PartId }
+import ../example { Example }
+import ../grammar { is_valid }
+import ../spec/meaning { Parse, follows, is_parse_of, leaves, nested }
 import ./derivation { Derivation, derives, spelling }
-import ./example { Example }
-import ./grammar { is_valid }
-import ./meaning { Parse, follows, is_parse_of, leaves, nested }
-import ./translation { parses_of, spells_its_leaves, match_symbols }
+import ./translation { match_symbols, parses_of, spells_its_leaves }
 
 // The parse that a rule's derivation stands for.
 pub spec fn parse_of(binary: BinaryGrammar, derivation: Derivation) -> Parse {

@@ -1,9 +1,9 @@
 // Why an all-clear for a binary grammar is one for the author's grammar too: each parse has a
 // derivation with the same tokens, from which that parse can be read back.
-import ./binary { BinaryGrammar, PartId, Production, ProductionId }
+import ../binary { BinaryGrammar, PartId, Production, ProductionId }
+import ../grammar { Symbol }
+import ../spec/meaning { Branch, Parse, follows, is_clear_below, is_parse_of, leaves, stands_for }
 import ./derivation { Derivation, derives, derives_once_below, joined, spelling }
-import ./grammar { Symbol }
-import ./meaning { Branch, Parse, follows, is_clear_below, is_parse_of, leaves, stands_for }
 
 pub proof fn all_clear_carries_over(binary: BinaryGrammar, length: Int) {
   require binary.is_complete(), derives_once_below(binary, length)

@@ -1,7 +1,7 @@
 // Facts about a *listing*, which is a parse in preorder: where each parse's children are in it, and
 // how many tokens come before each. These are only for proofs, and are never compiled.
-import ./grammar { Grammar }
-import ./meaning { Parse, covers, follows, leaves, preorder }
+import ../grammar { Grammar }
+import ../spec/meaning { Parse, covers, follows, leaves, preorder }
 
 pub spec fn children_of(parse: Parse) -> [Parse] {
   if parse is :branch(branch) { branch.children } else { [] }

@@ -1,8 +1,8 @@
 // What it means for a tree to stand, in the terms that a designer declares in. These definitions
 // are only for claims, and are never compiled.
-import ./declarations { Declarations, Grouping, Level, NearestPair }
-import ./example { Example }
-import ./grammar { Grammar, symbols_of }
+import ../declarations { Declarations, Grouping, Level, NearestPair }
+import ../example { Example }
+import ../grammar { Grammar, symbols_of }
 import ./meaning { Branch, Parse, is_parse_of, leaves, nested }
 
 // No input of fewer than `length` tokens has two standing parses.

@@ -1,6 +1,6 @@
 // What a parse is in a binary grammar. These definitions are only for claims, and are never
 // compiled.
-import ./binary { BinaryGrammar, PartId, ProductionId, Use }
+import ../binary { BinaryGrammar, PartId, ProductionId, Use }
 
 pub spec type Derivation = nothing(PartId) | token(PartId) | join(Joined)
 pub spec data Joined { production: ProductionId, left: Derivation, right: Derivation }
