@@ -14,7 +14,7 @@ import ./groups { Group, are_valid_groups }
 import ./limits { Limits, Rulebook, node_stands, twin_is_allowed }
 import ./proofs/fitting { are_enough, is_written_with }
 import ./spec/meaning { Branch, Parse, applies, follows, is_parse_of, leaves }
-import ./spec/standing { are_standing_rivals, avoids, is_settled_below, is_settled_without, stands }
+import ./spec/standing { are_standing_rivals, is_settled_below, stands }
 import ./usage { used_productions }
 
 part proofs/catalog, proofs/swapping
@@ -53,6 +53,29 @@ pub spec fn hide_nothing(
       is_settled_below(grammar, declarations, length)
     }
   }
+}
+
+// No input of fewer than `length` tokens has two standing parses, unless it has one of `tokens`.
+pub spec fn is_settled_without(
+  grammar: Grammar,
+  declarations: Declarations,
+  tokens: Set<Text>,
+  length: Int,
+) -> Bool {
+  opaque
+  every one: Parse {
+    every other: Parse {
+      if are_standing_rivals(grammar, declarations, one, other)
+          and leaves(one).size < length
+          and avoids(one, tokens) {
+        one == other
+      }
+    }
+  }
+}
+
+pub spec fn avoids(parse: Parse, tokens: Set<Text>) -> Bool {
+  every token in leaves(parse) { not tokens.has(token) }
 }
 
 // Returns the tokens that are like their groups' firsts, and so can be passed over. Comparing each

@@ -13,7 +13,7 @@ import ./spec/standing {
   right_run, stands,
 }
 
-part proofs/limits, proofs/replacing
+part twins, proofs/limits, proofs/replacing
 
 // What the nodes above a node ask of it. The default asks nothing.
 pub data Limits {
@@ -154,41 +154,4 @@ pub fn Rulebook.whole(self, rule: Size, alternative: Size) -> Prefix {
   claim never panics
 
   Prefix { rule, alternative, size: @shapes[rule][alternative].size }
-}
-
-// Whether `twin` has no level or pair that `original` lacks, apart from pairs that it's the short
-// of. It takes a lookup for each symbol, and at most one more for each pair of the original's.
-pub fn Rulebook.is_no_stricter(self, rule: Size, twin: Size, original: Size) -> Bool {
-  proved require @has(rule, twin)
-  claim if result { @asks_no_more_of(rule, twin, original) }
-  claim never panics
-
-  if @precedences.get((rule, twin)) is some(own) and @precedences.get((rule, original)) != own {
-    return false
-  }
-
-  for size in 0..@shapes[rule][twin].size {
-    shorts = @shorts.get(Prefix { rule, alternative: twin, size }) else continue
-    others = @shorts.get(Prefix { rule, alternative: original, size }) else return false
-    if not shorts.all(short => others.has(short)) { return false }
-  }
-
-  true
-}
-
-// The number of shorts that are paired with this prefix of a long.
-pub fn Rulebook.pair_count(self, prefix: Prefix) -> Size {
-  if @shorts.get(prefix) is some(shorts) { shorts.size } else { 0 }
-}
-
-// Returns the short of each pair, by rule and alternative.
-pub fn Rulebook.all_shorts(self) -> Set<(Size, Int)> {
-  claim @are_all_shorts(result)
-
-  var all = Set<(Size, Int)>()
-  for long, shorts in @shorts {
-    for short in shorts { all.add((long.rule, short)) }
-  }
-
-  all
 }

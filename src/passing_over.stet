@@ -1,7 +1,7 @@
 // Takes the alternatives that have certain tokens out of a binary grammar.
 import ./binary { BinaryGrammar, PartId, ProductionId, max_ids }
 import ./declarations { Declarations }
-import ./likeness { hide_nothing }
+import ./likeness { avoids, hide_nothing, is_settled_without }
 import ./proofs/derivation { Derivation, derives, derives_once_below, joined, spelling }
 import ./proofs/reading_back {
   are_clashing, clash_is_ambiguity, is_derived, is_faithful, parse_of, read_back_as_ambiguity,
@@ -9,7 +9,7 @@ import ./proofs/reading_back {
 import ./proofs/translation { parses_of, spells_its_leaves }
 import ./restriction { derives_what_stands }
 import ./spec/meaning { Parse, leaves }
-import ./spec/standing { avoids, is_settled_below, is_settled_without }
+import ./spec/standing { is_settled_below }
 
 part proofs/passing_over
 

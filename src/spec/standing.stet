@@ -17,29 +17,6 @@ pub spec fn is_settled_below(grammar: Grammar, declarations: Declarations, lengt
   }
 }
 
-// The same, but only of the inputs that have none of these tokens.
-pub spec fn is_settled_without(
-  grammar: Grammar,
-  declarations: Declarations,
-  tokens: Set<Text>,
-  length: Int,
-) -> Bool {
-  opaque
-  every one: Parse {
-    every other: Parse {
-      if are_standing_rivals(grammar, declarations, one, other)
-          and leaves(one).size < length
-          and avoids(one, tokens) {
-        one == other
-      }
-    }
-  }
-}
-
-pub spec fn avoids(parse: Parse, tokens: Set<Text>) -> Bool {
-  every token in leaves(parse) { not tokens.has(token) }
-}
-
 // They're standing parses of one input.
 pub spec fn are_standing_rivals(
   grammar: Grammar,
