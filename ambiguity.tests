@@ -1,4 +1,4 @@
-import ./src/notation { grammar_of, tokens_of, tree_of }
+import ./tests/helpers/shorthand { grammar_of, tokens_of, tree_of }
 
 const plenty = 1_000_000
 

@@ -1,5 +1,5 @@
+import ../tests/helpers/shorthand { grammar_of }
 import ./grammar { Rule }
-import ./notation { grammar_of }
 
 fn productions_of(grammar: Grammar) -> List<Text> {
   binary = binarize(grammar)

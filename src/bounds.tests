@@ -1,5 +1,5 @@
+import ../tests/helpers/shorthand { grammar_of }
 import ./binary { binarize }
-import ./notation { grammar_of }
 
 // Returns the length of each rule's shortest phrase, or -1 if it has none.
 fn shortest_lengths(text: Str, max_length: Size = 99) -> List<Int> {

@@ -1,4 +1,4 @@
-import ./notation { grammar_of, tokens_of, tree_of }
+import ../tests/helpers/shorthand { grammar_of, tokens_of, tree_of }
 
 fn sums() -> Grammar { grammar_of("S = x E; E = E + E | n") }
 

@@ -1,4 +1,4 @@
-import ./notation { declarations_of, grammar_of }
+import ../tests/helpers/shorthand { declarations_of, grammar_of }
 
 fn refusal(declared: Str) -> DeclarationError? {
   grammar = grammar_of(

@@ -1,4 +1,4 @@
-import ./notation { tree_of }
+import ../tests/helpers/shorthand { tree_of }
 
 test "trees part where a rule uses another alternative" {
   first = tree_of("S:0 ( x A:0 ( B:0 ( a ) ) )")

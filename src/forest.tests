@@ -1,5 +1,5 @@
+import ../tests/helpers/shorthand { grammar_of, tree_of }
 import ./binary { Part, binarize }
-import ./notation { grammar_of, tree_of }
 
 // The productions are numbered in the order P → L L, S → P E, L → a, L → b and E → nothing.
 fn pairs() -> BinaryGrammar { binarize(grammar_of("S = L L E; L = a | b; E =")) }

@@ -1,4 +1,4 @@
-import ./notation { grammar_of }
+import ../tests/helpers/shorthand { grammar_of }
 
 test "a grammar may have empty alternatives, cycles and rules that nothing uses" {
   validate(grammar_of("S = a S | S | ; Unused = Unused"))

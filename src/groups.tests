@@ -1,4 +1,4 @@
-import ./notation { grammar_of, groups_of }
+import ../tests/helpers/shorthand { grammar_of, groups_of }
 
 fn refusal(grouped: Str) -> GroupError? {
   grammar = grammar_of("E = E + E | E - E | id | num; Unreached = str")

@@ -1,7 +1,7 @@
+import ../tests/helpers/shorthand { declarations_of, grammar_of, groups_of }
 import ./binary { binarize }
 import ./declarations { validate_declarations }
 import ./groups { validate_groups }
-import ./notation { declarations_of, grammar_of, groups_of }
 
 // Returns the tokens that can be passed over, and the steps that it took to find them.
 fn compare(text: Str, declared: Str, grouped: Str) -> (Text, Int) {

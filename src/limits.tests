@@ -1,6 +1,6 @@
+import ../tests/helpers/shorthand { declarations_of, grammar_of }
 import ./declarations { validate_declarations }
 import ./grammar { validate }
-import ./notation { declarations_of, grammar_of }
 
 // Follows a path of (alternative, child) down from a root of the first rule, and returns the
 // alternatives of that rule that are allowed at its end.

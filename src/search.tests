@@ -1,7 +1,7 @@
 import random
-import ../tests/grammars { random_grammar, random_notation }
+import ../tests/helpers/generators { random_grammar, random_notation }
+import ../tests/helpers/shorthand { grammar_of }
 import ./binary { binarize }
-import ./notation { grammar_of }
 
 // With 0 every fingerprint is the same, and with 1 the order of the tokens is ignored.
 test "fingerprints that collide don't change the answer" (seed: u64) {

@@ -1,26 +1,12 @@
 // Searches large and awkward grammars with a built program, and prints how long each one took.
 // Where the budget runs out, the length that's expected is worked out from what a step pays for.
-import ambiguity { Declarations, Grammar, Group, Level, NearestPair, Outcome, Rule, Symbol }
+import ambiguity { Declarations, Group, Level, NearestPair, Outcome }
+import ../tests/helpers/shorthand { grammar_of }
 import ./costs { affordable_length }
 
 const no_maximum: Size = 1 << 56
 const budget = 10_000_000
 const many = 100_000
-
-// Each line is a rule such as "S = a S | ". A word that begins with a capital is a rule.
-fn grammar_of(lines: [Text]) -> Grammar {
-  rules = lines.map(line => {
-    (name, body) = line.cut('=')
-    alternatives = (body else panic("a rule has an =")).split('|')
-    Rule { name: name.trim(), alternatives: alternatives.map(each => each.words().map(symbol_of)) }
-  })
-
-  Grammar { start: rules[0].name, rules }
-}
-
-fn symbol_of(word: Str) -> Symbol {
-  if word[0] is 'A'..='Z' { :rule(word) } else { :token(word) }
-}
 
 fn summary(outcome: Outcome) -> Text {
   match outcome {
@@ -31,12 +17,12 @@ fn summary(outcome: Outcome) -> Text {
 }
 
 fn try_grammar(title: Str, lines: [Text], expected: Str) {
-  grammar = grammar_of(lines)
+  grammar = grammar_of(lines.join(";"))
   try_search(title, expected, () => ambiguity.find(grammar, no_maximum, budget))
 }
 
 fn try_declared(title: Str, lines: [Text], declarations: Declarations, expected: Str) {
-  grammar = grammar_of(lines)
+  grammar = grammar_of(lines.join(";"))
   try_search(title, expected, () => ambiguity.find_with(grammar, declarations, 12, budget))
 }
 
@@ -47,7 +33,7 @@ fn try_grouped(
   expected: Str,
   declarations: Declarations = Declarations {},
 ) {
-  grammar = grammar_of(lines)
+  grammar = grammar_of(lines.join(";"))
   try_search(
     title,
     expected,
@@ -66,7 +52,7 @@ fn try_search<E>(title: Str, expected: Str, search: fn() -> Outcome fails E) {
 
 // For an unambiguous grammar in which nearly every step builds a string.
 fn try_to_exhaust(title: Str, lines: [Text], length: Int) {
-  counted = affordable_length(grammar_of(lines), budget)
+  counted = affordable_length(grammar_of(lines.join(";")), budget)
   if counted != length {
     panic("{title}: the budget covers the strings up to {counted} tokens")
   }
@@ -233,7 +219,7 @@ fn try_large_groups() {
 }
 
 fn try_unused(title: Str, lines: [Text], max_length: Size, expected: [Text]) {
-  grammar = grammar_of(lines)
+  grammar = grammar_of(lines.join(";"))
   start = Clock.monotonic()
   names = ambiguity.unused_rules(grammar, max_length)
   Console.print("{title}: {names.size} unused, in {(Clock.monotonic() - start).ms()} ms")

@@ -3,8 +3,10 @@ import ambiguity {
   Declarations, Grammar, Group, NearestPair, Outcome, Symbol, find, find_grouped, find_with,
 }
 import random { Rng }
-import ./grammars { random_declarations, random_grammar, random_notation, random_operators }
-import ./standing_model { Model }
+import ./helpers/generators {
+  random_declarations, random_grammar, random_notation, random_operators,
+}
+import ./models/standing { Model }
 
 const plenty = 10_000_000
 

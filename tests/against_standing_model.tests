@@ -1,10 +1,11 @@
+// Compares searches that have declarations with the model of standing trees.
 import ambiguity { Declarations, Grammar, Outcome, Rule, Symbol, find, find_with }
 import random { Rng }
-import ../src/notation { declarations_of, grammar_of }
-import ./grammars {
+import ./helpers/generators {
   random_declarations, random_grammar, random_input, random_notation, random_operators,
 }
-import ./standing_model { Model }
+import ./helpers/shorthand { declarations_of, grammar_of }
+import ./models/standing { Model }
 
 const plenty = 10_000_000
 

@@ -2,7 +2,7 @@
 import ambiguity {
   Alternative, DeclarationError, Example, Fork, GrammarError, NearestPair, Outcome, Span, find_with,
 }
-import ../src/notation { declarations_of, grammar_of, tokens_of, tree_of }
+import ./helpers/shorthand { declarations_of, grammar_of, tokens_of, tree_of }
 
 const plenty = 10_000_000
 

@@ -3,7 +3,7 @@ import ambiguity {
   DeclarationError, Declarations, Grammar, GrammarError, Rule, find, find_grouped, find_with,
   unused_rules,
 }
-import ../src/notation { declarations_of, grammar_of, groups_of, tokens_of }
+import ./helpers/shorthand { declarations_of, grammar_of, groups_of, tokens_of }
 
 const million = 1_000_000
 

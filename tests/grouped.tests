@@ -3,7 +3,7 @@ import ambiguity {
   DeclarationError, Declarations, Example, Fork, GrammarError, GroupError, Outcome, Span, find,
   find_grouped, find_with,
 }
-import ../src/notation { declarations_of, grammar_of, groups_of, tokens_of }
+import ./helpers/shorthand { declarations_of, grammar_of, groups_of, tokens_of }
 
 const million = 1_000_000
 

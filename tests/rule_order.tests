@@ -1,8 +1,10 @@
 // A rule that has a great many strings mustn't hide an example, wherever it's written.
 import ambiguity { Declarations, Grammar, Outcome, Rule, Symbol, find, find_grouped, find_with }
 import random { Rng }
-import ../src/notation { declarations_of, grammar_of, groups_of }
-import ./grammars { random_declarations, random_grammar, random_notation, random_operators }
+import ./helpers/generators {
+  random_declarations, random_grammar, random_notation, random_operators,
+}
+import ./helpers/shorthand { declarations_of, grammar_of, groups_of }
 
 const million = 1_000_000
 

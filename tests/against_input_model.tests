@@ -1,7 +1,8 @@
+// Compares the search with the model that tries every input, on small grammars.
 import ambiguity { Grammar, Outcome, Rule, Symbol, find }
 import random
-import ./grammars { random_grammar, random_substitutions }
-import ./model { shortest_ambiguous }
+import ./helpers/generators { random_grammar, random_substitutions }
+import ./models/inputs { shortest_ambiguous }
 
 const plenty = 1_000_000
 

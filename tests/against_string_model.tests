@@ -1,9 +1,9 @@
 // Compares the search with a model on grammars of a realistic size, whose clashes lie deep.
 import ambiguity { Grammar, Outcome, find }
 import random
-import ./grammars { random_grammar, random_notation }
-import ./languages { Survey, survey }
-import ./model { shortest_ambiguous }
+import ./helpers/generators { random_grammar, random_notation }
+import ./models/inputs { shortest_ambiguous }
+import ./models/strings { Survey, survey }
 
 const plenty = 10_000_000
 

@@ -1,7 +1,8 @@
-// Short ways for tests to write grammars, declarations, groups and trees.
-import ./declarations { Declarations, Grouping, Level, NearestPair }
-import ./example { Node, Span, Tree }
-import ./grammar { Grammar, Rule, Symbol }
+// Short ways for tests to write grammars, declarations, groups and trees. This isn't a .tests file,
+// since the script test/large.stet couldn't import one.
+import /src/declarations { Declarations, Grouping, Level, NearestPair }
+import /src/example { Node, Span, Tree }
+import /src/grammar { Grammar, Rule, Symbol }
 
 // Reads rules such as "S = a S b | ; T = c". The first rule is the start. A word that begins with a
 // capital is a rule, and any other is a token.
