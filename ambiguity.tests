@@ -1,12 +1,5 @@
+import ./tests/helpers/searching { example_in, million }
 import ./tests/helpers/shorthand { grammar_of, tokens_of, tree_of }
-
-const plenty = 1_000_000
-
-fn example_in(text: Str, max_length: Size = 20) -> Example {
-  outcome = find(grammar_of(text), max_length, plenty) catch e { panic("{e}") }
-  :ambiguous(example) = outcome else panic("no example was found")
-  example
-}
 
 // Returns the input, and the rule and span where its trees part.
 fn summary(text: Str) -> Text {
@@ -51,14 +44,14 @@ test "an unambiguous grammar is cleared up to the maximum length" {
     "S = A A; A = a | b",
   )
 
-  expect find(grammar_of(text), 12, plenty) == :none_up_to(12)
+  expect find(grammar_of(text), 12, million) == :none_up_to(12)
 }
 
 test "an example of exactly the maximum length is found, and a longer one isn't" {
-  expect example_in("E = E + E | n", 5).tokens.size == 5
-  expect find(grammar_of("E = E + E | n"), 4, plenty) == :none_up_to(4)
-  expect example_in("S = |", 0).tokens.is_empty()
-  expect find(grammar_of("S = a | a"), 0, plenty) == :none_up_to(0)
+  expect example_in("E = E + E | n", max_length: 5).tokens.size == 5
+  expect find(grammar_of("E = E + E | n"), 4, million) == :none_up_to(4)
+  expect example_in("S = |", max_length: 0).tokens.is_empty()
+  expect find(grammar_of("S = a | a"), 0, million) == :none_up_to(0)
 }
 
 test "an ambiguous rule that's in no complete parse isn't reported" {
@@ -69,7 +62,7 @@ test "an ambiguous rule that's in no complete parse isn't reported" {
     "S = S | S S",
   )
 
-  expect find(grammar_of(text), 20, plenty) == :none_up_to(20)
+  expect find(grammar_of(text), 20, million) == :none_up_to(20)
 }
 
 test "a search that runs out says which lengths it finished" {
@@ -107,5 +100,5 @@ test "256 long strings that look alike are cleared in a few steps each" {
 }
 
 test "a faulty grammar is refused" {
-  expect find(grammar_of("S = a | a | T"), 5, plenty) fails :undefined_rule(_)
+  expect find(grammar_of("S = a | a | T"), 5, million) fails :undefined_rule(_)
 }

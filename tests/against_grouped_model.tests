@@ -6,9 +6,8 @@ import random { Rng }
 import ./helpers/generators {
   random_declarations, random_grammar, random_notation, random_operators,
 }
+import ./helpers/searching { cleared, million, raise_budget }
 import ./models/standing { Model }
-
-const plenty = 10_000_000
 
 data Case { model: Model, groups: List<Group> = [] }
 
@@ -80,7 +79,7 @@ type Finding = clear | written_with_firsts | needs_the_rest
 // Searches as far as the model can afford to, if it can afford any length.
 fn expect_agreement(case: Case, max_length: Size) -> Finding? {
   expected = try case.model.survey(max_length, max_tries: 5000)
-  outcome = case.search(expected.length, plenty)
+  outcome = case.search(expected.length, million)
   :ambiguous(example) = outcome else {
     expect expected.ambiguous.is_empty() and outcome == :none_up_to(expected.length)
     return :clear
@@ -115,16 +114,15 @@ test "whatever the budget, a search with groups claims only finished lengths" (s
   set_time_limit(120s)
   var rng = random.new(seed)
   case = random_case(edit rng)
-  ungrouped = find_with(case.model.grammar, case.model.declarations, 6, plenty)
-  really_clear = if ungrouped is :ambiguous(example) { example.tokens.size - 1 } else { 6 }
-
-  var budget: Size = 0
-  while case.search(6, budget) is :out_of_budget(finished) {
-    expect (finished else -1) <= really_clear and finished != 6
-    budget += 1 + budget / 4
-  }
-
-  match case.search(6, budget) {
+  ungrouped = find_with(case.model.grammar, case.model.declarations, 6, million)
+  really_clear = cleared(ungrouped)
+  outcome = raise_budget(
+    percent: 25,
+    max_length: 6,
+    really_clear: really_clear,
+    search: budget => case.search(6, budget),
+  )
+  match outcome {
     :ambiguous(example) => expect example.tokens.size == really_clear + 1
     else => expect ungrouped == :none_up_to(6)
   }
@@ -160,13 +158,5 @@ test "the order of rules doesn't change how far a budget goes with groups" (seed
   rng.shuffle(edit shuffled.model.grammar.rules)
   for budget in [0, rng.below(30), rng.below(300), rng.below(3000)] {
     expect cleared(shuffled.search(9, budget)) == cleared(case.search(9, budget))
-  }
-}
-
-fn cleared(outcome: Outcome) -> Size? {
-  match outcome {
-    :ambiguous(example) => Size.of(example.tokens.size - 1)
-    :none_up_to(length) => length
-    :out_of_budget(finished) => finished
   }
 }

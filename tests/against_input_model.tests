@@ -2,14 +2,13 @@
 import ambiguity { Grammar, Outcome, Rule, Symbol, find }
 import random
 import ./helpers/generators { random_grammar, random_substitutions }
+import ./helpers/searching { cleared, million, raise_budget }
 import ./models/inputs { shortest_ambiguous }
-
-const plenty = 1_000_000
 
 // Compares a search that has enough budget with the model, and returns what it found.
 fn expect_agreement(grammar: Grammar, max_length: Size) -> Outcome {
   expected = shortest_ambiguous(grammar, max_length)
-  outcome = find(grammar, max_length, plenty)
+  outcome = find(grammar, max_length, million)
   match outcome {
     :ambiguous(example) => expect expected.has(example.tokens)
     else => expect expected.is_empty() and outcome == :none_up_to(max_length)
@@ -25,15 +24,15 @@ test "it agrees with the model on random grammars" (seed: u64) {
 
 test "it agrees with the model on grammars whose examples have every length up to 6" {
   set_time_limit(120s)
-  var rng = random.new(1), lengths = Set<Int>(), cleared = 0
+  var rng = random.new(1), lengths = Set<Int>(), all_clears = 0
   for _ in 0..1500 {
     match expect_agreement(random_grammar(edit rng), 6) {
       :ambiguous(example) => lengths.add(example.tokens.size)
-      else => cleared += 1
+      else => all_clears += 1
     }
   }
 
-  expect lengths == Set.of([0, 1, 2, 3, 4, 5, 6]) and cleared > 100
+  expect lengths == Set.of([0, 1, 2, 3, 4, 5, 6]) and all_clears > 100
 }
 
 // Every set of one or two alternatives that have up to two of the symbols a, S and T.
@@ -66,17 +65,13 @@ test "whatever the budget, only finished lengths are claimed" (seed: u64) {
   var rng = random.new(seed)
   grammar = random_grammar(edit rng)
   unlimited = expect_agreement(grammar, 6)
-  really_clear = if unlimited is :ambiguous(example) { example.tokens.size - 1 } else { 6 }
-
-  var claimed = -1, budget: Size = 0
-  while find(grammar, 6, budget) is :out_of_budget(finished) {
-    length = finished else -1
-    expect claimed <= length <= really_clear and length < 6
-    claimed = length
-    budget += 1 + budget / 50
-  }
-
-  expect find(grammar, 6, budget) == unlimited
+  outcome = raise_budget(
+    percent: 2,
+    max_length: 6,
+    really_clear: cleared(unlimited),
+    search: budget => find(grammar, 6, budget),
+  )
+  expect outcome == unlimited
 }
 
 test "rules that are in no complete parse change nothing, and cost nothing" (seed: u64) {
@@ -91,7 +86,7 @@ test "rules that are in no complete parse change nothing, and cost nothing" (see
   var cluttered = Grammar { ..grammar, rules: useless + grammar.rules }
   for edit rule in cluttered.rules { rule.alternatives.push([:rule("Twice"), :rule("Endless")]) }
 
-  budget = each(0, 10, 30, 100, plenty)
+  budget = each(0, 10, 30, 100, million)
   expect find(cluttered, 8, budget) == find(grammar, 8, budget)
 }
 

@@ -4,10 +4,9 @@ import random { Rng }
 import ./helpers/generators {
   random_declarations, random_grammar, random_input, random_notation, random_operators,
 }
+import ./helpers/searching { cleared, million, raise_budget }
 import ./helpers/shorthand { declarations_of, grammar_of }
 import ./models/standing { Model }
-
-const plenty = 10_000_000
 
 // One in four has empty alternatives and cycles.
 fn random_model(edit rng: Rng) -> Model {
@@ -22,7 +21,7 @@ fn search(model: Model, max_length: Size, budget: Size) -> Outcome {
 // Searches as far as the model can afford to, if it can afford any length.
 fn expect_agreement(model: Model, max_length: Size) -> Outcome? {
   expected = try model.survey(max_length, max_tries: 5000)
-  outcome = search(model, expected.length, plenty)
+  outcome = search(model, expected.length, million)
   if outcome is :ambiguous(example) {
     expect expected.ambiguous.has(example.tokens)
     expect model.stands(example.first) and model.stands(example.second)
@@ -44,7 +43,7 @@ test "it agrees with the model where declarations settle all of a grammar, or on
   var rng = random.new(1), settled = 0, lengthened = 0
   for _ in 0..600 {
     model = random_model(edit rng)
-    :ambiguous(plain) = find(model.grammar, 8, plenty) else continue
+    :ambiguous(plain) = find(model.grammar, 8, million) else continue
     match expect_agreement(model, 8) {
       some(:none_up_to(length)) if length >= plain.tokens.size => settled += 1
       some(:ambiguous(example)) if example.tokens.size > plain.tokens.size => lengthened += 1
@@ -63,7 +62,7 @@ test "it agrees with the model on whether an input has any standing tree" {
   for _ in 0..4000 {
     var model = random_model(edit rng)
     input = random_input(edit rng, model.grammar) else continue
-    if input.size < 4 or search(model, input.size, plenty) is :ambiguous(_) { continue }
+    if input.size < 4 or search(model, input.size, million) is :ambiguous(_) { continue }
 
     alternatives: List<List<Symbol>> = [
       [:rule(model.grammar.start)],
@@ -88,18 +87,14 @@ test "whatever the budget, a search with declarations claims only finished lengt
   set_time_limit(120s)
   var rng = random.new(seed)
   model = random_model(edit rng)
-  unlimited = search(model, 7, plenty)
-  really_clear = if unlimited is :ambiguous(example) { example.tokens.size - 1 } else { 7 }
-
-  var claimed = -1, budget: Size = 0
-  while search(model, 7, budget) is :out_of_budget(finished) {
-    length = finished else -1
-    expect claimed <= length <= really_clear and length < 7
-    claimed = length
-    budget += 1 + budget / 10
-  }
-
-  expect search(model, 7, budget) == unlimited
+  unlimited = search(model, 7, million)
+  outcome = raise_budget(
+    percent: 10,
+    max_length: 7,
+    really_clear: cleared(unlimited),
+    search: budget => search(model, 7, budget),
+  )
+  expect outcome == unlimited
 }
 
 test "declaring nothing gives the same outcome as find, at any budget" (seed: u64) {
@@ -129,6 +124,6 @@ test "declarations on rules that are in no complete parse change nothing, and co
   cluttered.declarations.levels = declared.levels + model.declarations.levels
   cluttered.declarations.pairs = declared.pairs + model.declarations.pairs
 
-  budget = each(0, 30, 100, 300, plenty)
+  budget = each(0, 30, 100, 300, million)
   expect search(cluttered, 8, budget) == search(model, 8, budget)
 }

@@ -1,32 +1,32 @@
 // Compares the search with a model on grammars of a realistic size, whose clashes lie deep.
-import ambiguity { Grammar, Outcome, find }
+import ambiguity { Grammar, find }
 import random
 import ./helpers/generators { random_grammar, random_notation }
+import ./helpers/searching { cleared, million, raise_budget }
 import ./models/inputs { shortest_ambiguous }
 import ./models/strings { Survey, survey }
-
-const plenty = 10_000_000
 
 // Searches as far as the model can afford to, and returns what the model found.
 fn expect_agreement(grammar: Grammar) -> Survey {
   expected = survey(grammar, max_length: 24, max_strings: 3000)
-  outcome = find(grammar, expected.length, plenty)
+  outcome = find(grammar, expected.length, million)
   if expected.ambiguous.is_empty() {
     expect outcome == :none_up_to(expected.length)
     return expected
   }
 
   expect outcome is :ambiguous(example) and expected.ambiguous.has(example.tokens)
-  expect find(grammar, 1000, plenty) is :ambiguous(same) and expected.ambiguous.has(same.tokens)
+  expect find(grammar, 1000, million) is :ambiguous(same) and expected.ambiguous.has(same.tokens)
   if Size.of(expected.length - 1) is some(shorter) {
-    expect find(grammar, shorter, plenty) == :none_up_to(shorter)
+    expect find(grammar, shorter, million) == :none_up_to(shorter)
   }
 
-  var budget: Size = 0
-  while find(grammar, 1000, budget) is :out_of_budget(finished) {
-    expect (finished else -1) < expected.length
-    budget += 1 + budget / 2
-  }
+  _ = raise_budget(
+    percent: 50,
+    max_length: 1000,
+    really_clear: expected.length - 1,
+    search: budget => find(grammar, 1000, budget),
+  )
 
   expected
 }
@@ -34,7 +34,7 @@ fn expect_agreement(grammar: Grammar) -> Survey {
 test "the two models agree" (seed: u64) {
   var rng = random.new(seed)
   grammar = random_grammar(edit rng)
-  expect Set.of(survey(grammar, 5, plenty).ambiguous) == Set.of(shortest_ambiguous(grammar, 5))
+  expect Set.of(survey(grammar, 5, million).ambiguous) == Set.of(shortest_ambiguous(grammar, 5))
 }
 
 test "it agrees with the model on random notations" (seed: u64) {
@@ -74,13 +74,5 @@ test "the order of rules and alternatives doesn't change which lengths a budget 
   while budget < 5000 {
     expect cleared(find(shuffled, 24, budget)) == cleared(find(grammar, 24, budget))
     budget += 1 + budget / 8
-  }
-}
-
-fn cleared(outcome: Outcome) -> Size? {
-  match outcome {
-    :ambiguous(example) => Size.of(example.tokens.size - 1)
-    :none_up_to(length) => length
-    :out_of_budget(finished) => finished
   }
 }

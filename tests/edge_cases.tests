@@ -3,9 +3,8 @@ import ambiguity {
   DeclarationError, Declarations, Grammar, GrammarError, Rule, find, find_grouped, find_with,
   unused_rules,
 }
-import ./helpers/shorthand { declarations_of, grammar_of, groups_of, tokens_of }
-
-const million = 1_000_000
+import ./helpers/searching { example_in, million, outcome_of }
+import ./helpers/shorthand { grammar_of, groups_of, tokens_of }
 
 test "a start rule with no alternatives is cleared at no cost, and is unused" {
   grammar = Grammar { start: "S", rules: [Rule { name: "S", alternatives: [] }] }
@@ -28,8 +27,7 @@ test "of three faults, all four functions report the same one" {
 }
 
 test "a faulty level is refused on no budget, though no parse reaches its rule" {
-  grammar = grammar_of("S = a; U = u")
-  shown = ("{find_with(grammar, declarations_of("U left 0"), 5, 0)}") catch DeclarationError(error) {
+  shown = ("{outcome_of("S = a; U = u", "U left 0", budget: 0)}") catch DeclarationError(error) {
     "{error}"
   }
 
@@ -37,11 +35,9 @@ test "a faulty level is refused on no budget, though no parse reaches its rule" 
 }
 
 test "an empty level rules nothing out, and a pair may be given twice" {
-  grammar = grammar_of("S = if S | if S else S | x")
-  expect find_with(grammar, declarations_of("S left"), 9, million) is :ambiguous(example)
-    and example.tokens == tokens_of("if if x else x")
-  expect find_with(grammar, declarations_of("S left; S pair 0 1; S pair 0 1"), 9, million)
-    == :none_up_to(9)
+  text = "S = if S | if S else S | x"
+  expect example_in(text, "S left", max_length: 9).tokens == tokens_of("if if x else x")
+  expect outcome_of(text, "S left; S pair 0 1; S pair 0 1", max_length: 9) == :none_up_to(9)
 }
 
 test "a group's first may have a rule's name" {
@@ -53,9 +49,7 @@ test "a group's first may have a rule's name" {
 }
 
 test "a first that no parse reaches doesn't hide the rest of its group" {
-  grammar = grammar_of("S = a | a; U = u")
-  expect find_grouped(grammar, Declarations {}, groups_of("u a"), 5, million) is :ambiguous(example)
-    and example.tokens == ["a"]
+  expect example_in("S = a | a; U = u", "", "u a", 5).tokens == ["a"]
 }
 
 test "a rule that needs one more token than was finished is unused at that length" {

@@ -1,27 +1,10 @@
 // Examples of what groups save, and of what they mustn't hide.
 import ambiguity {
-  DeclarationError, Declarations, Example, Fork, GrammarError, GroupError, Outcome, Span, find,
-  find_grouped, find_with,
+  DeclarationError, Declarations, Example, Fork, GrammarError, GroupError, Span, find, find_grouped,
+  find_with,
 }
+import ./helpers/searching { example_in, million, outcome_of }
 import ./helpers/shorthand { declarations_of, grammar_of, groups_of, tokens_of }
-
-const million = 1_000_000
-
-fn outcome_of(
-  text: Str,
-  declared: Str,
-  grouped: Str,
-  max_length: Size,
-  budget: Size = million,
-) -> Outcome {
-  find_grouped(grammar_of(text), declarations_of(declared), groups_of(grouped), max_length, budget)
-}
-
-fn example_in(text: Str, declared: Str, grouped: Str, max_length: Size) -> Example {
-  :ambiguous(example) =
-    outcome_of(text, declared, grouped, max_length) else panic("no example was found")
-  example
-}
 
 // The alternatives of one rule that the two trees use.
 fn alternatives_in(example: Example, rule: Str) -> List<Size> {

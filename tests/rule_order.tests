@@ -4,9 +4,8 @@ import random { Rng }
 import ./helpers/generators {
   random_declarations, random_grammar, random_notation, random_operators,
 }
+import ./helpers/searching { million }
 import ./helpers/shorthand { declarations_of, grammar_of, groups_of }
-
-const million = 1_000_000
 
 const ranges_and_ifs = "Range = Year - Year; Year = Digit Digit Digit Digit;"
   + "Digit = 0 | 1 | 2 | 3 | 4 | 5 | 6 | 7 | 8 | 9;"

@@ -2,6 +2,7 @@
 import ambiguity { Grammar, Reference, Rule, find, unused_rules }
 import random
 import ./helpers/generators { random_grammar, random_notation }
+import ./helpers/searching { million }
 import ./helpers/shorthand { grammar_of }
 import ./models/usage { is_used }
 
@@ -24,7 +25,7 @@ test unused_in {
 test "a rule with no base case is listed, and a search still clears it" {
   text = each("S = x | print E; E = E + E | ( E )", "E = E + E | E * E | ( E )")
   expect unused_in(text, 30) == "E"
-  expect "{find(grammar_of(text), 30, 1_000_000)}"
+  expect "{find(grammar_of(text), 30, million)}"
     == "No input of up to 30 tokens has two parse trees."
 }
 
