@@ -72,15 +72,6 @@ test "a search that runs out says which lengths it finished" {
   expect find(grammar_of("S = a S | b S |"), 30, 1000) == :out_of_budget(8)
 }
 
-test "a one-token example is found cheaply, whether rules come before or after their uses" {
-  names = List.filled_by(1000, i => "K{i}").join(" | ")
-  keywords = List.filled_by(1000, i => "K{i} = k{i}").join("; ")
-  var grammar = grammar_of("S = Word | Word Word | k{each(0, 999)}; Word = {names}; {keywords}")
-  if each(false, true) { grammar.rules.reverse() }
-
-  expect find(grammar, 20, 20_000) is :ambiguous(example) and example.tokens.size == 1
-}
-
 test "a small budget doesn't pay for a thousand copies of a long token or name" {
   doubling = List.filled_by(10, i => "R{i} = R{i + 1} R{i + 1}").join("; ")
   expect find(grammar_of("{doubling}; R10 = A | A; A = a"), 1024, 20_000) is :ambiguous(_)

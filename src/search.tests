@@ -56,33 +56,10 @@ test "a part's stretches of a finished length have at least 1, 2, 4, … strings
   }
 }
 
-test "batches of one part and length share a stretch just when they have one magnitude, smallest first" {
+test "a part's batches of one length make a stretch for each magnitude, smallest first" {
   var state =
     search_of("S = B B | A B | A A | x B | x A | x x | y y; A = a | b; B = c | d | e", 2, 1000)
   expect state.run() == :none_up_to(2)
   expect state.stretches[state.grammar.start].map(stretch => stretch.count)
     == [1 + 1, 3 + 2, 6 + 4, 9]
-}
-
-test "clearing a length takes exactly as many steps in any order of the rules" {
-  set_time_limit(120s)
-  var rng = random.new(1), cleared = 0
-  for _ in 0..1000 {
-    var grammar = if rng.below(2) == 0 {
-      random_grammar(edit rng)
-    } else {
-      random_notation(edit rng)
-    }
-
-    max_length = rng.below(20)
-    var one = Budget.new(5000), other = Budget.new(5000)
-    if search(binarize(grammar), max_length, edit one) is not :none_up_to(_) { continue }
-
-    rng.shuffle(edit grammar.rules)
-    expect search(binarize(grammar), max_length, edit other) == :none_up_to(max_length)
-    expect other.steps_left == one.steps_left
-    cleared += 1
-  }
-
-  expect cleared > 500
 }

@@ -2,7 +2,7 @@
 import ambiguity { Grammar, find }
 import random
 import ./helpers/generators { random_grammar, random_notation }
-import ./helpers/searching { cleared, million, raise_budget }
+import ./helpers/searching { million, raise_budget }
 import ./models/inputs { shortest_ambiguous }
 import ./models/strings { Survey, survey }
 
@@ -57,22 +57,4 @@ test "it agrees with the model on notations whose examples have every length up 
 
   expect every length in 1..=20 { lengths.has(length) }
   expect cleared_deep > 200
-}
-
-test "the order of rules and alternatives doesn't change which lengths a budget clears" (
-  seed: u64,
-) {
-  set_time_limit(120s)
-  var rng = random.new(seed)
-  grammar = random_notation(edit rng)
-  var shuffled = copy grammar
-  rng.shuffle(edit shuffled.rules)
-  for edit rule in shuffled.rules { rng.shuffle(edit rule.alternatives) }
-
-  // They may meet different examples first, so only the lengths that they clear are compared.
-  var budget: Size = 0
-  while budget < 5000 {
-    expect cleared(find(shuffled, 24, budget)) == cleared(find(grammar, 24, budget))
-    budget += 1 + budget / 8
-  }
 }

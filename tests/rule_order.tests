@@ -1,10 +1,14 @@
-// A rule that has a great many strings mustn't hide an example, wherever it's written.
+// The order of the rules mustn't hide a cheap example, or change what it costs to clear a length.
 import ambiguity { Declarations, Grammar, Outcome, Rule, Symbol, find, find_grouped, find_with }
 import random { Rng }
+import ../src/binary { binarize }
+import ../src/budget { Budget }
+import ../src/search { search }
 import ./helpers/generators {
   random_declarations, random_grammar, random_notation, random_operators,
 }
-import ./helpers/searching { million }
+import ./helpers/group_generators { random_case }
+import ./helpers/searching { cleared, million }
 import ./helpers/shorthand { declarations_of, grammar_of, groups_of }
 
 const ranges_and_ifs = "Range = Year - Year; Year = Digit Digit Digit Digit;"
@@ -56,6 +60,15 @@ test "once a pair settles the else, the ranges' length isn't finished in any ord
   }
 }
 
+test "a one-token example is found cheaply, whether rules come before or after their uses" {
+  names = List.filled_by(1000, i => "K{i}").join(" | ")
+  keywords = List.filled_by(1000, i => "K{i} = k{i}").join("; ")
+  var grammar = grammar_of("S = Word | Word Word | k{each(0, 999)}; Word = {names}; {keywords}")
+  if each(false, true) { grammar.rules.reverse() }
+
+  expect find(grammar, 20, 20_000) is :ambiguous(example) and example.tokens.size == 1
+}
+
 // Gives the grammar 40,000 more inputs of this length, in tokens of their own. They come from one
 // pair of words, which is in the start rule or some way below it. The new rules go anywhere.
 fn add_crowd(edit rng: Rng, edit grammar: Grammar, length: Size) {
@@ -103,4 +116,55 @@ test "a cheap example is still found beside more inputs of its length than the b
   }
 
   expect tried > 200
+}
+
+test "clearing a length takes exactly as many steps in any order of the rules" {
+  set_time_limit(120s)
+  var rng = random.new(1), all_clears = 0
+  for _ in 0..1000 {
+    var grammar = if rng.below(2) == 0 {
+      random_grammar(edit rng)
+    } else {
+      random_notation(edit rng)
+    }
+
+    max_length = rng.below(20)
+    var one = Budget.new(5000), other = Budget.new(5000)
+    if search(binarize(grammar), max_length, edit one) is not :none_up_to(_) { continue }
+
+    rng.shuffle(edit grammar.rules)
+    expect search(binarize(grammar), max_length, edit other) == :none_up_to(max_length)
+    expect other.steps_left == one.steps_left
+    all_clears += 1
+  }
+
+  expect all_clears > 500
+}
+
+test "the order of rules and alternatives doesn't change which lengths a budget clears" (
+  seed: u64,
+) {
+  set_time_limit(120s)
+  var rng = random.new(seed)
+  grammar = random_notation(edit rng)
+  var shuffled = copy grammar
+  rng.shuffle(edit shuffled.rules)
+  for edit rule in shuffled.rules { rng.shuffle(edit rule.alternatives) }
+
+  // They may meet different examples first, so only the lengths that they clear are compared.
+  var budget: Size = 0
+  while budget < 5000 {
+    expect cleared(find(shuffled, 24, budget)) == cleared(find(grammar, 24, budget))
+    budget += 1 + budget / 8
+  }
+}
+
+test "the order of rules doesn't change how far a budget goes with groups" (seed: u64) {
+  var rng = random.new(seed)
+  case = random_case(edit rng)
+  var shuffled = copy case
+  rng.shuffle(edit shuffled.model.grammar.rules)
+  for budget in [0, rng.below(30), rng.below(300), rng.below(3000)] {
+    expect cleared(shuffled.search(9, budget)) == cleared(case.search(9, budget))
+  }
 }
