@@ -171,6 +171,7 @@ fn shortest_contexts(grammar: BinaryGrammar, lengths: Lengths, max_length: Size)
     spec waiting = offers.items()
     contexts[best.part] = best
     for at, id in by_head[best.part] {
+      // This is why the next offer to be popped is the tightest.
       invariant is_heap(offers.items(), is_tighter)
       invariant every offer in offers.items() {
         offer.is_reached(grammar, lengths, contexts, max_length) and reached <= offer.length

@@ -208,6 +208,7 @@ proof fn product_is_new(state: Search, batch: Batch) {
     has_one_origin(state, batch, i, other, j)
   }
 
+  // Each phrase so far came from a batch that was taken, and this one wasn't.
   prove every derivation in product { not state.forest.derivations.has(derivation) }
 }
 

@@ -85,7 +85,5 @@ proof fn every_piece_fits(
     is_no_shorter(grammar, bounds, max_length, production.right, join.right)
     every_piece_fits(grammar, bounds, max_length, production.left, join.left)
     every_piece_fits(grammar, bounds, max_length, production.right, join.right)
-    prove bounds.used.has(join.production)
-    prove if grammar.parts[part] is :rule(name) { position_of(grammar.source, name) == Int(part) }
   }
 }

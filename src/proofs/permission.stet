@@ -167,6 +167,7 @@ proof fn sides_stand(
   prove part_obeys_limits(rulebook, on_left, grammar.parts[production.left], lefts)
       == rulebook.children_stand_within(limits, body.rule, body.alternative, lefts) by {
     if grammar.parts[production.left] is :prefix(prefix) {
+      // A prefix gets only some of its node's limits, but its children need no others.
       narrowing_loses_nothing(rulebook, limits, prefix, lefts)
     }
   }
