@@ -1,8 +1,8 @@
-// Short ways for tests to write grammars, declarations, groups and trees. This isn't a .tests file,
-// since the script test/large.stet couldn't import one.
-import /src/declarations { Declarations, Grouping, Level, NearestPair }
-import /src/example { Node, Span, Tree }
+// A short way for tests to write grammars. It isn't in shorthand.tests with the other readers,
+// since the script test/large.stet couldn't import it from there.
 import /src/grammar { Grammar, Rule, Symbol }
+
+pub data NotARule { text: Text }
 
 // Reads rules such as "S = a S b | ; T = c". The first rule is the start. A word that begins with a
 // capital is a rule, and any other is a token.
@@ -13,57 +13,10 @@ pub fn grammar_of(text: Str) -> Grammar {
 
 fn rule_of(text: Str) -> Rule {
   (name, body) = text.cut('=')
-  alternatives = (body else panic("a rule has an =")).split('|')
+  alternatives = (body else fail NotARule { text }).split('|')
   Rule { name: name.trim(), alternatives: alternatives.map(each => each.words().map(symbol_of)) }
 }
 
 fn symbol_of(word: Str) -> Symbol {
-  if word[0] is 'A'..='Z' { :rule(word) } else { :token(word) }
+  if word.get(0) is some('A'..='Z') { :rule(word) } else { :token(word) }
 }
-
-// Reads levels and pairs such as "E left 0 1; E neither 2; If pair 0 1".
-pub fn declarations_of(text: Str) -> Declarations {
-  var declarations = Declarations {}
-  for line in text.split(';') {
-    words = line.words().list()
-    [rule, kind, ..] = words else continue
-    numbers = words[2..].map(word => word.to_int() else panic("alternatives are numbers"))
-    if Grouping.from_name(kind) is some(grouping) {
-      declarations.levels.push(Level { rule, alternatives: numbers, grouping })
-    } else {
-      declarations.pairs.push(NearestPair { rule, short: numbers[0], long: numbers[1] })
-    }
-  }
-
-  declarations
-}
-
-// Reads a tree such as "S:0 ( a S:1 ( ) b )", where each number is an alternative.
-pub fn tree_of(text: Str) -> Tree {
-  var nodes = List<Node>(), open = List<Size>(), reached: Size = 0
-  for word in text.words() {
-    if word == "(" {
-      open.push(nodes.size - 1)
-    } else if word == ")" {
-      nodes[open.pop() else panic("brackets are balanced")].span.end = reached
-    } else {
-      if open.last() is some(parent) { nodes[parent].children.push(nodes.size) }
-      (name, number) = word.cut(':')
-      start = reached
-      if number is none { reached += 1 }
-      nodes.push(Node {
-        symbol: symbol_of(name),
-        alternative: number.map(digits => digits.to_int() else panic("a number follows a colon")),
-        span: Span { start, end: reached },
-        children: [],
-      })
-    }
-  }
-
-  Tree { nodes }
-}
-
-pub fn tokens_of(text: Str) -> List<Text> { text.words().map(word => "{word}") }
-
-// Reads groups such as "+ -; id num".
-pub fn groups_of(text: Str) -> List<List<Text>> { text.split(';').map(tokens_of) }
